@@ -1,0 +1,20 @@
+// A proposal that residents can vote for. The ranges are checked once, where a value is read from
+// a client or from the disk.
+
+pub const max_projects = 100
+pub const max_dollars = 1_000_000_000_000
+
+pub type ProjectNumber = Int where 1 <= it <= max_projects
+pub type Dollars = Int where 1 <= it <= max_dollars  // Whole New Taiwan dollars.
+pub type Title = Text where it.size <= 300 and not it.is_empty() and is_safe_to_print(it)
+pub type Description = Text where it.size <= 3_000 and is_safe_to_print(it)
+
+pub data Project { number: ProjectNumber, cost: Dollars, title: Title, description: Description }
+
+// Text goes to other people's terminals, so it mustn't hold line endings or escape sequences.
+pub fn is_safe_to_print(text: Str) -> Bool { not text.chars.any(c => c.is_unsafe_to_print()) }
+
+expect Title.of("榕樹下的長椅") is not none
+expect Title.of("") is none
+expect Title.of("Benches\u{1b}[2J") is none
+expect Description.of("Two\rlines") is none

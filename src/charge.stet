@@ -31,6 +31,19 @@ pub fn times(amount: Nat, factor: Size) -> Nat {
   amount.mul(Nat.from_u64(u64(factor)))
 }
 
+// Takes a voter's part of a funded project from her purse, and returns it. The payment and the
+// purse are then in units that are `charge.payers` times smaller, even if she paid nothing.
+pub fn Voter.pay(edit self, project: ProjectNumber, charge: Charge) -> Nat {
+  spec had = old @purse.value() * charge.payers
+  claim result.value() == if @ballot.approves(project) { min(had, charge.units.value()) } else { 0 }
+  claim @purse.value() == had - result.value() and @ballot == old @ballot
+
+  @purse = times(@purse, charge.payers)
+  if not @ballot.approves(project) { return Nat.zero() }
+  @purse = @purse.checked_sub(charge.units) else return replace(edit @purse, Nat.zero())
+  charge.units
+}
+
 // What a project's supporters have between them.
 pub spec fn held(voters: [Voter], project: ProjectNumber) -> Int {
   voters.sum(voter => if voter.ballot.approves(project) { voter.purse.value() } else { 0 })
@@ -57,7 +70,8 @@ pub fn supporter_count(voters: [Voter], project: ProjectNumber) -> Size {
 
 // Finds the lowest charge that pays for a project.
 pub fn best_offer(voters: [Voter], project: ProjectNumber, cost: Nat) -> Offer {
-  proved require is_poorest_first(voters) and cost.value() > 0
+  // A cost is 0 units only when nobody has voted.
+  proved require is_poorest_first(voters) and (cost.value() > 0 or voters.is_empty())
 
   // It's out of reach only if all that its supporters have isn't enough.
   claim if result is :short(total) { total.value() == held(voters, project) < cost.value() }

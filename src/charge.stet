@@ -58,6 +58,25 @@ pub spec fn raised(voters: [Voter], project: ProjectNumber, charge: Charge) -> I
   })
 }
 
+pub spec fn is_best_offer(
+  offer: Offer,
+  voters: [Voter],
+  project: ProjectNumber,
+  cost: Int,
+) -> Bool {
+  match offer {
+    // The charge raises the exact cost, and no lower one raises enough.
+    :affordable(charge) => not voters.is_empty()
+      and raised(voters, project, charge) == cost * charge.payers
+      and every lower: Charge {
+        if is_lower(lower, charge) { raised(voters, project, lower) < cost * lower.payers }
+      }
+    // A project is out of reach only if all that its supporters have isn't enough.
+    :short(total) =>
+      total.value() == held(voters, project) and (total.value() < cost or voters.is_empty())
+  }
+}
+
 pub spec fn is_poorest_first(voters: [Voter]) -> Bool {
   every i in 0..voters.size {
     every j in i..voters.size { voters[i].purse.value() <= voters[j].purse.value() }
@@ -72,21 +91,13 @@ pub fn supporter_count(voters: [Voter], project: ProjectNumber) -> Size {
 pub fn best_offer(voters: [Voter], project: ProjectNumber, cost: Nat) -> Offer {
   // A cost is 0 units only when nobody has voted.
   proved require is_poorest_first(voters) and (cost.value() > 0 or voters.is_empty())
-
-  // It's out of reach only if all that its supporters have isn't enough.
-  claim if result is :short(total) { total.value() == held(voters, project) < cost.value() }
-
-  // The charge raises the exact cost, and no lower one raises enough.
-  claim if result is :affordable(charge) {
-    raised(voters, project, charge) == cost.value() * charge.payers and every lower: Charge {
-      if is_lower(lower, charge) { raised(voters, project, lower) < cost.value() * lower.payers }
-    }
-  }
+  claim is_best_offer(result, voters, project, cost.value())
 
   var unpaid = copy cost, payers = supporter_count(voters, project)
   for at, voter in voters {
     invariant payers == voters[at..].count(later => later.ballot.approves(project))
-    invariant unpaid.value() == cost.value() - held(voters[..at], project) and unpaid.value() > 0
+    invariant unpaid.value() == cost.value() - held(voters[..at], project)
+    invariant unpaid.value() > 0 or voters.is_empty()
     invariant every earlier in voters[..at] {
       if earlier.ballot.approves(project) { earlier.purse.value() * payers < unpaid.value() }
     }

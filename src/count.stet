@@ -4,9 +4,14 @@
 // is a whole number of units. A unit starts as a dollar divided by the number of voters, so each
 // purse starts with `budget` units. When a round splits a cost among k payers, it makes the unit k
 // times smaller, so that the split leaves no remainder.
+part proofs/count
+
 import big { Nat }
 import ./ballot { Ballot }
-import ./charge { best_offer, Charge, Offer, supporter_count, times, Voter }
+import ./charge {
+  best_offer, Charge, held, is_best_offer, is_lower, Offer, raised, supporter_count, times, Voter,
+}
+import ./method
 import ./project { Dollars, Project, ProjectNumber }
 
 // How a project that hasn't been funded stood at some point of the count.
@@ -27,46 +32,128 @@ pub data Outcome {
   units_per_dollar: Nat,     // at the end
 }
 
-// A tie goes to the project that's listed first.
 pub fn count(budget: Dollars, projects: [Project], ballots: [Ballot]) -> Outcome {
+  require every i in 1..projects.size { projects[i - 1].number < projects[i].number }
+  claim result.budget == budget and result.voter_count == ballots.size
+  claim every i, round in result.rounds {
+    method.is_fair(budget, projects, ballots, result.rounds[..i], round)
+  }
+
+  claim method.is_finished(budget, projects, ballots, result.rounds)
+
+  // Whatever the method says, the neighborhood never spends more than it has.
+  claim method.spent(projects, result.rounds) <= budget
+
+  prove numbers_rise(projects)
   var voters = ballots.map(ballot => Voter { ballot, purse: Nat.from_u64(u64(budget)) })
   var units_per_dollar = Nat.from_u64(u64(ballots.size))
   var waiting = copy projects, rounds = List<Round>()
   loop {
-    standings = standings_of(waiting, voters, units_per_dollar)
-    (at, charge) = cheapest(standings) else return Outcome {
-      budget,
-      voter_count: ballots.size,
-      rounds,
-      unfunded: standings,
-      units_per_dollar,
+    invariant have_paid(voters, budget, ballots, rounds)
+    invariant units_per_dollar.value() == method.dollar(ballots.size, rounds)
+    invariant if ballots.is_empty() { rounds.is_empty() } else { units_per_dollar.value() > 0 }
+    invariant numbers_rise(waiting)
+    invariant every project in waiting {
+      projects.has(project) and not method.is_funded(rounds, project.number)
     }
 
-    project = waiting.remove(at).number
-    for edit voter in voters { _ = voter.pay(project, charge) }
-    rounds.push(Round { project, charge, units_per_dollar, standings })
+    invariant every project in projects {
+      waiting.has(project) or method.is_funded(rounds, project.number)
+    }
+
+    invariant every i, round in rounds {
+      method.is_fair(budget, projects, ballots, rounds[..i], round)
+    }
+
+    standings = standings_of(waiting, voters, units_per_dollar)
+    (at, charge) = cheapest(standings) else {
+      prove method.is_finished(budget, projects, ballots, rounds) by {
+        nothing_is_affordable(budget, projects, ballots, rounds, voters, waiting, standings)
+      }
+
+      proof stays_within_budget(budget, projects, ballots, rounds)
+      return Outcome {
+        budget,
+        voter_count: ballots.size,
+        rounds,
+        unfunded: standings,
+        units_per_dollar,
+      }
+    }
+
+    round = Round { project: waiting[at].number, charge, units_per_dollar, standings }
+    proof cheapest_is_fair(budget, projects, ballots, rounds, voters, waiting, at, round)
+    waiting.remove(at)
+    collect(edit voters, round.project, charge)
     units_per_dollar = times(units_per_dollar, charge.payers)
+    rounds.push(round)
   }
 }
 
+fn collect(edit voters: [Voter], project: ProjectNumber, charge: Charge) {
+  claim every i, voter in voters {
+    voter.ballot == (old voters)[i].ballot
+      and voter.purse.value()
+        == (old voters)[i].purse.value() * charge.payers
+          - method.payment((old voters)[i].purse.value(), voter.ballot, project, charge)
+  }
+
+  for edit voter in voters { _ = voter.pay(project, charge) }
+}
+
 fn standings_of(projects: [Project], voters: [Voter], units_per_dollar: Nat) -> List<Standing> {
+  proved require units_per_dollar.value() > 0 or voters.is_empty()
+  claim are_standings(result, projects, voters, units_per_dollar.value())
+
   var poorest_first = copy voters
   poorest_first.sort_with((a, b) => a.purse.compare(b.purse) < 0)
-  projects.map(project => Standing {
-    project: project.number,
-    supporters: supporter_count(poorest_first, project.number),
-    offer: best_offer(poorest_first, project.number, times(units_per_dollar, project.cost)),
-  })
+  var standings = List<Standing>()
+  for at, project in projects {
+    invariant are_standings(standings, projects[..at], voters, units_per_dollar.value())
+
+    cost = times(units_per_dollar, project.cost)
+    offer = best_offer(poorest_first, project.number, cost)
+    proof order_is_ignored(poorest_first, voters, project.number, cost.value(), offer)
+    standings.push(Standing {
+      project: project.number,
+      supporters: supporter_count(voters, project.number),
+      offer,
+    })
+  }
+
+  standings
 }
 
 // Returns the position and the charge of the first affordable project whose charge is the lowest.
 fn cheapest(standings: [Standing]) -> (Size, Charge)? {
+  claim if result is none {
+    every standing in standings { standing.offer is :short(_) }
+  }
+
+  claim if result is some((at, lowest)) { is_first_cheapest(standings, at, lowest) }
+
   var best: (Size, Charge)? = none
   for at, standing in standings {
+    invariant if best is none {
+      every earlier in standings[..at] { earlier.offer is :short(_) }
+    }
+
+    invariant if best is some((first, lowest)) { is_first_cheapest(standings[..at], first, lowest) }
+
     :affordable(charge) = standing.offer else continue
     if best is some((_, lowest)) and not charge.is_below(lowest) { continue }
     best = (at, charge)
   }
 
   best
+}
+
+spec fn is_first_cheapest(standings: [Standing], at: Int, lowest: Charge) -> Bool {
+  0 <= at < standings.size
+    and standings[at].offer == :affordable(lowest)
+    and every i, standing in standings {
+      if standing.offer is :affordable(charge) {
+        if i < at { is_lower(lowest, charge) } else { not is_lower(charge, lowest) }
+      }
+    }
 }

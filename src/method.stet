@@ -1,0 +1,95 @@
+// What the method of equal shares demands, in terms of just the ballots and the rounds so far.
+// These definitions are for claims, and never run. count.stet explains the units.
+import ./ballot { Ballot }
+import ./charge { Charge, is_lower }
+import ./count { Round }
+import ./project { Dollars, Project, ProjectNumber }
+
+// How many units make a dollar after these rounds.
+pub spec fn dollar(voter_count: Int, rounds: [Round]) -> Int {
+  last = rounds.last() else return voter_count
+  dollar(voter_count, rounds[..rounds.size - 1]) * last.charge.payers
+}
+
+// A supporter pays the charge, or all she has if that's less. Nobody else pays.
+pub spec fn payment(purse: Int, ballot: Ballot, project: ProjectNumber, charge: Charge) -> Int {
+  if ballot.approves(project) { min(purse * charge.payers, charge.units.value()) } else { 0 }
+}
+
+// What a voter has left after these rounds. Everyone starts with the same.
+pub spec fn purse(budget: Dollars, ballot: Ballot, rounds: [Round]) -> Int {
+  claim result >= 0
+
+  last = rounds.last() else return budget
+  before = purse(budget, ballot, rounds[..rounds.size - 1])
+  before * last.charge.payers - payment(before, ballot, last.project, last.charge)
+}
+
+// How much more than a project's cost the voters would pay at this charge, after these rounds.
+pub spec fn surplus(
+  budget: Dollars,
+  ballots: [Ballot],
+  rounds: [Round],
+  project: Project,
+  charge: Charge,
+) -> Int {
+  ballots.sum(ballot => payment(purse(budget, ballot, rounds), ballot, project.number, charge))
+    - project.cost * dollar(ballots.size, rounds) * charge.payers
+}
+
+pub spec fn is_funded(rounds: [Round], project: ProjectNumber) -> Bool {
+  any round in rounds { round.project == project }
+}
+
+// The cost of the funded projects, in dollars.
+pub spec fn spent(projects: [Project], rounds: [Round]) -> Int {
+  projects.sum(project => if is_funded(rounds, project.number) { project.cost } else { 0 })
+}
+
+pub spec fn beats(rival: Charge, charge: Charge, wins_ties: Bool) -> Bool {
+  if wins_ties { not is_lower(charge, rival) } else { is_lower(rival, charge) }
+}
+
+// Whether `round` may follow the `earlier` ones.
+pub spec fn is_fair(
+  budget: Dollars,
+  projects: [Project],
+  ballots: [Ballot],
+  earlier: [Round],
+  round: Round,
+) -> Bool {
+  // It funds a listed project for the first time, and the payments add up to its cost.
+  is_paid_for = not is_funded(earlier, round.project) and any project in projects {
+    project.number == round.project
+      and surplus(budget, ballots, earlier, project, round.charge) == 0
+  }
+
+  // No lower charge would pay for a project that's still waiting, and nor would an equal one, if
+  // that project has a lower number.
+  is_cheapest = every project in projects {
+    every rival: Charge {
+      if not is_funded(earlier, project.number)
+          and beats(rival, round.charge, project.number < round.project) {
+        surplus(budget, ballots, earlier, project, rival) < 0
+      }
+    }
+  }
+
+  is_paid_for and is_cheapest and round.units_per_dollar.value() == dollar(ballots.size, earlier)
+}
+
+// Whether the supporters of each unfunded project have less between them than it costs.
+pub spec fn is_finished(
+  budget: Dollars,
+  projects: [Project],
+  ballots: [Ballot],
+  rounds: [Round],
+) -> Bool {
+  every project in projects {
+    is_funded(rounds, project.number)
+      or ballots.is_empty()
+      or ballots.sum(ballot => {
+        if ballot.approves(project.number) { purse(budget, ballot, rounds) } else { 0 }
+      }) < project.cost * dollar(ballots.size, rounds)
+  }
+}

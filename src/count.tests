@@ -1,5 +1,6 @@
 import ./helpers { approving, costing }
 import ./model
+import ./statement
 
 fn counted(budget: Dollars, costs: [Dollars], ballots: [List<ProjectNumber>]) -> Outcome {
   count(budget, costing(costs), ballots.map(numbers => approving(numbers)))
@@ -61,7 +62,7 @@ fn numbers_marked(marks: [Bool; 5]) -> List<Int> {
   List.filled_by(5, i => i + 1).filter(number => marks[number - 1])
 }
 
-test "the count agrees with a plain model" (
+test "the rounds and the statements agree with a plain model" (
   budget: SmallBudget,
   costs: [SmallCost; 5],
   marks: FewMarks,
@@ -73,5 +74,12 @@ test "the count agrees with a plain model" (
     (Int(round.project), model.fraction(small(round.charge.units), bottom))
   })
 
-  expect rounds == model.equal_shares(budget, costs.map(cost => Int(cost)), ballots).funded
+  expected = model.equal_shares(budget, costs.map(cost => Int(cost)), ballots)
+  expect rounds == expected.funded
+
+  for i, numbers in ballots {
+    last = statement.entries(outcome, approving(numbers.map(n => n))).last() else continue
+    expect model.fraction(small(last.left.units), small(last.left.units_per_dollar))
+      == expected.left[i]
+  }
 }

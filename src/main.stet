@@ -1,10 +1,11 @@
-// ballot --listen HOST:PORT [--data DIR]
+// ORGANIZER_TOKEN=SECRET ballot --listen HOST:PORT [--data DIR]
 //
 // Runs one neighborhood's budget vote. README.md describes the dialogue.
 import cli
 import net
 import system
 import tasks
+import server/config
 import server/listener
 import server/saved_state
 import ./state { database }
@@ -15,13 +16,13 @@ data Options is cli.Cli {
   data: cli.File?,      // the folder that holds the vote (data by default)
 }
 
-fn serve(address: net.Address) {
+fn serve(address: net.Address, organizer_token: config.Tokens) {
   has_listened = listener.serve(
     address.host,
     address.port,
     talk.options,
     port => Console.line("listening on {address.line_with_port(port)}"),
-    connection => talk.handle_connection(edit connection),
+    connection => talk.handle_connection(edit connection, organizer_token),
     talk.send_goodbye,
   )
   if not has_listened { tasks.quit(1) }
@@ -32,8 +33,9 @@ fn serve(address: net.Address) {
 fn main() {
   system.private_file_modes()  // so that this machine's other users can't read the ballots
   options = cli.read<Options>("ballot")
+  organizer_token = config.token_from_env("ORGANIZER_TOKEN", "organizer")
   folder: Path = options.data?.path() else "data"
   with saved_state.Store = database.open_in(folder, saved_state.Options {}) {
-    database.upkeep().run(() => serve(options.listen))
+    database.upkeep().run(() => serve(options.listen, organizer_token))
   }
 }

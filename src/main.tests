@@ -3,10 +3,11 @@ import server/scenarios { checkpoint, send_sigterm, wait, write_bytes }
 
 with scenarios
 
-const greeting = "OK Welcome to the neighborhood budget ballot.\r\n\r\n"
+const greeting = "OK Welcome to the neighborhood budget ballot. Type HELP to begin.\r\n\r\n"
+const token = "a-token-that-only-the-organizer-has"
 
 fn with_server(scenario: fn()) {
-  scenarios.run(main, settings: ["--listen", "127.0.0.1:8090"], scenario)
+  scenarios.run(main, settings: ["--listen", "127.0.0.1:8090", "ORGANIZER_TOKEN={token}"], scenario)
 }
 
 // Sends a line on the named connection, which stays open. Returns the reply, without the greeting
@@ -14,6 +15,25 @@ fn with_server(scenario: fn()) {
 fn send(connection: Str, line: Str) -> Text {
   received = write_bytes(connection, "{line}\r\n", 10s).bytes().utf8_lossy()
   received.trim_prefix(greeting).trim_end().replace("\r\n", "\n")
+}
+
+// Sends a line that has to be accepted.
+fn run(connection: Str, line: Str) { expect send(connection, line).starts_with("OK ") }
+
+// Sends a line, and returns the word after ERR, or the whole reply if it wasn't refused.
+fn refusal(connection: Str, line: Str) -> Text {
+  reply = send(connection, line)
+  (reply.strip_prefix("ERR ") else return reply).cut(' ').0
+}
+
+// Signs in the connection named "organizer", and gives the vote a budget and four projects.
+fn prepare() {
+  run("organizer", "ORGANIZER {token}")
+  run("organizer", "BUDGET 300")
+  run("organizer", "PROPOSE 1 60 長椅 | Benches under the banyan")
+  run("organizer", "PROPOSE 2 80 Lights")
+  run("organizer", "PROPOSE 3 140 Garden")
+  run("organizer", "PROPOSE 7 90 Mural")
 }
 
 test "a visitor is greeted, lists the projects and leaves" {
@@ -50,5 +70,51 @@ test "a shutdown doesn't wait for an idle client" {
     send_sigterm()
     expect since.exit_codes() == [0]
     expect checkpoint().at - since.at < 1000
+  })
+}
+
+// ## Preparing
+
+test "anyone can browse what the organizer has prepared" {
+  with_server(() => {
+    expect send("guest", "STATUS")
+      == "OK The vote is being prepared.\n  Budget: not set\n  Projects: 0"
+    prepare()
+    expect refusal("organizer", "PROPOSE 2 5 Other lights") == "number_taken"
+    expect send("organizer", "WITHDRAW 3") == "OK Withdrew #3."
+    expect refusal("organizer", "WITHDRAW 3") == "no_project"
+
+    expect send("guest", "STATUS").contains("Budget: NT$300\n  Projects: 3")
+    expect send("guest", "PROJECTS") == """
+      OK 3 projects.
+        #1 長椅, NT$60
+        #2 Lights, NT$80
+        #7 Mural, NT$90
+      """
+    expect send("guest", "PROJECT 1") == "OK #1 長椅, NT$60\n  Benches under the banyan"
+    expect send("guest", "PROJECT 2") == "OK #2 Lights, NT$80"
+    expect refusal("guest", "PROJECT 3") == "no_project"
+    expect send("guest", "HELP").contains("PROJECT number")
+  })
+}
+
+const organizer_lines: List<Text> = ["BUDGET 1", "PROPOSE 9 1 Statue", "WITHDRAW 1"]
+
+test "only the organizer may organize, and a wrong token closes the connection" {
+  with_server(() => {
+    prepare()
+    for line in organizer_lines { expect refusal("guest", line) == "organizer_only" }
+
+    reply = write_bytes("guest", "ORGANIZER {token}x\nBUDGET 1\n", 1s)
+    expect reply.bytes() == "ERR denied That code isn't valid.\r\n\r\n"
+    expect reply.is_closed()
+  })
+}
+
+test "a typo doesn't close the connection of someone who has signed in" {
+  with_server(() => {
+    prepare()
+    expect refusal("organizer", "BUGDET 5") == "unknown"
+    run("organizer", "BUDGET 5")
   })
 }

@@ -11,6 +11,9 @@ pub type Description = Text where it.size <= 3_000 and is_safe_to_print(it)
 
 pub data Project { number: ProjectNumber, cost: Dollars, title: Title, description: Description }
 
+// Such as "#3 Benches".
+pub fn Project.label(self) -> Text { "#{@number} {@title}" }
+
 // Text goes to other people's terminals, so it mustn't hold line endings or escape sequences.
 pub fn is_safe_to_print(text: Str) -> Bool { not text.chars.any(c => c.is_unsafe_to_print()) }
 

@@ -1,20 +1,70 @@
-// Parses a line into a command. README.md lists the commands.
+// Parses a line into a command.
 import unicode
+import ./project { Description, Dollars, Project, ProjectNumber, Title }
 import ./refusal { Refusal }
 
-pub type Command = projects | quit
+// The first word of each command, and what HELP says about it.
+pub table Verb | arguments: Str                  | purpose: Str {
+  help         | ""                              | "Lists the commands."
+  status       | ""                              | "Says what stage the vote is at."
+  projects     | ""                              | "Lists the projects."
+  project      | "number"                        | "Describes one project."
+  quit         | ""                              | "Leaves."
+  organizer    | "token"                         | "Signs in as the organizer, who may use the rest."
+  budget       | "dollars"                       | "Sets the budget."
+  propose      | "number dollars title [| text]" | "Adds a project."
+  withdraw     | "number"                        | "Removes a project."
+}
+
+// Commands are grouped by who may use them.
+pub type Command = query(Query) | organize(OrganizerCommand) | sign_in_organizer(token: Text) | quit
+
+pub type Query = help | status | projects | project(ProjectNumber)
+
+pub type OrganizerCommand = set_budget(Dollars) | propose(Project) | withdraw(ProjectNumber)
 
 // Returns none for a blank line.
 pub fn parse(line: [u8]) -> Command? {
-  text = line.utf8() else fail Refusal.unknown
-  (word, rest) = first_word(text)
+  (word, rest) = first_word(line.utf8() else fail Refusal.unknown)
   if word.is_empty() { return none }
+  verb = Verb.from_name(narrowed(word).lower_ascii()) else fail Refusal.unknown
+  if rest.is_empty() != verb.arguments.is_empty() { fail Refusal.usage }
 
-  match (narrowed(word).upper_ascii()[..], rest) {
-    ("PROJECTS", "") => :projects
-    ("QUIT", "") => :quit
-    else => fail Refusal.unknown
+  match verb {
+    :help => :query(:help)
+    :status => :query(:status)
+    :projects => :query(:projects)
+    :project => :query(:project(parse_number(rest)))
+    :quit => :quit
+    :organizer => :sign_in_organizer(rest)
+    :budget => :organize(:set_budget(parse_dollars(rest)))
+    :propose => :organize(:propose(parse_project(rest)))
+    :withdraw => :organize(:withdraw(parse_number(rest)))
   }
+}
+
+fn parse_project(text: Str) -> Project {
+  (number, after_number) = first_word(text)
+  (cost, words) = first_word(after_number)
+  if words.is_empty() { fail Refusal.usage }
+  (title, description) = words.cut('|')
+  Project {
+    number: parse_number(number),
+    cost: parse_dollars(cost),
+    title: Title.of(unicode.trim(title)) else fail Refusal.bad_text,
+    description: Description.of(unicode.trim(description else "")) else fail Refusal.bad_text,
+  }
+}
+
+// Replies show a project's number after a #, so it may be typed that way too.
+fn parse_number(word: Str) -> ProjectNumber {
+  number = narrowed(word).trim_prefix("#").parse_digits(10) else fail Refusal.bad_number
+  ProjectNumber.of(number) else fail Refusal.bad_number
+}
+
+fn parse_dollars(word: Str) -> Dollars {
+  dollars = narrowed(word).parse_digits(10) else fail Refusal.bad_dollars
+  Dollars.of(dollars) else fail Refusal.bad_dollars
 }
 
 // Returns the first word and the rest, without the spaces around them.

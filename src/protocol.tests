@@ -1,7 +1,22 @@
 test "a command may be in any case or width, with spaces around it" {
-  expect parse(each("PROJECTS", "projects", "  Projects\t", "ｐｒｏｊｅｃｔｓ　")) == :projects
+  line = each("PROJECT 12", "project #12", "  Project\t12 ", "ｐｒｏｊｅｃｔ　１２　")
+  expect parse(line) == :query(:project(12))
+}
+
+test "a project's text is kept as it was typed" {
+  project = Project { number: 3, cost: 500, title: "長椅（２）", description: "Wood | steel" }
+  expect parse("PROPOSE 3 500 長椅（２） | Wood | steel") == :organize(:propose(project))
 }
 
 expect parse("  ") is none
-expect parse("DANCE") fails :unknown
+expect parse(each("DANCE", "PROJECTS1")) fails :unknown
 expect parse([0xff, 0xfe]) fails :unknown
+expect parse(each("PROJECT", "PROJECTS 1", "PROPOSE 1 5")) fails :usage
+expect parse("PROJECT {each("0", "101", "-1", "1 2", "99999999999999999999")}") fails :bad_number
+expect parse("BUDGET {each("0", "1.5", "1,000", "1000000000001")}") fails :bad_dollars
+expect parse("PROPOSE 1 5 {each("| text", "a\u{7}", "a | b\rc")}") fails :bad_text
+expect parse("PROPOSE 1 5 {"x".repeat(301)}") fails :bad_text
+
+test "no arguments make the parser panic" (verb: Verb, rest: Text) {
+  _ = parse("{verb.name} {rest}") catch _ { none }
+}

@@ -1,8 +1,17 @@
 // Why a line was refused. The client gets "ERR", the case's name and the explanation.
 pub table Refusal | explanation: Str {
-  unknown         | "That isn't a command."
+  unknown         | "That isn't a command. HELP lists them."
+  usage           | "That command takes different arguments. HELP lists them."
+  bad_number      | "Projects and rounds are numbered from 1 to 100."
+  bad_dollars     | "An amount is whole dollars, from 1 to 1000000000000, with no commas."
+  bad_text        | "That text is empty, is too long or has control characters."
+  denied          | "That code isn't valid."
+  organizer_only  | "Only the organizer may do that."
+  no_project      | "There's no project with that number."
+  number_taken    | "A project already has that number. WITHDRAW it first."
+  unsaved         | "That may not have been saved. Check, and then try again."
   too_long        | "That line is too long."
-  busy            | "The server is full. Try again later."
+  busy            | "The server is busy. Try again later."
   idle            | "You were silent for too long."
   stopping        | "The server is stopping."
 }

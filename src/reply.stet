@@ -2,7 +2,7 @@
 // line.
 import ./refusal { Refusal }
 
-pub type Reply { status: Text, details: List<Text> = [] }
+pub type Reply { status: Text, details: List<Text> = [], pub readonly is_last: Bool = false }
 
 pub fn ok(summary: Str, take details: List<Text> = []) -> Reply {
   Reply { status: "OK {summary}", details }
@@ -11,6 +11,8 @@ pub fn ok(summary: Str, take details: List<Text> = []) -> Reply {
 pub fn refused(reason: Refusal) -> Reply {
   Reply { status: "ERR {reason.name} {reason.explanation}" }
 }
+
+pub fn Reply.and_hang_up(take self) -> Reply { Reply { ..self, is_last: true } }
 
 pub fn Reply.text(self) -> Text {
   var text = "{@status}\r\n"

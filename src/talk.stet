@@ -1,10 +1,12 @@
 // Handles one connection: it reads each line, runs it and sends the reply.
 import net
+import server/config
 import server/listener
-import ./pages
+import ./organizer
 import ./protocol
+import ./queries
 import ./refusal { Refusal }
-import ./reply { ok, refused }
+import ./reply { ok, refused, Reply }
 import ./state { database }
 
 const max_line_size = 4_096
@@ -14,18 +16,46 @@ pub const options: listener.Options = listener.Options {
   shutdown_timeout: 4s,
 }
 
-pub fn handle_connection(edit connection: listener.Connection) {
-  connection.send(ok("Welcome to the neighborhood budget ballot.").text())
+type Visitor = guest | organizer
+
+pub fn handle_connection(edit connection: listener.Connection, organizer_token: config.Tokens) {
+  var visitor: Visitor = :guest
+  connection.send(ok("Welcome to the neighborhood budget ballot. Type HELP to begin.").text())
   loop {
     connection.mark_idle()  // A shutdown doesn't wait for a connection that is between requests.
     line = connection.read_line(max_line_size)
-
-    // A bad line closes the connection, since the client may be speaking some other protocol.
-    command = protocol.parse(line) catch reason { return connection.send(refused(reason).text()) }
-    match command else continue {
-      :projects => connection.send(pages.project_list(database.state().all_projects()).text())
-      :quit => return connection.send(ok("Goodbye.").text())
+    reply = respond(edit visitor, line, connection.socket, organizer_token) catch reason {
+      // Someone who has signed in has just made a typo. But a guest may be speaking some other
+      // protocol, whose later lines mustn't run as commands.
+      is_final = reason is :denied or (reason is :unknown and visitor is :guest)
+      if is_final { refused(reason).and_hang_up() } else { refused(reason) }
     }
+
+    answer = reply else continue
+    connection.send(answer.text())
+    if answer.is_last { return }
+  }
+}
+
+// Returns none for a blank line.
+fn respond(
+  edit visitor: Visitor,
+  line: [u8],
+  socket: net.Conn,
+  organizer_token: config.Tokens,
+) -> Reply? {
+  match try protocol.parse(line) {
+    :query(query) => queries.run(database.state(), query)
+    :organize(command) => {
+      if visitor is not :organizer { fail Refusal.organizer_only }
+      organizer.run(command)
+    }
+    :sign_in_organizer(token) => {
+      organizer.check_token(socket, token, organizer_token)
+      visitor = :organizer
+      ok("You're signed in as the organizer.")
+    }
+    :quit => ok("Goodbye.").and_hang_up()
   }
 }
 

@@ -1,0 +1,35 @@
+// The commands that only the organizer may use.
+import net
+import server/auth_throttle
+import server/config
+import ./amount { dollars }
+import ./protocol { OrganizerCommand }
+import ./queries { priced }
+import ./refusal { Refusal }
+import ./reply { ok, Reply }
+import ./state { change }
+
+pub fn check_token(socket: net.Conn, given: Str, expected: config.Tokens) {
+  match auth_throttle.verify_token_text(socket, given, expected) {
+    :valid(_) => {}
+    :invalid => fail Refusal.denied
+    :try_later => fail Refusal.busy
+  }
+}
+
+pub fn run(command: OrganizerCommand) -> Reply {
+  match command {
+    :set_budget(budget) => {
+      change(state => state.set_budget(budget))
+      ok("The budget is {dollars(budget)}.")
+    }
+    :propose(project) => {
+      change(state => state.propose(project))
+      ok("Added {priced(project)}.")
+    }
+    :withdraw(number) => {
+      change(state => state.withdraw(number))
+      ok("Withdrew #{number}.")
+    }
+  }
+}

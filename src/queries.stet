@@ -1,0 +1,33 @@
+// The commands that anyone may use. They only read.
+import ./amount { dollars }
+import ./project { Project }
+import ./protocol { Query, Verb }
+import ./reply { ok, Reply }
+import ./state { State }
+
+pub fn run(state: State, query: Query) -> Reply {
+  match query {
+    :help => ok("These are the commands.", Verb.all.map(help_line))
+    :status => status(state)
+    :projects => {
+      projects = state.all_projects()
+      ok("{projects.size.with_noun("project", "projects")}.", projects.map(priced))
+    }
+    :project(number) => {
+      project = state.project(number)
+      ok(priced(project), if project.description.is_empty() { [] } else { [project.description] })
+    }
+  }
+}
+
+fn help_line(verb: Verb) -> Text {
+  usage = "{verb.name.upper_ascii()} {verb.arguments}"
+  "{usage.pad_end(20)}  {verb.purpose}"
+}
+
+fn status(state: State) -> Reply {
+  budget: Text = if state.budget is some(amount) { dollars(amount) } else { "not set" }
+  ok("The vote is being prepared.", ["Budget: {budget}", "Projects: {state.all_projects().size}"])
+}
+
+pub fn priced(project: Project) -> Text { "{project.label()}, {dollars(project.cost)}" }

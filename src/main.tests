@@ -36,6 +36,15 @@ fn prepare() {
   run("organizer", "PROPOSE 7 90 Mural")
 }
 
+fn last_word(reply: Str) -> Text { reply.words().last() else panic("there was no reply") }
+
+// Enrolls a resident, signs her in on a connection with her name, and returns her code.
+fn sign_up(name: Str) -> Text {
+  code = last_word(send("organizer", "ENROLL {name}"))
+  expect send(name, "LOGIN {code}").starts_with("OK Hello, {name}.")
+  code
+}
+
 test "a visitor is greeted, lists the projects and leaves" {
   with_server(() => {
     reply = write_bytes("visitor", "\nPROJECTS\nQUIT\n", 1s)
@@ -78,7 +87,7 @@ test "a shutdown doesn't wait for an idle client" {
 test "anyone can browse what the organizer has prepared" {
   with_server(() => {
     expect send("guest", "STATUS")
-      == "OK The vote is being prepared.\n  Budget: not set\n  Projects: 0"
+      == "OK The vote is being prepared.\n  Budget: not set\n  Projects: 0\n  Residents: 0"
     prepare()
     expect refusal("organizer", "PROPOSE 2 5 Other lights") == "number_taken"
     expect send("organizer", "WITHDRAW 3") == "OK Withdrew #3."
@@ -98,12 +107,17 @@ test "anyone can browse what the organizer has prepared" {
   })
 }
 
-const organizer_lines: List<Text> = ["BUDGET 1", "PROPOSE 9 1 Statue", "WITHDRAW 1"]
+const organizer_lines: List<Text> = [
+  "BUDGET 1", "PROPOSE 9 1 Statue", "WITHDRAW 1", "ENROLL Eve", "REISSUE ann",
+]
 
 test "only the organizer may organize, and a wrong token closes the connection" {
   with_server(() => {
     prepare()
-    for line in organizer_lines { expect refusal("guest", line) == "organizer_only" }
+    _ = sign_up("ann")
+    for line in organizer_lines {
+      for visitor in ["guest", "ann"] { expect refusal(visitor, line) == "organizer_only" }
+    }
 
     reply = write_bytes("guest", "ORGANIZER {token}x\nBUDGET 1\n", 1s)
     expect reply.bytes() == "ERR denied That code isn't valid.\r\n\r\n"
@@ -116,5 +130,30 @@ test "a typo doesn't close the connection of someone who has signed in" {
     prepare()
     expect refusal("organizer", "BUGDET 5") == "unknown"
     run("organizer", "BUDGET 5")
+  })
+}
+
+// ## Residents
+
+test "a resident signs in with her latest code, and with no other" {
+  with_server(() => {
+    prepare()
+    (old_code, other_code) = (sign_up("王小明"), sign_up("bo"))
+    expect old_code.size == 39 and old_code != other_code
+    new_code = last_word(send("organizer", "REISSUE 王小明"))
+
+    for code in [old_code, token, "0"] { expect refusal("with {code}", "LOGIN {code}") == "denied" }
+    expect send("phone", "LOGIN {new_code.upper_ascii()}").starts_with("OK Hello, 王小明.")
+    expect refusal("phone", "ORGANIZER {new_code}") == "denied"
+  })
+}
+
+test "a resident is enrolled only once, however her name is typed" {
+  with_server(() => {
+    prepare()
+    run("organizer", "ENROLL Ann Lin")
+    expect refusal("organizer", "ENROLL ann　ｌｉｎ") == "name_taken"
+    expect refusal("organizer", "REISSUE Bo") == "no_resident"
+    expect send("guest", "STATUS").contains("Residents: 1")
   })
 }

@@ -7,6 +7,7 @@ import ./protocol { OrganizerCommand }
 import ./queries { priced }
 import ./refusal { Refusal }
 import ./reply { ok, Reply }
+import ./roll
 import ./state { change }
 
 pub fn check_token(socket: net.Conn, given: Str, expected: config.Tokens) {
@@ -30,6 +31,16 @@ pub fn run(command: OrganizerCommand) -> Reply {
     :withdraw(number) => {
       change(state => state.withdraw(number))
       ok("Withdrew #{number}.")
+    }
+    :enroll(name) => {
+      code = roll.new_code()
+      change(state => state.enroll(name, roll.hash_of(code)))
+      ok("Enrolled {name}. Pass on this code, which won't be shown again.", [code])
+    }
+    :reissue(name) => {
+      code = roll.new_code()
+      change(state => state.reissue(name, roll.hash_of(code)))
+      ok("This replaces the code of {name}.", [code])
     }
   }
 }

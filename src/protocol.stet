@@ -2,6 +2,7 @@
 import unicode
 import ./project { Description, Dollars, Project, ProjectNumber, Title }
 import ./refusal { Refusal }
+import ./roll { CodeHash, Name }
 
 // The first word of each command, and what HELP says about it.
 pub table Verb | arguments: Str                  | purpose: Str {
@@ -9,19 +10,32 @@ pub table Verb | arguments: Str                  | purpose: Str {
   status       | ""                              | "Says what stage the vote is at."
   projects     | ""                              | "Lists the projects."
   project      | "number"                        | "Describes one project."
+  login        | "code"                          | "Signs in as a resident."
   quit         | ""                              | "Leaves."
   organizer    | "token"                         | "Signs in as the organizer, who may use the rest."
   budget       | "dollars"                       | "Sets the budget."
   propose      | "number dollars title [| text]" | "Adds a project."
   withdraw     | "number"                        | "Removes a project."
+  enroll       | "name"                          | "Adds a resident, and shows the code to give her."
+  reissue      | "name"                          | "Replaces a resident's code."
 }
 
 // Commands are grouped by who may use them.
-pub type Command = query(Query) | organize(OrganizerCommand) | sign_in_organizer(token: Text) | quit
+pub type Command =
+  | query(Query)
+  | organize(OrganizerCommand)
+  | sign_in(CodeHash)
+  | sign_in_organizer(token: Text)
+  | quit
 
 pub type Query = help | status | projects | project(ProjectNumber)
 
-pub type OrganizerCommand = set_budget(Dollars) | propose(Project) | withdraw(ProjectNumber)
+pub type OrganizerCommand =
+  | set_budget(Dollars)
+  | propose(Project)
+  | withdraw(ProjectNumber)
+  | enroll(Name)
+  | reissue(Name)
 
 // Returns none for a blank line.
 pub fn parse(line: [u8]) -> Command? {
@@ -35,11 +49,14 @@ pub fn parse(line: [u8]) -> Command? {
     :status => :query(:status)
     :projects => :query(:projects)
     :project => :query(:project(parse_number(rest)))
+    :login => :sign_in(roll.hash_of(narrowed(rest)))
     :quit => :quit
     :organizer => :sign_in_organizer(rest)
     :budget => :organize(:set_budget(parse_dollars(rest)))
     :propose => :organize(:propose(parse_project(rest)))
     :withdraw => :organize(:withdraw(parse_number(rest)))
+    :enroll => :organize(:enroll(parse_name(rest)))
+    :reissue => :organize(:reissue(parse_name(rest)))
   }
 }
 
@@ -66,6 +83,8 @@ fn parse_dollars(word: Str) -> Dollars {
   dollars = narrowed(word).parse_digits(10) else fail Refusal.bad_dollars
   Dollars.of(dollars) else fail Refusal.bad_dollars
 }
+
+fn parse_name(text: Str) -> Name { Name.of(text) else fail Refusal.bad_text }
 
 // Returns the first word and the rest, without the spaces around them.
 fn first_word(text: Str) -> (Str, Str) {

@@ -27,7 +27,11 @@ fn help_line(verb: Verb) -> Text {
 
 fn status(state: State) -> Reply {
   budget: Text = if state.budget is some(amount) { dollars(amount) } else { "not set" }
-  ok("The vote is being prepared.", ["Budget: {budget}", "Projects: {state.all_projects().size}"])
+  ok("The vote is being prepared.", [
+    "Budget: {budget}",
+    "Projects: {state.all_projects().size}",
+    "Residents: {state.resident_count().with_commas()}",
+  ])
 }
 
 pub fn priced(project: Project) -> Text { "{project.label()}, {dollars(project.cost)}" }

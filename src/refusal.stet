@@ -9,6 +9,9 @@ pub table Refusal | explanation: Str {
   organizer_only  | "Only the organizer may do that."
   no_project      | "There's no project with that number."
   number_taken    | "A project already has that number. WITHDRAW it first."
+  name_taken      | "That name is enrolled. REISSUE its code, or add an address if it's someone else."
+  no_resident     | "Nobody is enrolled under that name."
+  roll_full       | "There's no room for another resident."
   unsaved         | "That may not have been saved. Check, and then try again."
   too_long        | "That line is too long."
   busy            | "The server is busy. Try again later."

@@ -5,10 +5,14 @@ import server/saved_state
 import server/store
 import ./project { Dollars, Project, ProjectNumber }
 import ./refusal { Refusal }
+import ./roll { CodeHash, Name, Resident, ResidentIndexes, ResidentKey }
+
+const max_residents = 50_000
 
 pub type State {
   pub readonly budget: Dollars? = none,
   projects: store.Table<ProjectNumber, Project> = store.Table(),
+  residents: store.Table<ResidentKey, Resident, store.InMemory, ResidentIndexes> = store.Table(),
 }
 
 pub State is store.Tables
@@ -48,4 +52,26 @@ pub fn State.propose(edit self, project: Project) {
 pub fn State.withdraw(edit self, number: ProjectNumber) {
   if not @projects.has(number) { fail Refusal.no_project }
   @projects.remove(number)
+}
+
+// ## Residents
+
+pub fn State.resident_count(self) -> Size { @residents.size() }
+
+pub fn State.enroll(edit self, name: Name, code: CodeHash) {
+  key = roll.key_of(name)
+  if @residents.has(key) { fail Refusal.name_taken }
+  if @residents.size() >= max_residents { fail Refusal.roll_full }
+  @residents.insert(key, Resident { name, code })
+}
+
+// The resident's old code stops working.
+pub fn State.reissue(edit self, name: Name, code: CodeHash) {
+  is_enrolled = @residents.update(roll.key_of(name), resident => { resident.code = code })
+  if not is_enrolled { fail Refusal.no_resident }
+}
+
+pub fn State.name_of(self, code: CodeHash) -> Name {
+  (_, resident) = @residents.find(it => it.code, code) else fail Refusal.denied
+  resident.name
 }

@@ -7,6 +7,7 @@ import ./protocol
 import ./queries
 import ./refusal { Refusal }
 import ./reply { ok, refused, Reply }
+import ./roll { CodeHash }
 import ./state { database }
 
 const max_line_size = 4_096
@@ -16,7 +17,7 @@ pub const options: listener.Options = listener.Options {
   shutdown_timeout: 4s,
 }
 
-type Visitor = guest | organizer
+type Visitor = guest | resident(CodeHash) | organizer
 
 pub fn handle_connection(edit connection: listener.Connection, organizer_token: config.Tokens) {
   var visitor: Visitor = :guest
@@ -49,6 +50,11 @@ fn respond(
     :organize(command) => {
       if visitor is not :organizer { fail Refusal.organizer_only }
       organizer.run(command)
+    }
+    :sign_in(code) => {
+      name = database.state().name_of(code)
+      visitor = :resident(code)
+      ok("Hello, {name}.")
     }
     :sign_in_organizer(token) => {
       organizer.check_token(socket, token, organizer_token)

@@ -45,6 +45,19 @@ fn sign_up(name: Str) -> Text {
   code
 }
 
+// Opens voting, with these residents signed in. Returns their codes.
+fn open_for(names: [Str]) -> List<Text> {
+  prepare()
+  codes = names.map(sign_up)
+  run("organizer", "OPEN")
+  codes
+}
+
+fn vote(name: Str, numbers: Str) {
+  run(name, "APPROVE {numbers}")
+  run(name, "CONFIRM")
+}
+
 test "a visitor is greeted, lists the projects and leaves" {
   with_server(() => {
     reply = write_bytes("visitor", "\nPROJECTS\nQUIT\n", 1s)
@@ -87,7 +100,7 @@ test "a shutdown doesn't wait for an idle client" {
 test "anyone can browse what the organizer has prepared" {
   with_server(() => {
     expect send("guest", "STATUS")
-      == "OK The vote is being prepared.\n  Budget: not set\n  Projects: 0\n  Residents: 0"
+      == "OK The vote is being prepared.\n  Budget: not set\n  Projects: 0\n  Residents: 0\n  Confirmed ballots: 0"
     prepare()
     expect refusal("organizer", "PROPOSE 2 5 Other lights") == "number_taken"
     expect send("organizer", "WITHDRAW 3") == "OK Withdrew #3."
@@ -108,7 +121,7 @@ test "anyone can browse what the organizer has prepared" {
 }
 
 const organizer_lines: List<Text> = [
-  "BUDGET 1", "PROPOSE 9 1 Statue", "WITHDRAW 1", "ENROLL Eve", "REISSUE ann",
+  "BUDGET 1", "PROPOSE 9 1 Statue", "WITHDRAW 1", "ENROLL Eve", "REISSUE ann", "OPEN",
 ]
 
 test "only the organizer may organize, and a wrong token closes the connection" {
@@ -155,5 +168,86 @@ test "a resident is enrolled only once, however her name is typed" {
     expect refusal("organizer", "ENROLL ann　ｌｉｎ") == "name_taken"
     expect refusal("organizer", "REISSUE Bo") == "no_resident"
     expect send("guest", "STATUS").contains("Residents: 1")
+  })
+}
+
+// ## Voting
+
+test "voting opens once it has a budget and a project, which then can't change" {
+  with_server(() => {
+    for line in ["ORGANIZER {token}", "PROPOSE 1 5 Sign"] {
+      run("organizer", line)
+      expect refusal("organizer", "OPEN") == "not_ready"
+    }
+
+    for line in ["WITHDRAW 1", "BUDGET 9"] { run("organizer", line) }
+    expect refusal("organizer", "OPEN") == "not_ready"
+    run("organizer", "PROPOSE 1 5 Sign")
+    _ = sign_up("ann")
+    for line in ["APPROVE 1", "CONFIRM"] { expect refusal("ann", line) == "not_open" }
+
+    run("organizer", "OPEN")
+    for line in ["BUDGET 1", "PROPOSE 9 1 Statue", "WITHDRAW 1", "OPEN"] {
+      expect refusal("organizer", line) == "already_open"
+    }
+
+    _ = sign_up("latecomer")
+    vote("latecomer", "1")
+  })
+}
+
+test "a resident drafts a ballot, confirms it and changes her mind" {
+  with_server(() => {
+    codes = open_for(["ann"])
+    expect send("ann", "BALLOT") == "OK You have no confirmed ballot."
+    run("ann", "APPROVE 7 1 2 1")
+    expect refusal("ann", "APPROVE 3 4") == "no_project"
+    expect send("ann", "UNAPPROVE 2")
+      == "OK This draft won't count until you CONFIRM it.\n  #1 長椅, NT$60\n  #7 Mural, NT$90"
+    expect send("guest", "STATUS").ends_with("Confirmed ballots: 0")
+
+    expect send("ann", "CONFIRM").ends_with("another.\n  #1 長椅, NT$60\n  #7 Mural, NT$90")
+    run("ann", "UNAPPROVE 1 7")
+    expect send("ann", "BALLOT") == """
+      OK This is your confirmed ballot.
+        #1 長椅, NT$60
+        #7 Mural, NT$90
+        Your draft, which won't count until you CONFIRM it:
+        (no projects)
+      """
+
+    // Another connection starts from what she confirmed, and not from that draft.
+    run("phone", "LOGIN {codes[0]}")
+    run("phone", "UNAPPROVE 7")
+    run("phone", "CONFIRM")
+    expect send("ann", "BALLOT")
+      .starts_with("OK This is your confirmed ballot.\n  #1 長椅, NT$60\n  Your")
+    expect send("guest", "STATUS").ends_with("Confirmed ballots: 1")
+  })
+}
+
+test "nobody else can cast or see a resident's ballot" {
+  with_server(() => {
+    codes = open_for(["ann", "bo"])
+    vote("ann", "1")
+    for line in ["APPROVE 1", "UNAPPROVE 1", "BALLOT", "CONFIRM"] {
+      for visitor in ["guest", "organizer"] { expect refusal(visitor, line) == "resident_only" }
+    }
+
+    // The next person at the same terminal doesn't inherit a draft.
+    run("ann", "LOGIN {codes[1]}")
+    expect send("ann", "BALLOT") == "OK You have no confirmed ballot."
+  })
+}
+
+test "a new code shuts out a connection that used the old one, and keeps the ballot" {
+  with_server(() => {
+    _ = open_for(["ann"])
+    vote("ann", "2")
+    code = last_word(send("organizer", "REISSUE ann"))
+    expect refusal("ann", each("CONFIRM", "BALLOT")) == "denied"
+
+    run("phone", "LOGIN {code}")
+    expect send("phone", "BALLOT") == "OK This is your confirmed ballot.\n  #2 Lights, NT$80"
   })
 }

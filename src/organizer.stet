@@ -42,5 +42,9 @@ pub fn run(command: OrganizerCommand) -> Reply {
       change(state => state.reissue(name, roll.hash_of(code)))
       ok("This replaces the code of {name}.", [code])
     }
+    :open => {
+      change(state => state.open())
+      ok("Voting is open.")
+    }
   }
 }

@@ -11,18 +11,24 @@ pub table Verb | arguments: Str                  | purpose: Str {
   projects     | ""                              | "Lists the projects."
   project      | "number"                        | "Describes one project."
   login        | "code"                          | "Signs in as a resident."
+  approve      | "number ..."                    | "Adds projects to your draft ballot."
+  unapprove    | "number ..."                    | "Takes projects off your draft ballot."
+  ballot       | ""                              | "Shows your confirmed ballot and your draft."
+  confirm      | ""                              | "Casts your draft, in place of any earlier ballot."
   quit         | ""                              | "Leaves."
   organizer    | "token"                         | "Signs in as the organizer, who may use the rest."
   budget       | "dollars"                       | "Sets the budget."
   propose      | "number dollars title [| text]" | "Adds a project."
   withdraw     | "number"                        | "Removes a project."
-  enroll       | "name"                          | "Adds a resident, and shows the code to give her."
+  enroll       | "name"                          | "Adds a resident, and shows a new secret code."
   reissue      | "name"                          | "Replaces a resident's code."
+  open         | ""                              | "Opens voting, and fixes the budget and the projects."
 }
 
 // Commands are grouped by who may use them.
 pub type Command =
   | query(Query)
+  | vote(ResidentCommand)
   | organize(OrganizerCommand)
   | sign_in(CodeHash)
   | sign_in_organizer(token: Text)
@@ -30,12 +36,15 @@ pub type Command =
 
 pub type Query = help | status | projects | project(ProjectNumber)
 
+pub type ResidentCommand = mark(List<ProjectNumber>, is_approved: Bool) | review | confirm
+
 pub type OrganizerCommand =
   | set_budget(Dollars)
   | propose(Project)
   | withdraw(ProjectNumber)
   | enroll(Name)
   | reissue(Name)
+  | open
 
 // Returns none for a blank line.
 pub fn parse(line: [u8]) -> Command? {
@@ -50,6 +59,10 @@ pub fn parse(line: [u8]) -> Command? {
     :projects => :query(:projects)
     :project => :query(:project(parse_number(rest)))
     :login => :sign_in(roll.hash_of(narrowed(rest)))
+    :approve => :vote(:mark(parse_numbers(rest), true))
+    :unapprove => :vote(:mark(parse_numbers(rest), false))
+    :ballot => :vote(:review)
+    :confirm => :vote(:confirm)
     :quit => :quit
     :organizer => :sign_in_organizer(rest)
     :budget => :organize(:set_budget(parse_dollars(rest)))
@@ -57,6 +70,7 @@ pub fn parse(line: [u8]) -> Command? {
     :withdraw => :organize(:withdraw(parse_number(rest)))
     :enroll => :organize(:enroll(parse_name(rest)))
     :reissue => :organize(:reissue(parse_name(rest)))
+    :open => :organize(:open)
   }
 }
 
@@ -78,6 +92,8 @@ fn parse_number(word: Str) -> ProjectNumber {
   number = narrowed(word).trim_prefix("#").parse_digits(10) else fail Refusal.bad_number
   ProjectNumber.of(number) else fail Refusal.bad_number
 }
+
+fn parse_numbers(text: Str) -> List<ProjectNumber> { unicode.words(text).map(parse_number) }
 
 fn parse_dollars(word: Str) -> Dollars {
   dollars = narrowed(word).parse_digits(10) else fail Refusal.bad_dollars

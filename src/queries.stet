@@ -27,10 +27,16 @@ fn help_line(verb: Verb) -> Text {
 
 fn status(state: State) -> Reply {
   budget: Text = if state.budget is some(amount) { dollars(amount) } else { "not set" }
-  ok("The vote is being prepared.", [
+  stage = match state.phase {
+    :preparing => "The vote is being prepared."
+    :voting => "Voting is open."
+  }
+
+  ok(stage, [
     "Budget: {budget}",
     "Projects: {state.all_projects().size}",
     "Residents: {state.resident_count().with_commas()}",
+    "Confirmed ballots: {state.voter_count().with_commas()}",
   ])
 }
 

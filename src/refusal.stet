@@ -7,11 +7,15 @@ pub table Refusal | explanation: Str {
   bad_text        | "That text is empty, is too long or has control characters."
   denied          | "That code isn't valid."
   organizer_only  | "Only the organizer may do that."
+  resident_only   | "Only a resident may do that. LOGIN with your code first."
   no_project      | "There's no project with that number."
   number_taken    | "A project already has that number. WITHDRAW it first."
   name_taken      | "That name is enrolled. REISSUE its code, or add an address if it's someone else."
   no_resident     | "Nobody is enrolled under that name."
   roll_full       | "There's no room for another resident."
+  not_ready       | "A vote needs a budget and at least one project."
+  not_open        | "Voting hasn't opened yet."
+  already_open    | "Voting has already been opened."
   unsaved         | "That may not have been saved. Check, and then try again."
   too_long        | "That line is too long."
   busy            | "The server is busy. Try again later."

@@ -3,16 +3,21 @@ import error
 import server/rules
 import server/saved_state
 import server/store
+import ./ballot { Ballot }
 import ./project { Dollars, Project, ProjectNumber }
 import ./refusal { Refusal }
 import ./roll { CodeHash, Name, Resident, ResidentIndexes, ResidentKey }
 
 const max_residents = 50_000
 
+pub type Phase = preparing | voting
+
 pub type State {
+  pub readonly phase: Phase = :preparing,
   pub readonly budget: Dollars? = none,
   projects: store.Table<ProjectNumber, Project> = store.Table(),
   residents: store.Table<ResidentKey, Resident, store.InMemory, ResidentIndexes> = store.Table(),
+  ballots: store.Table<ResidentKey, Ballot> = store.Table(),  // each voter's last confirmed one
 }
 
 pub State is store.Tables
@@ -21,7 +26,24 @@ pub const database = saved_state.Database<State>.new()
 
 pub State is saved_state.Stored {
   // This runs after every change, and nothing is saved if a rule is broken.
-  fn rules(_before: State, _after: State, edit _tx: saved_state.Tx) {}
+  fn rules(before: State, after: State, edit tx: saved_state.Tx) {
+    terms_are_fixed = before.phase is :preparing
+      or (after.budget == before.budget
+        and after.projects.all_changes(before.projects, (_, was, now) => was == now))
+    kept_terms_are_fixed =
+      tx.keeps_rule("the budget and the projects don't change once voting opens", terms_are_fixed)
+    proved require kept_terms_are_fixed
+
+    cast_in_time = after.ballots.all_changes(
+      before.ballots,
+      (_, _, ballot) => before.phase is :voting and ballot is not none,
+    )
+    kept_cast_in_time = tx.keeps_rule(
+      "a ballot changes only while voting is open, and is never removed",
+      cast_in_time,
+    )
+    proved require kept_cast_in_time
+  }
 }
 
 // Runs `apply` on a draft of the State, and returns once its edits are on disk. If `apply` is
@@ -33,6 +55,25 @@ pub fn change<T: Copy + Owned>(apply: pure fn(edit State) -> T fails Refusal use
   }
 }
 
+// ## Phases
+
+fn State.check_is_preparing(self) {
+  if @phase is not :preparing { fail Refusal.already_open }
+}
+
+pub fn State.check_is_open(self) {
+  match @phase {
+    :preparing => fail Refusal.not_open
+    :voting => {}
+  }
+}
+
+pub fn State.open(edit self) {
+  @check_is_preparing()
+  if @budget is none or @projects.size() == 0 { fail Refusal.not_ready }
+  @phase = :voting
+}
+
 // ## The budget and the projects
 
 // The projects, in the order of their numbers.
@@ -42,14 +83,19 @@ pub fn State.project(self, number: ProjectNumber) -> Project {
   @projects.get(number) else fail Refusal.no_project
 }
 
-pub fn State.set_budget(edit self, budget: Dollars) { @budget = budget }
+pub fn State.set_budget(edit self, budget: Dollars) {
+  @check_is_preparing()
+  @budget = budget
+}
 
 pub fn State.propose(edit self, project: Project) {
+  @check_is_preparing()
   if @projects.has(project.number) { fail Refusal.number_taken }
   @projects.insert(project.number, project)
 }
 
 pub fn State.withdraw(edit self, number: ProjectNumber) {
+  @check_is_preparing()
   if not @projects.has(number) { fail Refusal.no_project }
   @projects.remove(number)
 }
@@ -74,4 +120,41 @@ pub fn State.reissue(edit self, name: Name, code: CodeHash) {
 pub fn State.name_of(self, code: CodeHash) -> Name {
   (_, resident) = @residents.find(it => it.code, code) else fail Refusal.denied
   resident.name
+}
+
+// ## Ballots
+
+fn State.owner_of(self, code: CodeHash) -> ResidentKey {
+  (key, _) = @residents.find(it => it.code, code) else fail Refusal.denied
+  key
+}
+
+pub fn State.voter_count(self) -> Size { @ballots.size() }
+
+pub fn State.ballot_of(self, code: CodeHash) -> Ballot? {
+  // A ballot is shown only for its owner's code.
+  claim if succeeds {
+    any key: ResidentKey { @has_code(key, code) and result == @ballots.row(key) }
+  }
+
+  @ballots.get(@owner_of(code))
+}
+
+pub fn State.confirm(edit self, code: CodeHash, ballot: Ballot) {
+  // It replaces the ballot of the resident who has that code, and nobody else's.
+  claim if succeeds {
+    old @phase is :voting and any key: ResidentKey {
+      (old self).has_code(key, code)
+        and @ballots.row(key) == ballot
+        and @ballots.differs_only_at(old @ballots, key)
+    }
+  }
+
+  owner = @owner_of(code)
+  @check_is_open()
+  @ballots.put(owner, ballot)
+}
+
+spec fn State.has_code(self, key: ResidentKey, code: CodeHash) -> Bool {
+  @residents.row(key) is some(resident) and resident.code == code
 }

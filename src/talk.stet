@@ -2,12 +2,12 @@
 import net
 import server/config
 import server/listener
+import ./booth { Booth }
 import ./organizer
 import ./protocol
 import ./queries
 import ./refusal { Refusal }
 import ./reply { ok, refused, Reply }
-import ./roll { CodeHash }
 import ./state { database }
 
 const max_line_size = 4_096
@@ -17,7 +17,7 @@ pub const options: listener.Options = listener.Options {
   shutdown_timeout: 4s,
 }
 
-type Visitor = guest | resident(CodeHash) | organizer
+type Visitor = guest | resident(Booth) | organizer
 
 pub fn handle_connection(edit connection: listener.Connection, organizer_token: config.Tokens) {
   var visitor: Visitor = :guest
@@ -47,14 +47,18 @@ fn respond(
 ) -> Reply? {
   match try protocol.parse(line) {
     :query(query) => queries.run(database.state(), query)
+    :vote(command) => {
+      if edit visitor is :resident(her_booth) { return her_booth.run(command) }
+      fail Refusal.resident_only
+    }
     :organize(command) => {
       if visitor is not :organizer { fail Refusal.organizer_only }
       organizer.run(command)
     }
     :sign_in(code) => {
-      name = database.state().name_of(code)
-      visitor = :resident(code)
-      ok("Hello, {name}.")
+      state = database.state()
+      visitor = :resident(booth.enter(state, code))
+      ok("Hello, {state.name_of(code)}.")
     }
     :sign_in_organizer(token) => {
       organizer.check_token(socket, token, organizer_token)

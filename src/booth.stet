@@ -1,0 +1,70 @@
+// The commands that only a resident may use.
+import ./ballot { Ballot }
+import ./protocol { ResidentCommand }
+import ./queries { priced }
+import ./reply { ok, Reply }
+import ./roll { CodeHash }
+import ./state { change, database, State }
+
+// One connection's sign-in, and the ballot that it's working on. The draft counts for nothing until
+// it's confirmed, and ends with the connection.
+pub type Booth { code: CodeHash, draft: Ballot }
+
+// The draft begins as the resident's confirmed ballot, if she has one.
+pub fn enter(state: State, code: CodeHash) -> Booth {
+  Booth { code, draft: state.ballot_of(code) else Ballot.blank() }
+}
+
+pub fn Booth.run(edit self, command: ResidentCommand) -> Reply {
+  state = database.state()
+
+  // This checks the code at each command, since it may have been replaced after she signed in.
+  confirmed = state.ballot_of(@code)
+  match command {
+    :mark(numbers, is_approved) => {
+      state.check_is_open()
+      for number in numbers { _ = state.project(number) }
+      for number in numbers { @draft.mark(number, is_approved) }
+      ok(standing_of(@draft, confirmed), approved_lines(state, @draft))
+    }
+    :review => review(state, @draft, confirmed)
+    :confirm => {
+      change(latest => latest.confirm(@code, @draft))
+      ok(
+        "Confirmed. This ballot counts, unless you confirm another.",
+        approved_lines(state, @draft),
+      )
+    }
+  }
+}
+
+fn standing_of(draft: Ballot, confirmed: Ballot?) -> Str {
+  if confirmed == draft {
+    "This is your confirmed ballot."
+  } else {
+    "This draft won't count until you CONFIRM it."
+  }
+}
+
+fn review(state: State, draft: Ballot, confirmed: Ballot?) -> Reply {
+  var lines = List<Text>()
+  if confirmed is some(ballot) { lines = approved_lines(state, ballot) }
+  if state.phase is :voting and draft != (confirmed else Ballot.blank()) {
+    lines.push("Your draft, which won't count until you CONFIRM it:")
+    lines.append(approved_lines(state, draft))
+  }
+
+  ok(
+    if confirmed is none {
+      "You have no confirmed ballot."
+    } else {
+      "This is your confirmed ballot."
+    },
+    lines,
+  )
+}
+
+fn approved_lines(state: State, ballot: Ballot) -> List<Text> {
+  approved = state.all_projects().filter(project => ballot.approves(project.number))
+  if approved.is_empty() { ["(no projects)"] } else { approved.map(priced) }
+}

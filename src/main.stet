@@ -8,6 +8,7 @@ import tasks
 import server/config
 import server/listener
 import server/saved_state
+import ./counter
 import ./state { database }
 import ./talk
 
@@ -24,6 +25,7 @@ fn serve(address: net.Address, organizer_token: config.Tokens) {
     port => Console.line("listening on {address.line_with_port(port)}"),
     connection => talk.handle_connection(edit connection, organizer_token),
     talk.send_goodbye,
+    background: counter.run,
   )
   if not has_listened { tasks.quit(1) }
 }

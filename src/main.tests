@@ -1,5 +1,5 @@
 // These tests run the real main on a simulated network, disk and clock.
-import server/scenarios { checkpoint, send_sigterm, wait, write_bytes }
+import server/scenarios { becomes_true, checkpoint, close, send_sigterm, wait, write_bytes }
 
 with scenarios
 
@@ -56,6 +56,15 @@ fn open_for(names: [Str]) -> List<Text> {
 fn vote(name: Str, numbers: Str) {
   run(name, "APPROVE {numbers}")
   run(name, "CONFIRM")
+}
+
+// Asks on a new connection, in case the server has restarted.
+fn wait_for_count() {
+  expect becomes_true(1m, () => {
+    status = send("watcher", "STATUS")
+    close("watcher")
+    status.starts_with("OK The ballots have been counted.")
+  })
 }
 
 test "a visitor is greeted, lists the projects and leaves" {
@@ -121,7 +130,7 @@ test "anyone can browse what the organizer has prepared" {
 }
 
 const organizer_lines: List<Text> = [
-  "BUDGET 1", "PROPOSE 9 1 Statue", "WITHDRAW 1", "ENROLL Eve", "REISSUE ann", "OPEN",
+  "BUDGET 1", "PROPOSE 9 1 Statue", "WITHDRAW 1", "ENROLL Eve", "REISSUE ann", "OPEN", "CLOSE",
 ]
 
 test "only the organizer may organize, and a wrong token closes the connection" {
@@ -185,6 +194,7 @@ test "voting opens once it has a budget and a project, which then can't change" 
     run("organizer", "PROPOSE 1 5 Sign")
     _ = sign_up("ann")
     for line in ["APPROVE 1", "CONFIRM"] { expect refusal("ann", line) == "not_open" }
+    expect refusal("organizer", "CLOSE") == "not_open"
 
     run("organizer", "OPEN")
     for line in ["BUDGET 1", "PROPOSE 9 1 Statue", "WITHDRAW 1", "OPEN"] {
@@ -249,5 +259,25 @@ test "a new code shuts out a connection that used the old one, and keeps the bal
 
     run("phone", "LOGIN {code}")
     expect send("phone", "BALLOT") == "OK This is your confirmed ballot.\n  #2 Lights, NT$80"
+  })
+}
+
+// ## Closing
+
+test "closing starts the count, and nothing changes after it" {
+  with_server(() => {
+    _ = open_for(["ann"])
+    vote("ann", "2")
+    run("ann", "APPROVE 1")
+    run("organizer", "CLOSE")
+    wait_for_count()
+
+    for line in ["CONFIRM", "APPROVE 3"] { expect refusal("ann", line) == "closed" }
+    for line in ["CLOSE", "ENROLL bo", "REISSUE ann"] {
+      expect refusal("organizer", line) == "closed"
+    }
+
+    for line in ["OPEN", "BUDGET 1"] { expect refusal("organizer", line) == "already_open" }
+    expect send("ann", "BALLOT") == "OK This is your confirmed ballot.\n  #2 Lights, NT$80"
   })
 }

@@ -46,5 +46,9 @@ pub fn run(command: OrganizerCommand) -> Reply {
       change(state => state.open())
       ok("Voting is open.")
     }
+    :close => {
+      change(state => state.close())
+      ok("Voting has closed, and the count has begun.")
+    }
   }
 }

@@ -23,6 +23,7 @@ pub table Verb | arguments: Str                  | purpose: Str {
   enroll       | "name"                          | "Adds a resident, and shows a new secret code."
   reissue      | "name"                          | "Replaces a resident's code."
   open         | ""                              | "Opens voting, and fixes the budget and the projects."
+  close        | ""                              | "Closes voting for good, and starts the count."
 }
 
 // Commands are grouped by who may use them.
@@ -45,6 +46,7 @@ pub type OrganizerCommand =
   | enroll(Name)
   | reissue(Name)
   | open
+  | close
 
 // Returns none for a blank line.
 pub fn parse(line: [u8]) -> Command? {
@@ -71,6 +73,7 @@ pub fn parse(line: [u8]) -> Command? {
     :enroll => :organize(:enroll(parse_name(rest)))
     :reissue => :organize(:reissue(parse_name(rest)))
     :open => :organize(:open)
+    :close => :organize(:close)
   }
 }
 

@@ -30,6 +30,8 @@ fn status(state: State) -> Reply {
   stage = match state.phase {
     :preparing => "The vote is being prepared."
     :voting => "Voting is open."
+    :counting => "Voting has closed, and the ballots are being counted."
+    :counted(_) => "The ballots have been counted."
   }
 
   ok(stage, [

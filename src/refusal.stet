@@ -16,6 +16,7 @@ pub table Refusal | explanation: Str {
   not_ready       | "A vote needs a budget and at least one project."
   not_open        | "Voting hasn't opened yet."
   already_open    | "Voting has already been opened."
+  closed          | "Voting has closed."
   unsaved         | "That may not have been saved. Check, and then try again."
   too_long        | "That line is too long."
   busy            | "The server is busy. Try again later."

@@ -4,13 +4,14 @@ import server/rules
 import server/saved_state
 import server/store
 import ./ballot { Ballot }
+import ./count { Outcome }
 import ./project { Dollars, Project, ProjectNumber }
 import ./refusal { Refusal }
 import ./roll { CodeHash, Name, Resident, ResidentIndexes, ResidentKey }
 
 const max_residents = 50_000
 
-pub type Phase = preparing | voting
+pub type Phase = preparing | voting | counting | counted(Frozen<Outcome>)
 
 pub type State {
   pub readonly phase: Phase = :preparing,
@@ -43,6 +44,15 @@ pub State is saved_state.Stored {
       cast_in_time,
     )
     proved require kept_cast_in_time
+
+    moves_forward = match (before.phase, after.phase) {
+      (:preparing, :voting) | (:voting, :counting) | (:counting, :counted(_)) => true
+      (was, now) => was == now
+    }
+
+    kept_moves_forward =
+      tx.keeps_rule("the vote never goes back, and its outcome is final", moves_forward)
+    proved require kept_moves_forward
   }
 }
 
@@ -61,10 +71,15 @@ fn State.check_is_preparing(self) {
   if @phase is not :preparing { fail Refusal.already_open }
 }
 
+fn State.check_is_not_closed(self) {
+  if @phase is :counting | :counted(_) { fail Refusal.closed }
+}
+
 pub fn State.check_is_open(self) {
   match @phase {
     :preparing => fail Refusal.not_open
     :voting => {}
+    :counting | :counted(_) => fail Refusal.closed
   }
 }
 
@@ -72,6 +87,32 @@ pub fn State.open(edit self) {
   @check_is_preparing()
   if @budget is none or @projects.size() == 0 { fail Refusal.not_ready }
   @phase = :voting
+}
+
+pub fn State.close(edit self) {
+  @check_is_open()
+  @phase = :counting
+}
+
+// All that the count needs. The ballots have no names on them.
+pub data Papers { budget: Dollars, projects: List<Project>, ballots: List<Ballot> }
+
+pub fn State.papers(self) -> Papers {
+  require @phase is :counting
+
+  // Each voter's saved ballot is counted once, and there are no others.
+  claim result.ballots == @ballots.entries().map(((_, ballot)) => ballot)
+
+  Papers {
+    budget: @budget else panic("voting doesn't open without a budget"),
+    projects: @all_projects(),
+    ballots: @ballots.all().values(),
+  }
+}
+
+pub fn State.publish(edit self, outcome: Frozen<Outcome>) {
+  // An earlier try may have been saved, though it seemed to fail.
+  if @phase is :counting { @phase = :counted(outcome) }
 }
 
 // ## The budget and the projects
@@ -105,14 +146,17 @@ pub fn State.withdraw(edit self, number: ProjectNumber) {
 pub fn State.resident_count(self) -> Size { @residents.size() }
 
 pub fn State.enroll(edit self, name: Name, code: CodeHash) {
+  @check_is_not_closed()
   key = roll.key_of(name)
   if @residents.has(key) { fail Refusal.name_taken }
   if @residents.size() >= max_residents { fail Refusal.roll_full }
   @residents.insert(key, Resident { name, code })
 }
 
-// The resident's old code stops working.
+// The resident's old code stops working. This ends with the voting, so that the organizer can't
+// use it afterward to see how someone voted.
 pub fn State.reissue(edit self, name: Name, code: CodeHash) {
+  @check_is_not_closed()
   is_enrolled = @residents.update(roll.key_of(name), resident => { resident.code = code })
   if not is_enrolled { fail Refusal.no_resident }
 }

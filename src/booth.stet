@@ -1,7 +1,6 @@
 // The commands that only a resident may use.
 import ./ballot { Ballot }
 import ./protocol { ResidentCommand }
-import ./queries { priced }
 import ./reply { ok, Reply }
 import ./roll { CodeHash }
 import ./state { change, database, State }
@@ -66,5 +65,5 @@ fn review(state: State, draft: Ballot, confirmed: Ballot?) -> Reply {
 
 fn approved_lines(state: State, ballot: Ballot) -> List<Text> {
   approved = state.all_projects().filter(project => ballot.approves(project.number))
-  if approved.is_empty() { ["(no projects)"] } else { approved.map(priced) }
+  if approved.is_empty() { ["(no projects)"] } else { approved.map(project => project.priced()) }
 }

@@ -269,8 +269,7 @@ test "closing starts the count, and nothing changes after it" {
     _ = open_for(["ann"])
     vote("ann", "2")
     run("ann", "APPROVE 1")
-    run("organizer", "CLOSE")
-    wait_for_count()
+    close_and_count()
 
     for line in ["CONFIRM", "APPROVE 3"] { expect refusal("ann", line) == "closed" }
     for line in ["CLOSE", "ENROLL bo", "REISSUE ann"] {
@@ -279,5 +278,102 @@ test "closing starts the count, and nothing changes after it" {
 
     for line in ["OPEN", "BUDGET 1"] { expect refusal("organizer", line) == "already_open" }
     expect send("ann", "BALLOT") == "OK This is your confirmed ballot.\n  #2 Lights, NT$80"
+  })
+}
+
+// ## Results
+
+fn close_and_count() {
+  run("organizer", "CLOSE")
+  wait_for_count()
+}
+
+// Each of three voters has NT$100. Dee doesn't vote, so she has no share.
+fn hold_vote() {
+  _ = open_for(["ann", "bo", "cy", "dee"])
+  vote("ann", "1 3")
+  vote("bo", "3")
+  vote("cy", "2 7")
+  run("dee", "APPROVE 7")
+  close_and_count()
+}
+
+test "the results explain each round" {
+  with_server(() => {
+    hold_vote()
+    expect send("guest", "RESULTS") == """
+      OK The vote funded 3 of 4 projects, with NT$280 of NT$300.
+        3 residents voted, so each share was NT$100.
+        Round 1: #1 長椅, NT$60, at up to NT$60 a supporter.
+        Round 2: #2 Lights, NT$80, at up to NT$80 a supporter.
+        Round 3: #3 Garden, NT$140, at up to NT$100 a supporter.
+        Not funded: #7 Mural, NT$90. Its 1 supporter had NT$20 left.
+        Unspent: NT$20.
+        ROUND explains a round, and SHARE shows where your own share went.
+      """
+    expect send("guest", "ROUND 1") == """
+      OK Round 1 funded #1 長椅, NT$60.
+        Its maximum charge, NT$60, was the lowest of any affordable project.
+        1 supporter paid that much.
+        #2 Lights, NT$80: Would have charged up to NT$80.
+        #3 Garden, NT$140: Would have charged up to NT$70.
+        #7 Mural, NT$90: Would have charged up to NT$90.
+      """
+    expect send("guest", "ROUND 3") == """
+      OK Round 3 funded #3 Garden, NT$140.
+        Its maximum charge, NT$100, was the lowest of any affordable project.
+        1 supporter paid that much.
+        1 supporter had less, and paid whatever was left.
+        #7 Mural, NT$90: Out of reach. Its 1 supporter had NT$20 left.
+      """
+    expect refusal("guest", "ROUND 4") == "no_round"
+  })
+}
+
+test "a round says when it was a tie, and when an amount is rounded" {
+  with_server(() => {
+    prepare()
+    run("organizer", "PROPOSE 8 80 Tables")
+    for name in ["ann", "bo", "cy"] { _ = sign_up(name) }
+    run("organizer", "OPEN")
+    for name in ["ann", "bo", "cy"] { vote(name, "8 2") }
+    close_and_count()
+
+    round = send("guest", "ROUND 1")
+    expect round.contains("#2 Lights, NT$80.\n  Its maximum charge, about NT$26.67, was")
+    expect round.ends_with(
+      "#8 Tables, NT$80: Would have charged the same, but a tie goes to the lower number."
+    )
+  })
+}
+
+test "there are no results before the close, and a vote with no voters funds nothing" {
+  with_server(() => {
+    _ = open_for(["ann"])
+    for line in ["RESULTS", "ROUND 1"] { expect refusal("organizer", line) == "not_closed" }
+    close_and_count()
+    expect send("guest", "RESULTS").starts_with("""
+      OK The vote funded 0 of 4 projects, with NT$0 of NT$300.
+        Nobody voted.
+        Not funded: #1 長椅, NT$60. Nobody approved it.
+      """)
+  })
+}
+
+test "only the last confirmed ballot counts, and a blank one still has a share" {
+  with_server(() => {
+    _ = open_for(["ann", "bo"])
+    vote("ann", "1")
+    run("ann", "UNAPPROVE 1")
+    vote("ann", "2")
+    run("ann", "APPROVE 1")
+    run("bo", "CONFIRM")
+    close_and_count()
+    expect send("guest", "RESULTS").starts_with("""
+      OK The vote funded 1 of 4 projects, with NT$80 of NT$300.
+        2 residents voted, so each share was NT$150.
+        Round 1: #2 Lights, NT$80, at up to NT$80 a supporter.
+        Not funded: #1 長椅, NT$60. Nobody approved it.
+      """)
   })
 }

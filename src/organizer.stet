@@ -4,7 +4,6 @@ import server/auth_throttle
 import server/config
 import ./amount { dollars }
 import ./protocol { OrganizerCommand }
-import ./queries { priced }
 import ./refusal { Refusal }
 import ./reply { ok, Reply }
 import ./roll
@@ -26,7 +25,7 @@ pub fn run(command: OrganizerCommand) -> Reply {
     }
     :propose(project) => {
       change(state => state.propose(project))
-      ok("Added {priced(project)}.")
+      ok("Added {project.priced()}.")
     }
     :withdraw(number) => {
       change(state => state.withdraw(number))

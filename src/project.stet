@@ -1,5 +1,6 @@
 // A proposal that residents can vote for. The ranges are checked once, where a value is read from
 // a client or from the disk.
+import ./amount { dollars }
 
 pub const max_projects = 100
 pub const max_dollars = 1_000_000_000_000
@@ -11,8 +12,8 @@ pub type Description = Text where it.size <= 3_000 and is_safe_to_print(it)
 
 pub data Project { number: ProjectNumber, cost: Dollars, title: Title, description: Description }
 
-// Such as "#3 Benches".
-pub fn Project.label(self) -> Text { "#{@number} {@title}" }
+// Such as "#3 Benches, NT$5,000".
+pub fn Project.priced(self) -> Text { "#{@number} {@title}, {dollars(@cost)}" }
 
 // Text goes to other people's terminals, so it mustn't hold line endings or escape sequences.
 pub fn is_safe_to_print(text: Str) -> Bool { not text.chars.any(c => c.is_unsafe_to_print()) }

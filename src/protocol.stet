@@ -15,6 +15,8 @@ pub table Verb | arguments: Str                  | purpose: Str {
   unapprove    | "number ..."                    | "Takes projects off your draft ballot."
   ballot       | ""                              | "Shows your confirmed ballot and your draft."
   confirm      | ""                              | "Casts your draft, in place of any earlier ballot."
+  results      | ""                              | "Shows what was funded, once voting has closed."
+  round        | "number"                        | "Explains one round of the count."
   quit         | ""                              | "Leaves."
   organizer    | "token"                         | "Signs in as the organizer, who may use the rest."
   budget       | "dollars"                       | "Sets the budget."
@@ -35,7 +37,7 @@ pub type Command =
   | sign_in_organizer(token: Text)
   | quit
 
-pub type Query = help | status | projects | project(ProjectNumber)
+pub type Query = help | status | projects | project(ProjectNumber) | results | round(Int)
 
 pub type ResidentCommand = mark(List<ProjectNumber>, is_approved: Bool) | review | confirm
 
@@ -65,6 +67,8 @@ pub fn parse(line: [u8]) -> Command? {
     :unapprove => :vote(:mark(parse_numbers(rest), false))
     :ballot => :vote(:review)
     :confirm => :vote(:confirm)
+    :results => :query(:results)
+    :round => :query(:round(parse_number(rest)))
     :quit => :quit
     :organizer => :sign_in_organizer(rest)
     :budget => :organize(:set_budget(parse_dollars(rest)))

@@ -1,8 +1,8 @@
 // The commands that anyone may use. They only read.
 import ./amount { dollars }
-import ./project { Project }
 import ./protocol { Query, Verb }
 import ./reply { ok, Reply }
+import ./results
 import ./state { State }
 
 pub fn run(state: State, query: Query) -> Reply {
@@ -11,12 +11,17 @@ pub fn run(state: State, query: Query) -> Reply {
     :status => status(state)
     :projects => {
       projects = state.all_projects()
-      ok("{projects.size.with_noun("project", "projects")}.", projects.map(priced))
+      ok(
+        "{projects.size.with_noun("project", "projects")}.",
+        projects.map(project => project.priced()),
+      )
     }
     :project(number) => {
       project = state.project(number)
-      ok(priced(project), if project.description.is_empty() { [] } else { [project.description] })
+      ok(project.priced(), if project.description.is_empty() { [] } else { [project.description] })
     }
+    :results => results.summary(state)
+    :round(number) => results.explain_round(state, number)
   }
 }
 
@@ -41,5 +46,3 @@ fn status(state: State) -> Reply {
     "Confirmed ballots: {state.voter_count().with_commas()}",
   ])
 }
-
-pub fn priced(project: Project) -> Text { "{project.label()}, {dollars(project.cost)}" }

@@ -17,6 +17,9 @@ pub table Refusal | explanation: Str {
   not_open        | "Voting hasn't opened yet."
   already_open    | "Voting has already been opened."
   closed          | "Voting has closed."
+  not_closed      | "There are no results until voting has closed."
+  counting        | "The ballots are being counted. Try again in a moment."
+  no_round        | "The count had no round with that number."
   unsaved         | "That may not have been saved. Check, and then try again."
   too_long        | "That line is too long."
   busy            | "The server is busy. Try again later."

@@ -115,6 +115,14 @@ pub fn State.publish(edit self, outcome: Frozen<Outcome>) {
   if @phase is :counting { @phase = :counted(outcome) }
 }
 
+pub fn State.outcome(self) -> Frozen<Outcome> {
+  match @phase {
+    :preparing | :voting => fail Refusal.not_closed
+    :counting => fail Refusal.counting
+    :counted(outcome) => outcome
+  }
+}
+
 // ## The budget and the projects
 
 // The projects, in the order of their numbers.

@@ -1,0 +1,106 @@
+// Results mode, which explains the count in words.
+import big { Nat }
+import ./amount { Amount, dollars }
+import ./charge { Charge, times }
+import ./count { Outcome, Round, Standing }
+import ./project { Project, ProjectNumber }
+import ./refusal { Refusal }
+import ./reply { ok, Reply }
+import ./state { State }
+
+pub fn summary(state: State) -> Reply {
+  outcome = state.outcome()
+  var lines = List<Text>(), spent = 0
+  lines.push(
+    if outcome.voter_count == 0 {
+      "Nobody voted."
+    } else {
+      "{outcome.voter_count.with_noun("resident", "residents")} voted, so each share was {first_share(outcome)}."
+    }
+  )
+
+  for at, round in outcome.rounds {
+    project = counted_project(state, round.project)
+    spent += project.cost
+    lines.push(
+      "Round {at + 1}: {project.priced()}, at up to {charge_text(round, round.charge)} a supporter."
+    )
+  }
+
+  for standing in outcome.unfunded {
+    :short(held) = standing.offer else panic("the count goes on until nothing is affordable")
+    project = counted_project(state, standing.project)
+    lines.push(
+      "Not funded: {project.priced()}. {shortfall(standing, held, outcome.units_per_dollar)}"
+    )
+  }
+
+  lines.push("Unspent: {dollars(outcome.budget - spent)}.")
+  lines.push("ROUND explains a round, and SHARE shows where your own share went.")
+  total = (outcome.rounds.size + outcome.unfunded.size).with_noun("project", "projects")
+  ok(
+    "The vote funded {outcome.rounds.size} of {total}, with {dollars(spent)} of {dollars(outcome.budget)}.",
+    lines,
+  )
+}
+
+// Rounds are numbered from 1.
+pub fn explain_round(state: State, number: Int) -> Reply {
+  outcome = state.outcome()
+  round = outcome.rounds.get(number - 1) else fail Refusal.no_round
+  winner = round.standings.first_where(standing => standing.project == round.project)
+    else panic("the winner was in the running")
+
+  charge = charge_text(round, round.charge)
+  var lines: List<Text> = [
+    "Its maximum charge, {charge}, was the lowest of any affordable project.",
+    "{supporters(round.charge.payers)} paid that much.",
+  ]
+  emptied = winner.supporters - round.charge.payers
+  if emptied > 0 {
+    lines.push("{supporters(emptied)} had less, and paid whatever was left.")
+  }
+
+  for standing in round.standings {
+    if standing.project == round.project { continue }
+    lines.push(
+      "{counted_project(state, standing.project).priced()}: {why_it_lost(round, standing)}"
+    )
+  }
+
+  ok("Round {number} funded {counted_project(state, round.project).priced()}.", lines)
+}
+
+fn why_it_lost(round: Round, standing: Standing) -> Text {
+  match standing.offer {
+    :affordable(charge) if round.charge.is_below(charge) =>
+      "Would have charged up to {charge_text(round, charge)}."
+    :affordable(_) => "Would have charged the same, but a tie goes to the lower number."
+    :short(held) => "Out of reach. {shortfall(standing, held, round.units_per_dollar)}"
+  }
+}
+
+fn shortfall(standing: Standing, held: Nat, units_per_dollar: Nat) -> Text {
+  if standing.supporters == 0 { return "Nobody approved it." }
+  "Its {supporters(standing.supporters)} had {Amount { units: held, units_per_dollar }.text()} left."
+}
+
+fn charge_text(round: Round, charge: Charge) -> Text {
+  Amount {
+    units: charge.units,
+    units_per_dollar: times(round.units_per_dollar, charge.payers),
+  }.text()
+}
+
+fn first_share(outcome: Outcome) -> Text {
+  Amount {
+    units: Nat.from_u64(u64(outcome.budget)),
+    units_per_dollar: Nat.from_u64(u64(outcome.voter_count)),
+  }.text()
+}
+
+fn supporters(count: Size) -> Text { count.with_noun("supporter", "supporters") }
+
+fn counted_project(state: State, number: ProjectNumber) -> Project {
+  state.project(number) catch _ { panic("the projects don't change once voting opens") }
+}

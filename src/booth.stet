@@ -2,6 +2,7 @@
 import ./ballot { Ballot }
 import ./protocol { ResidentCommand }
 import ./reply { ok, Reply }
+import ./results
 import ./roll { CodeHash }
 import ./state { change, database, State }
 
@@ -27,6 +28,7 @@ pub fn Booth.run(edit self, command: ResidentCommand) -> Reply {
       ok(standing_of(@draft, confirmed), approved_lines(state, @draft))
     }
     :review => review(state, @draft, confirmed)
+    :share => results.explain_share(state, confirmed)
     :confirm => {
       change(latest => latest.confirm(@code, @draft))
       ok(

@@ -240,7 +240,7 @@ test "nobody else can cast or see a resident's ballot" {
   with_server(() => {
     codes = open_for(["ann", "bo"])
     vote("ann", "1")
-    for line in ["APPROVE 1", "UNAPPROVE 1", "BALLOT", "CONFIRM"] {
+    for line in ["APPROVE 1", "UNAPPROVE 1", "BALLOT", "CONFIRM", "SHARE"] {
       for visitor in ["guest", "organizer"] { expect refusal(visitor, line) == "resident_only" }
     }
 
@@ -255,7 +255,7 @@ test "a new code shuts out a connection that used the old one, and keeps the bal
     _ = open_for(["ann"])
     vote("ann", "2")
     code = last_word(send("organizer", "REISSUE ann"))
-    expect refusal("ann", each("CONFIRM", "BALLOT")) == "denied"
+    expect refusal("ann", each("CONFIRM", "BALLOT", "SHARE")) == "denied"
 
     run("phone", "LOGIN {code}")
     expect send("phone", "BALLOT") == "OK This is your confirmed ballot.\n  #2 Lights, NT$80"
@@ -330,6 +330,35 @@ test "the results explain each round" {
   })
 }
 
+test "a resident sees where her own share went" {
+  with_server(() => {
+    hold_vote()
+    expect send("ann", "SHARE") == """
+      OK Your share was NT$100.
+        Round 1: #1 長椅, NT$60. You paid NT$60, which left NT$40.
+        Round 3: #3 Garden, NT$140. You paid NT$40, which left NT$0.
+        Unspent: NT$0.
+      """
+    expect send("cy", "SHARE") == """
+      OK Your share was NT$100.
+        Round 2: #2 Lights, NT$80. You paid NT$80, which left NT$20.
+        Not funded: #7 Mural, NT$90. You paid nothing.
+        Unspent: NT$20.
+      """
+    expect send("dee", "SHARE") == "OK You didn't confirm a ballot, so you had no share."
+  })
+}
+
+test "a share is left whole if nothing is funded" {
+  with_server(() => {
+    _ = open_for(["ann"])
+    run("ann", "CONFIRM")
+    run("ann", "APPROVE 1")
+    close_and_count()
+    expect send("ann", "SHARE") == "OK Your share was NT$300.\n  Unspent: NT$300."
+  })
+}
+
 test "a round says when it was a tie, and when an amount is rounded" {
   with_server(() => {
     prepare()
@@ -350,7 +379,7 @@ test "a round says when it was a tie, and when an amount is rounded" {
 test "there are no results before the close, and a vote with no voters funds nothing" {
   with_server(() => {
     _ = open_for(["ann"])
-    for line in ["RESULTS", "ROUND 1"] { expect refusal("organizer", line) == "not_closed" }
+    for line in ["RESULTS", "ROUND 1", "SHARE"] { expect refusal("ann", line) == "not_closed" }
     close_and_count()
     expect send("guest", "RESULTS").starts_with("""
       OK The vote funded 0 of 4 projects, with NT$0 of NT$300.

@@ -17,6 +17,7 @@ pub table Verb | arguments: Str                  | purpose: Str {
   confirm      | ""                              | "Casts your draft, in place of any earlier ballot."
   results      | ""                              | "Shows what was funded, once voting has closed."
   round        | "number"                        | "Explains one round of the count."
+  share        | ""                              | "Shows where your own share went."
   quit         | ""                              | "Leaves."
   organizer    | "token"                         | "Signs in as the organizer, who may use the rest."
   budget       | "dollars"                       | "Sets the budget."
@@ -39,7 +40,7 @@ pub type Command =
 
 pub type Query = help | status | projects | project(ProjectNumber) | results | round(Int)
 
-pub type ResidentCommand = mark(List<ProjectNumber>, is_approved: Bool) | review | confirm
+pub type ResidentCommand = mark(List<ProjectNumber>, is_approved: Bool) | review | confirm | share
 
 pub type OrganizerCommand =
   | set_budget(Dollars)
@@ -69,6 +70,7 @@ pub fn parse(line: [u8]) -> Command? {
     :confirm => :vote(:confirm)
     :results => :query(:results)
     :round => :query(:round(parse_number(rest)))
+    :share => :vote(:share)
     :quit => :quit
     :organizer => :sign_in_organizer(rest)
     :budget => :organize(:set_budget(parse_dollars(rest)))

@@ -1,12 +1,14 @@
 // Results mode, which explains the count in words.
 import big { Nat }
 import ./amount { Amount, dollars }
+import ./ballot { Ballot }
 import ./charge { Charge, times }
 import ./count { Outcome, Round, Standing }
 import ./project { Project, ProjectNumber }
 import ./refusal { Refusal }
 import ./reply { ok, Reply }
 import ./state { State }
+import ./statement
 
 pub fn summary(state: State) -> Reply {
   outcome = state.outcome()
@@ -69,6 +71,30 @@ pub fn explain_round(state: State, number: Int) -> Reply {
   }
 
   ok("Round {number} funded {counted_project(state, round.project).priced()}.", lines)
+}
+
+// Where the share went of a resident who confirmed this ballot, or none.
+pub fn explain_share(state: State, confirmed: Ballot?) -> Reply {
+  outcome = state.outcome()
+  ballot = confirmed else return ok("You didn't confirm a ballot, so you had no share.")
+  entries = statement.entries(outcome, ballot)
+
+  var lines = List<Text>()
+  for at, entry in entries {
+    if not ballot.approves(entry.project) { continue }
+    lines.push(
+      "Round {at + 1}: {counted_project(state, entry.project).priced()}. You paid {entry.paid.text()}, which left {entry.left.text()}."
+    )
+  }
+
+  for standing in outcome.unfunded {
+    if not ballot.approves(standing.project) { continue }
+    lines.push("Not funded: {counted_project(state, standing.project).priced()}. You paid nothing.")
+  }
+
+  unspent = if entries.last() is some(last) { last.left.text() } else { first_share(outcome) }
+  lines.push("Unspent: {unspent}.")
+  ok("Your share was {first_share(outcome)}.", lines)
 }
 
 fn why_it_lost(round: Round, standing: Standing) -> Text {

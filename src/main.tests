@@ -1,5 +1,9 @@
 // These tests run the real main on a simulated network, disk and clock.
-import server/scenarios { becomes_true, checkpoint, close, send_sigterm, wait, write_bytes }
+import tasks
+import server/scenarios {
+  power_loss, set_disk_fault, start, becomes_true, checkpoint, close, send_sigterm, wait,
+  write_bytes,
+}
 
 with scenarios
 
@@ -404,5 +408,122 @@ test "only the last confirmed ballot counts, and a blank one still has a share" 
         Round 1: #2 Lights, NT$80, at up to NT$80 a supporter.
         Not funded: #1 長椅, NT$60. Nobody approved it.
       """)
+  })
+}
+
+// ## Races and failures
+//
+// A test that calls `simulate` runs many times. With `only: []`, just the order of the server's
+// tasks changes. Otherwise each run has a different crash, power loss or disk fault.
+
+test "a ballot that races the closing is counted exactly when it was confirmed" {
+  with_server(() => {
+    _ = open_for(["ann", "bo"])
+    run("ann", "APPROVE 1")
+    run("bo", "APPROVE 2")
+    requests = [("ann", "CONFIRM"), ("organizer", "CLOSE"), ("bo", "CONFIRM")]
+    replies = simulate(only: [], () => tasks.map(requests, ((name, line)) => send(name, line)))
+
+    wait_for_count()
+    results = send("guest", "RESULTS")
+    for (reply, unapproved) in [(replies[0], "NT$60. Nobody"), (replies[2], "NT$80. Nobody")] {
+      expect reply.starts_with(
+        if results.contains(unapproved) { "ERR closed " } else { "OK Confirmed." }
+      )
+    }
+  })
+}
+
+test "a resident who confirms on two connections at once has one whole ballot" {
+  with_server(() => {
+    codes = open_for(["ann"])
+    run("phone", "LOGIN {codes[0]}")
+    run("ann", "APPROVE 1")
+    run("phone", "APPROVE 2")
+    simulate(only: [], () => {
+      _ = tasks.map(["ann", "phone"], name => run(name, "CONFIRM"))
+    })
+
+    close_and_count()
+    expect send("guest", "RESULTS").starts_with("OK The vote funded 1 of 4 projects")
+    expect send("guest", "STATUS").ends_with("Confirmed ballots: 1")
+  })
+}
+
+test "two organizers can't enroll the same resident at once" {
+  with_server(() => {
+    for name in ["desk 1", "desk 2"] { run(name, "ORGANIZER {token}") }
+    replies =
+      simulate(only: [], () => tasks.map(["desk 1", "desk 2"], name => refusal(name, "ENROLL ann")))
+    expect replies.count(reply => reply == "name_taken") == 1
+    expect replies.count(reply => reply.starts_with("OK Enrolled ann.")) == 1
+  })
+}
+
+test "whatever fails, a confirmed ballot is kept, and any other is saved whole or not at all" {
+  with_server(() => {
+    codes = open_for(["ann"])
+    vote("ann", "1")
+    run("ann", "APPROVE 2 7")
+    reply = simulate(() => send("ann", "CONFIRM"))
+
+    run("phone", "LOGIN {codes[0]}")
+    ballot = send("phone", "BALLOT").trim_prefix("OK This is your confirmed ballot.\n  ")
+    was_saved = ballot == "#1 長椅, NT$60\n  #2 Lights, NT$80\n  #7 Mural, NT$90"
+    expect was_saved or (ballot == "#1 長椅, NT$60" and not reply.starts_with("OK"))
+  })
+}
+
+test "whatever fails, a vote that has closed gets counted" {
+  with_server(() => {
+    _ = open_for(["ann"])
+    vote("ann", "1")
+    reply = simulate(() => {
+      first = send("organizer", "CLOSE")
+      wait(1s)  // The count is saved in this time.
+      first
+    })
+
+    if not reply.starts_with("OK") {
+      run("again", "ORGANIZER {token}")
+      retry = refusal("again", "CLOSE")
+      expect retry == "closed" or retry.starts_with("OK Voting has closed")
+    }
+
+    wait_for_count()
+    expect send("guest", "RESULTS").starts_with("OK The vote funded 1 of 4 projects, with NT$60")
+  })
+}
+
+test "a ballot that can't be saved isn't reported as confirmed, and its draft is kept" {
+  with_server(() => {
+    _ = open_for(["ann"])
+    run("ann", "APPROVE 1")
+    set_disk_fault(:full)
+    expect refusal("ann", "CONFIRM") == "unsaved"
+    expect send("ann", "BALLOT").starts_with("OK You have no confirmed ballot.\n  Your draft")
+
+    set_disk_fault(:ok)
+    expect send("ann", "CONFIRM").ends_with("#1 長椅, NT$60")
+  })
+}
+
+test "results wait until the count is saved, and then survive a power failure" {
+  with_server(() => {
+    codes = open_for(["ann"])
+    vote("ann", "1 2")
+    set_disk_fault(:slow(2s))
+    run("organizer", "CLOSE")
+    expect refusal("guest", "RESULTS") == "counting"
+    wait_for_count()
+    set_disk_fault(:ok)
+    lines = ["RESULTS", "ROUND 2", "SHARE"]
+    before = lines.map(line => send("ann", line))
+    expect before.all(reply => reply.starts_with("OK "))
+
+    power_loss()
+    start([])
+    run("phone", "LOGIN {codes[0]}")
+    expect lines.map(line => send("phone", line)) == before
   })
 }

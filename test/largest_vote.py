@@ -1,0 +1,153 @@
+#!/usr/bin/env python3
+"""Holds the largest vote that the limits allow on the built server, over real sockets.
+
+The server is killed during the count. Its results and statements are then compared with a count in
+Python's fractions, whose denominators grow to hundreds of digits. To keep that one quick, the
+residents choose among a few dozen ballots.
+"""
+import os
+import random
+import socket
+import subprocess
+import time
+from collections import Counter
+from concurrent.futures import ThreadPoolExecutor
+from fractions import Fraction
+
+RESIDENTS, PROJECTS, BUDGET, CLIENTS = 50_000, 100, 10**12, 100
+PORT, TOKEN = int(os.environ["PORT"]), os.urandom(16).hex()
+
+rng = random.Random(1)
+costs = {n: rng.randrange(BUDGET // 200, BUDGET // 70) for n in range(1, PROJECTS + 1)}
+choices = [frozenset(rng.sample(sorted(costs), rng.randint(1, PROJECTS))) for _ in range(40)]
+ballots = [rng.choice(choices) for _ in range(RESIDENTS)]
+
+
+def expected_count():
+    """Returns each round's project and charge, and what each kind of ballot has left."""
+    voters = Counter(ballots)
+    purses = {ballot: Fraction(BUDGET, RESIDENTS) for ballot in voters}
+    waiting, rounds = dict(costs), []
+    while True:
+        poorest_first, offers = sorted(voters, key=purses.get), []
+        for number, unpaid in waiting.items():
+            supporters = [ballot for ballot in poorest_first if number in ballot]
+            payers = sum(voters[ballot] for ballot in supporters)
+            for ballot in supporters:
+                if purses[ballot] * payers >= unpaid:
+                    offers.append((Fraction(unpaid, payers), number))
+                    break
+                unpaid -= purses[ballot] * voters[ballot]
+                payers -= voters[ballot]
+        if not offers:
+            return rounds, purses
+        charge, winner = min(offers)
+        del waiting[winner]
+        rounds.append((winner, charge))
+        for ballot in voters:
+            if winner in ballot:
+                purses[ballot] -= min(purses[ballot], charge)
+
+
+def shown(amount):
+    cents = int(amount * 100 + Fraction(1, 2))
+    if amount.denominator == 1:
+        return f"NT${cents // 100:,}"
+    return f"{'' if cents == amount * 100 else 'about '}NT${cents // 100:,}.{cents % 100:02}"
+
+
+class Client:
+    def __init__(self):
+        connection = socket.create_connection(("127.0.0.1", PORT), timeout=60)
+        self.stream = connection.makefile("rwb")
+        self.read()
+
+    def read(self):
+        lines = []
+        while (line := self.stream.readline()) != b"\r\n":
+            assert line, "the server hung up"
+            lines.append(line.decode().strip())
+        return lines
+
+    def send(self, line):
+        self.stream.write(line.encode() + b"\r\n")
+        self.stream.flush()
+        return self.read()
+
+    def run(self, line):
+        reply = self.send(line)
+        assert reply[0].startswith("OK "), (line, reply)
+        return reply
+
+
+def start_server():
+    command = [os.environ["PROGRAM"], "--listen", f"127.0.0.1:{PORT}"]
+    environment = {**os.environ, "ORGANIZER_TOKEN": TOKEN}
+    server = subprocess.Popen(command, env=environment, stdout=subprocess.PIPE)
+    assert server.stdout.readline().startswith(b"listening on")
+    return server
+
+
+def enroll_and_vote(first):
+    """Does that for every hundredth resident, and returns their codes."""
+    client, residents = Client(), range(first, RESIDENTS, CLIENTS)
+    client.run(f"ORGANIZER {TOKEN}")
+    codes = {i: client.run(f"ENROLL {'名' * 65}{i:05}")[1] for i in residents}
+    for i in residents:
+        client.run(f"LOGIN {codes[i]}")
+        client.run("APPROVE " + " ".join(map(str, ballots[i])))
+        client.run("CONFIRM")
+    return codes
+
+
+def hold_vote():
+    organizer = Client()
+    organizer.run(f"ORGANIZER {TOKEN}")
+    organizer.run(f"BUDGET {BUDGET}")
+    for number, cost in costs.items():
+        organizer.run(f"PROPOSE {number} {cost} {'題' * 100} | {'述' * 1000}")
+    organizer.run("OPEN")
+
+    codes = {}
+    with ThreadPoolExecutor(CLIENTS) as pool:
+        for some in pool.map(enroll_and_vote, range(CLIENTS)):
+            codes.update(some)
+    assert organizer.send("ENROLL one too many")[0].startswith("ERR roll_full ")
+    organizer.run("CLOSE")
+    return codes
+
+
+def check_results(codes):
+    client, began = Client(), time.monotonic()
+    while client.send("RESULTS")[0].startswith("ERR counting "):
+        assert time.monotonic() - began < 300, "the count didn't finish"
+        time.sleep(0.2)
+    print(f"the count took {time.monotonic() - began:.1f} s")
+
+    rounds, purses = expected_count()
+    assert len(rounds) > 80, "this vote is meant to have many rounds"
+    lines = [line for line in client.run("RESULTS") if line.startswith("Round ")]
+    assert len(lines) == len(rounds)
+    for at, (line, (number, charge)) in enumerate(zip(lines, rounds), 1):
+        assert line.startswith(f"Round {at}: #{number} "), line
+        assert line.endswith(f" at up to {shown(charge)} a supporter."), line
+        client.run(f"ROUND {at}")
+
+    for ballot, left in purses.items():
+        client.run(f"LOGIN {codes[ballots.index(ballot)]}")
+        share = client.run("SHARE")
+        assert share[-1] == f"Unspent: {shown(left)}.", share[-1]
+        assert len(share) == len(ballot) + 2
+
+
+server = start_server()
+try:
+    all_codes = hold_vote()
+    server.kill()
+    server.wait()
+    server = start_server()
+    check_results(all_codes)
+    server.terminate()
+    assert server.wait(10) == 0
+finally:
+    server.kill()

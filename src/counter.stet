@@ -3,16 +3,17 @@
 import cores
 import tasks
 import ./count { count }
-import ./state { change, database }
+import ./state { change, database, Papers }
 
 const retry_delay = 5s
 
 // Returns when the outcome is saved, or when the server stops.
 pub fn run() {
   while not tasks.is_canceled() {
-    match database.state().phase {
+    state = database.state()
+    match state.phase {
       :preparing | :voting => wait_for_closing()
-      :counting => count_and_save()
+      :counting => count_and_save(state.papers())
       :counted(_) => return
     }
   }
@@ -27,8 +28,7 @@ fn wait_for_closing() {
   _ = news.key.wait_until(forever, () => news.is_due())
 }
 
-fn count_and_save() {
-  papers = database.state().papers()
+fn count_and_save(papers: Papers) {
   outcome = cores.compute(() => Frozen.of(count(papers.budget, papers.projects, papers.ballots)))
     else return pause()
 

@@ -15,6 +15,7 @@ const max_line_size = 4_096
 pub const options: listener.Options = listener.Options {
   idle_timeout: 30m,  // People take their time over a ballot.
   shutdown_timeout: 4s,
+  memory_per_connection: 256 << 10,  // A reply can list every project twice.
 }
 
 type Visitor = guest | resident(Booth) | organizer

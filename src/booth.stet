@@ -39,6 +39,15 @@ pub fn Booth.run(edit self, command: ResidentCommand) -> Reply {
   }
 }
 
+pub fn Booth.goodbye(self, state: State) -> Reply {
+  if not has_changes(@draft, state.ballot_of(@code)) { return ok("Goodbye.") }
+  ok("Goodbye. Your draft wasn't confirmed, so it doesn't count.")
+}
+
+fn has_changes(draft: Ballot, confirmed: Ballot?) -> Bool {
+  draft != (confirmed else Ballot.blank())
+}
+
 fn standing_of(draft: Ballot, confirmed: Ballot?) -> Str {
   if confirmed == draft {
     "This is your confirmed ballot."
@@ -50,7 +59,7 @@ fn standing_of(draft: Ballot, confirmed: Ballot?) -> Str {
 fn review(state: State, draft: Ballot, confirmed: Ballot?) -> Reply {
   var lines = List<Text>()
   if confirmed is some(ballot) { lines = approved_lines(state, ballot) }
-  if state.phase is :voting and draft != (confirmed else Ballot.blank()) {
+  if state.phase is :voting and has_changes(draft, confirmed) {
     lines.push("Your draft, which won't count until you CONFIRM it:")
     lines.append(approved_lines(state, draft))
   }

@@ -146,7 +146,7 @@ test "only the organizer may organize, and a wrong token closes the connection" 
     }
 
     reply = write_bytes("guest", "ORGANIZER {token}x\nBUDGET 1\n", 1s)
-    expect reply.bytes() == "ERR denied That code isn't valid.\r\n\r\n"
+    expect reply.bytes() == "ERR denied That code isn't valid.\r\n  Connect again to go on.\r\n\r\n"
     expect reply.is_closed()
   })
 }
@@ -237,6 +237,16 @@ test "a resident drafts a ballot, confirms it and changes her mind" {
     expect send("ann", "BALLOT")
       .starts_with("OK This is your confirmed ballot.\n  #1 長椅, NT$60\n  Your")
     expect send("guest", "STATUS").ends_with("Confirmed ballots: 1")
+  })
+}
+
+test "a resident who leaves without confirming is told so" {
+  with_server(() => {
+    _ = open_for(["ann", "bo"])
+    run("ann", "APPROVE 1")
+    vote("bo", "1")
+    expect send("ann", "QUIT") == "OK Goodbye. Your draft wasn't confirmed, so it doesn't count."
+    expect send("bo", "QUIT") == "OK Goodbye."
   })
 }
 

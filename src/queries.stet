@@ -5,9 +5,11 @@ import ./reply { ok, Reply }
 import ./results
 import ./state { State }
 
+const usage_width = 20
+
 pub fn run(state: State, query: Query) -> Reply {
   match query {
-    :help => ok("These are the commands.", Verb.all.map(help_line))
+    :help => ok("These are the commands.", Verb.all.flat_map(help_lines))
     :status => status(state)
     :projects => {
       projects = state.all_projects()
@@ -25,9 +27,10 @@ pub fn run(state: State, query: Query) -> Reply {
   }
 }
 
-fn help_line(verb: Verb) -> Text {
+fn help_lines(verb: Verb) -> List<Text> {
   usage = "{verb.name.upper_ascii()} {verb.arguments}"
-  "{usage.pad_end(20)}  {verb.purpose}"
+  if usage.size > usage_width { return [usage, "{" ".repeat(usage_width)}  {verb.purpose}"] }
+  ["{usage.pad_end(usage_width)}  {verb.purpose}"]
 }
 
 fn status(state: State) -> Reply {

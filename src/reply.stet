@@ -8,8 +8,8 @@ pub fn ok(summary: Str, take details: List<Text> = []) -> Reply {
   Reply { status: "OK {summary}", details }
 }
 
-pub fn refused(reason: Refusal) -> Reply {
-  Reply { status: "ERR {reason.name} {reason.explanation}" }
+pub fn refused(reason: Refusal, take details: List<Text> = []) -> Reply {
+  Reply { status: "ERR {reason.name} {reason.explanation}", details }
 }
 
 pub fn Reply.and_hang_up(take self) -> Reply { Reply { ..self, is_last: true } }

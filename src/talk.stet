@@ -30,7 +30,11 @@ pub fn handle_connection(edit connection: listener.Connection, organizer_token: 
       // Someone who has signed in has just made a typo. But a guest may be speaking some other
       // protocol, whose later lines mustn't run as commands.
       is_final = reason is :denied or (reason is :unknown and visitor is :guest)
-      if is_final { refused(reason).and_hang_up() } else { refused(reason) }
+      if is_final {
+        refused(reason, ["Connect again to go on."]).and_hang_up()
+      } else {
+        refused(reason)
+      }
     }
 
     answer = reply else continue
@@ -66,7 +70,13 @@ fn respond(
       visitor = :organizer
       ok("You're signed in as the organizer.")
     }
-    :quit => ok("Goodbye.").and_hang_up()
+    :quit => {
+      if visitor is :resident(her_booth) {
+        return her_booth.goodbye(database.state()).and_hang_up()
+      }
+
+      ok("Goodbye.").and_hang_up()
+    }
   }
 }
 

@@ -98,6 +98,8 @@ pub fn best_offer(voters: [Voter], project: ProjectNumber, cost: Nat) -> Offer {
     invariant payers == voters[at..].count(later => later.ballot.approves(project))
     invariant unpaid.value() == cost.value() - held(voters[..at], project)
     invariant unpaid.value() > 0 or voters.is_empty()
+
+    // An equal part only grows, so those who couldn't afford one earlier still can't.
     invariant every earlier in voters[..at] {
       if earlier.ballot.approves(project) { earlier.purse.value() * payers < unpaid.value() }
     }

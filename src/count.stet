@@ -44,23 +44,22 @@ pub fn count(budget: Dollars, projects: [Project], ballots: [Ballot]) -> Outcome
   // Whatever the method says, the neighborhood never spends more than it has.
   claim method.spent(projects, result.rounds) <= budget
 
-  prove numbers_rise(projects)
   var voters = ballots.map(ballot => Voter { ballot, purse: Nat.from_u64(u64(budget)) })
   var units_per_dollar = Nat.from_u64(u64(ballots.size))
   var waiting = copy projects, rounds = List<Round>()
   loop {
     invariant have_paid(voters, budget, ballots, rounds)
     invariant units_per_dollar.value() == method.dollar(ballots.size, rounds)
-    invariant if ballots.is_empty() { rounds.is_empty() } else { units_per_dollar.value() > 0 }
-    invariant numbers_rise(waiting)
     invariant every project in waiting {
       projects.has(project) and not method.is_funded(rounds, project.number)
     }
 
+    // No project drops out of the running until it's funded.
     invariant every project in projects {
       waiting.has(project) or method.is_funded(rounds, project.number)
     }
 
+    // The claim about the rounds is built up one round at a time.
     invariant every i, round in rounds {
       method.is_fair(budget, projects, ballots, rounds[..i], round)
     }

@@ -29,7 +29,6 @@ pub fn entries(outcome: Outcome, ballot: Ballot) -> List<Entry> {
   for at, round in outcome.rounds {
     invariant voter.ballot == ballot and found.size == at
     invariant voter.purse.value() == method.purse(outcome.budget, ballot, outcome.rounds[..at])
-    invariant every i, entry in found { is_what_was_counted(entry, outcome, ballot, i) }
 
     paid = voter.pay(round.project, round.charge)
     units_per_dollar = times(round.units_per_dollar, round.charge.payers)

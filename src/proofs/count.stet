@@ -23,9 +23,6 @@ spec fn are_standings(
 proof fn order_is_ignored(a: [Voter], b: [Voter], project: ProjectNumber, cost: Int, offer: Offer) {
   require is_permutation(a, b), is_best_offer(offer, a, project, cost)
   claim is_best_offer(offer, b, project, cost)
-
-  prove every charge: Charge { raised(a, project, charge) == raised(b, project, charge) }
-  prove held(a, project) == held(b, project)
 }
 
 proof fn surplus_is_raised(
@@ -66,7 +63,6 @@ proof fn rival_is_too_low(
   claim raised(voters, project, rival) < cost * rival.payers
 
   raised_is_at_most_held(voters, project, rival)
-  prove if offer is :affordable(charge) { is_lower(rival, charge) }
 }
 
 proof fn cheapest_is_fair(
@@ -95,7 +91,6 @@ proof fn cheapest_is_fair(
   claim method.is_fair(budget, projects, ballots, rounds, round)
 
   surplus_is_raised(budget, ballots, rounds, voters, waiting[at], round.charge)
-  prove method.surplus(budget, ballots, rounds, waiting[at], round.charge) == 0
   prove every i, project in waiting {
     every rival: Charge {
       if method.beats(rival, round.charge, project.number < round.project) {
@@ -133,12 +128,6 @@ proof fn nothing_is_affordable(
   require are_standings(standings, waiting, voters, method.dollar(ballots.size, rounds))
   require every standing in standings { standing.offer is :short(_) }
   claim method.is_finished(budget, projects, ballots, rounds)
-
-  prove every project in waiting {
-    held(voters, project.number) == ballots.sum(ballot => {
-      if ballot.approves(project.number) { method.purse(budget, ballot, rounds) } else { 0 }
-    })
-  }
 }
 
 spec fn numbers_rise(projects: [Project]) -> Bool {
@@ -151,14 +140,6 @@ proof fn spent_grows(projects: [Project], rounds: [Round], round: Round, winner:
   require numbers_rise(projects), projects.has(winner), winner.number == round.project
   require not method.is_funded(rounds, round.project)
   claim method.spent(projects, rounds + [round]) == method.spent(projects, rounds) + winner.cost
-
-  at = projects.find(winner) else 0
-  sum_differs_at(
-    projects,
-    at,
-    project => if method.is_funded(rounds, project.number) { project.cost } else { 0 },
-    project => if method.is_funded(rounds + [round], project.number) { project.cost } else { 0 },
-  )
 }
 
 proof fn round_keeps_money(budget: Dollars, ballots: [Ballot], earlier: [Round], round: Round) {
@@ -203,7 +184,6 @@ proof fn money_is_conserved(
     round_keeps_money(budget, ballots, earlier, round)
     spent_grows(projects, earlier, round, projects[at])
   } else {
-    prove method.spent(projects, rounds) == 0
     sum_bounds(ballots, ballot => method.purse(budget, ballot, rounds), budget, budget)
   }
 }
@@ -222,5 +202,4 @@ proof fn stays_within_budget(
   claim method.spent(projects, rounds) <= budget
 
   money_is_conserved(budget, projects, ballots, rounds)
-  prove ballots.sum(ballot => method.purse(budget, ballot, rounds)) >= 0
 }

@@ -184,7 +184,8 @@ fn State.owner_of(self, code: CodeHash) -> ResidentKey {
 pub fn State.voter_count(self) -> Size { @ballots.size() }
 
 pub fn State.ballot_of(self, code: CodeHash) -> Ballot? {
-  // A ballot is shown only for its owner's code.
+  // A ballot is shown for its owner's code, and for no other.
+  claim if any key: ResidentKey { @has_code(key, code) } { succeeds }
   claim if succeeds {
     any key: ResidentKey { @has_code(key, code) and result == @ballots.row(key) }
   }
@@ -193,6 +194,11 @@ pub fn State.ballot_of(self, code: CodeHash) -> Ballot? {
 }
 
 pub fn State.confirm(edit self, code: CodeHash, ballot: Ballot) {
+  // A resident can always vote while voting is open.
+  claim if old @phase is :voting and any key: ResidentKey { (old self).has_code(key, code) } {
+    succeeds
+  }
+
   // It replaces the ballot of the resident who has that code, and nobody else's.
   claim if succeeds {
     old @phase is :voting and any key: ResidentKey {

@@ -14,3 +14,17 @@
 5. Only my last confirmed ballot counts, and once I'm told that it's confirmed, it isn't lost.
 6. The budget and the projects don't change once voting opens, and no ballot changes once it closes.
 7. Nobody can cast my ballot, or see it or my share, without my code.
+
+## Other rules that a user would notice
+- Budgets and costs are whole New Taiwan dollars, from 1 to 1,000,000,000,000. A project may cost more than the budget, and then can't be funded.
+- The organizer numbers the projects, from 1 to 100, so that they can match a printed leaflet. To correct one before voting opens, withdraw it and propose it again.
+- A title may take 300 bytes, a description 3,000, a name 200 and a line 4,096. Text can't hold control characters, and a title can't hold `|`.
+- Voting opens only with a budget and at least one project. It opens and closes by the organizer's command and not by a clock, and can't be reopened.
+- Residents can be enrolled, and codes replaced, until voting closes. A new code shuts out the old one at once, and keeps the resident's ballot.
+- Names that differ only in case, width or spacing are the same resident. Tell namesakes apart by adding an address.
+- A resident may approve any number of projects, whatever they cost together. A confirmed ballot can be replaced but not taken back.
+- A draft belongs to one connection, starts as the ballot that was confirmed when it signed in, and ends with it. If one number in `APPROVE` or `UNAPPROVE` is wrong, none is applied.
+- Until the count ends, all that's public about the ballots is how many there are. The results then give each project's number of supporters, which in a tiny vote can give away who voted for what.
+- An amount that isn't a whole number of cents is shown to the nearest one, after "about". So shown amounts may not add up to the cent.
+- Commands and codes may be in any case. They and numbers may be full-width, and a project's number may begin with `#`. A blank line gets no reply.
+- A wrong code or token closes the connection, as does 30 minutes of silence. So does a line that isn't a command, unless the client has signed in.

@@ -1,3 +1,89 @@
 # Neighborhood Budget Ballot
 
-A TCP server where residents browse costed projects and confirm ballots, which are then counted by the method of equal shares.
+A TCP server where residents browse costed projects and confirm ballots, which are then counted by the method of equal shares. Every voter gets the same imaginary purse. Each round funds the affordable project with the lowest maximum charge per supporter, from its supporters' purses. A supporter who can't afford an equal part gives what she has left, and the others make up the difference. The count uses exact fractions.
+
+## Running it
+
+    stet build
+    export ORGANIZER_TOKEN=$(python3 -c 'import secrets; print(secrets.token_hex(16))')
+    echo $ORGANIZER_TOKEN
+    tmp/main --listen 127.0.0.1:7000 --data data
+
+Connect with any client that sends lines, such as netcat or telnet, and type `HELP`. A data folder holds one vote, so use a new one for the next.
+
+**Take care with the codes.** The server speaks plain TCP, so put a TLS or SSH tunnel in front of it before you open it to a network. The organizer sees each code and can replace it until voting closes, so residents have to trust the organizer, and whoever can read the data folder.
+
+## A vote
+The organizer prepares it. Each `ENROLL` replies with a secret code, to pass on to that resident.
+
+    ORGANIZER <token>
+    BUDGET 300000
+    PROPOSE 1 60000 榕樹下的長椅 | Benches under the banyan
+    PROPOSE 2 80000 Alley lights
+    PROPOSE 3 140000 Rooftop garden
+    PROPOSE 4 90000 Mural
+    ENROLL 林美玲
+    ENROLL 陳志明
+    ENROLL 王小華
+    OPEN
+
+Each resident browses and votes, and may come back to change her ballot.
+
+    LOGIN <code>
+    PROJECTS
+    PROJECT 1
+    APPROVE 1 3
+    CONFIRM
+
+Say that the second resident approves 3, and the third approves 2 and 4. Once the organizer sends `CLOSE`, anyone can read `RESULTS` and each `ROUND`, and a resident can ask for her `SHARE`.
+
+    ROUND 3
+    OK Round 3 funded #3 Rooftop garden, NT$140,000.
+      Its maximum charge, NT$100,000, was the lowest of any affordable project.
+      1 supporter paid that much.
+      1 supporter had less, and paid whatever was left.
+      #4 Mural, NT$90,000: Out of reach. Its 1 supporter had NT$20,000 left.
+
+    SHARE
+    OK Your share was NT$100,000.
+      Round 1: #1 榕樹下的長椅, NT$60,000. You paid NT$60,000, which left NT$40,000.
+      Round 3: #3 Rooftop garden, NT$140,000. You paid NT$40,000, which left NT$0.
+      Unspent: NT$0.
+
+## The protocol
+A request is one line of UTF-8. The greeting and each reply are a line that begins with `OK` or `ERR word`, then any indented details, and then an empty line. Those lines end in CR LF. src/refusal.stet lists the words.
+
+| Who | Commands |
+|-|-|
+| Anyone | `HELP`, `STATUS`, `PROJECTS`, `PROJECT number`, `RESULTS`, `ROUND number`, `LOGIN code`, `ORGANIZER token`, `QUIT` |
+| A resident | `APPROVE number …`, `UNAPPROVE number …`, `BALLOT`, `CONFIRM`, `SHARE` |
+| The organizer | `BUDGET dollars`, `PROPOSE number dollars title [\| text]`, `WITHDRAW number`, `ENROLL name`, `REISSUE name`, `OPEN`, `CLOSE` |
+
+A write gets `OK` only once it's on disk. After `ERR unsaved` or no reply, it may or may not have been saved.
+
+There's room for 100 projects and 50,000 residents. A vote of that size takes from 5 to 30 seconds to count, and about 200 MB of memory.
+
+## What's proved
+About the count, for the budget, projects and ballots that it's given (src/method.stet has the exact terms):
+- Every voter starts with the same share. It never pays for a project that she didn't approve, and never falls below zero.
+- Each round funds the affordable project with the lowest maximum charge, and a tie goes to the lower number. The count doesn't stop while anything is affordable.
+- A funded project is paid for exactly and only once, and the total is within the budget.
+- The exact amounts in a resident's statement are the ones that the count charged her.
+
+About the saved vote, assuming that the store works as documented:
+- While voting is open, a resident's code replaces her saved ballot, and nobody else's. Looking up a ballot takes its owner's code.
+- The ballots that are gathered for the count are the saved ones, each once.
+- The budget and the projects don't change once voting opens, a ballot changes only while it's open, and the outcome is final. These are also checked on every write.
+
+## What's only tested
+- The dialogue: parsing, signing in, who may use which command, drafts, and that each command passes the right values to the proved functions.
+- The wording and rounding of results, including the numbers of supporters and what's said about the projects that lost.
+- That confirmed ballots survive crashes and disk faults, that a ballot which races the closing counts exactly when it was confirmed, and that a closed vote always gets counted.
+
+The count is also compared with a plain model on small votes, and with Python's fractions on the largest.
+
+## The code
+- **main**, **talk**, **protocol**, **reply** and **refusal** run the server and the dialogue.
+- **queries**, **booth** and **organizer** carry out each kind of visitor's commands, and **results** explains the count.
+- **state** has the saved vote and its rules, which are made of **project**, **roll** and **ballot**.
+- **charge** prices one project, **count** runs the rounds, and **counter** runs that after the closing. **statement** follows one share, and **amount** shows money.

@@ -2,7 +2,7 @@
 import tasks
 import server/scenarios {
   power_loss, set_disk_fault, start, becomes_true, checkpoint, close, send_sigterm, wait,
-  write_bytes,
+  write_bytes, write_file,
 }
 
 with scenarios
@@ -10,8 +10,20 @@ with scenarios
 const greeting = "OK Welcome to the neighborhood budget ballot. Type HELP to begin.\r\n\r\n"
 const token = "a-token-that-only-the-organizer-has"
 
-fn with_server(scenario: fn()) {
-  scenarios.run(main, settings: ["--listen", "127.0.0.1:8090", "ORGANIZER_TOKEN={token}"], scenario)
+fn with_server(scenario: fn()) { with_server_on([], scenario) }
+
+// The server starts with these files in its data folder.
+fn with_server_on(folder: [(Str, [u8])], scenario: fn()) {
+  scenarios.run(
+    main,
+    autostart: false,
+    settings: ["--listen", "127.0.0.1:8090", "ORGANIZER_TOKEN={token}"],
+    () => {
+      for (name, contents) in folder { write_file("data/{name}", contents) }
+      start([])
+      scenario()
+    },
+  )
 }
 
 // Sends a line on the named connection, which stays open. Returns the reply, without the greeting
@@ -181,6 +193,137 @@ test "a resident is enrolled only once, however her name is typed" {
     expect refusal("organizer", "ENROLL ann　ｌｉｎ") == "name_taken"
     expect refusal("organizer", "REISSUE Bo") == "no_resident"
     expect send("guest", "STATUS").contains("Residents: 1")
+  })
+}
+
+test "a space in a name doesn't give a resident a second share" {
+  with_server(() => {
+    run("organizer", "ORGANIZER {token}")
+    for line in ["BUDGET 300", "PROPOSE 1 200 Benches", "PROPOSE 2 150 Lights", "OPEN"] {
+      run("organizer", line)
+    }
+
+    _ = sign_up("王　明")
+    expect refusal("organizer", "ENROLL 王明") == "name_taken"
+    _ = sign_up("陳志明")
+    vote("王　明", "1")
+    vote("陳志明", "2")
+    close_and_count()
+    expect send("guest", "RESULTS").starts_with("""
+      OK The vote funded 1 of 2 projects, with NT$150 of NT$300.
+        2 residents voted, so each share was NT$150.
+        Round 1: #2 Lights, NT$150, at up to NT$150 a supporter.
+      """)
+  })
+}
+
+// Signs in with the code, expects to be greeted by that name, and returns the confirmed ballot.
+fn ballot_of(name: Str, code: Str) -> Text {
+  expect send("phone", "LOGIN {code}") == "OK Hello, {name}."
+  send("phone", "BALLOT").trim_prefix("OK This is your confirmed ballot.\n  ")
+}
+
+test "a resident gets a new code however her name is spaced" {
+  with_server(() => {
+    codes = open_for(["王　明"])
+    vote("王　明", "2")
+    reply = send("organizer", "REISSUE 王明")
+    expect reply.starts_with("OK ")
+    expect refusal("guest", "LOGIN {codes[0]}") == "denied"
+    expect ballot_of("王　明", last_word(reply)) == "#2 Lights, NT$80"
+  })
+}
+
+test "spaces that come with pasted text don't make a name, or a different one" {
+  with_server(() => {
+    prepare()
+    run("organizer", "ENROLL 林美玲")
+    for name in ["林 美玲", "林　美　玲", "林美玲\u{200b}", "\u{feff}林美玲"] {
+      expect refusal("organizer", "ENROLL {name}") == "name_taken"
+    }
+
+    expect refusal("organizer", "ENROLL \u{200b}") == "bad_text"
+    expect send("guest", "STATUS").contains("Residents: 1\n")
+  })
+}
+
+test "a letter or an address tells residents apart, but spacing, case and width don't" {
+  (name, same, other) = each(
+    ("Lin Mei Ling", "lin meiling", "Lin Mei Lin"),
+    ("王小明 12號", "王小明１２號", "王小明 14號"),
+  )
+  with_server(() => {
+    prepare()
+    run("organizer", "ENROLL {name}")
+    expect refusal("organizer", "ENROLL {same}") == "name_taken"
+    run("organizer", "ENROLL {other}")
+  })
+}
+
+// ## Votes that an earlier version saved
+//
+// The program of commit d9ad4c5 wrote these folders, before and after it counted one vote. Today's
+// can't make them, since two of their residents have one name.
+
+const old_open_vote = embed "../test/old_votes/open/"
+const old_counted_vote = embed "../test/old_votes/counted/"
+
+data OldResident { name: Text, code: Text, ballot: Text }
+
+const old_residents: List<OldResident> = [
+  OldResident {
+    name: "王　明",
+    code: "7306-43d7-c555-33d9-fa3e-4ce0-f5f8-f860",
+    ballot: "#1 Benches, NT$200",
+  },
+  OldResident {
+    name: "王明",
+    code: "e491-c54d-cefe-82e7-b867-5479-83cc-43b4",
+    ballot: "#2 Lights, NT$150",
+  },
+  OldResident {
+    name: "林 美玲",
+    code: "4872-e4a4-8137-8491-cfb8-66e2-9afd-8d54",
+    ballot: "#1 Benches, NT$200\n  #2 Lights, NT$150",
+  },
+]
+
+fn expect_kept(residents: [OldResident]) {
+  expect send("guest", "STATUS").ends_with("Residents: 3\n  Confirmed ballots: 3")
+  for resident in residents {
+    expect ballot_of(resident.name, resident.code) == resident.ballot
+  }
+}
+
+test "an old vote keeps its residents, whose names match however they're spaced" {
+  with_server_on(old_open_vote, () => {
+    expect_kept(old_residents)
+    run("organizer", "ORGANIZER {token}")
+    for name in ["林美玲", "王 明"] { expect refusal("organizer", "ENROLL {name}") == "name_taken" }
+    for name in ["王明", "王　明"] { expect refusal("organizer", "REISSUE {name}") == "ambiguous" }
+
+    lin = old_residents[2]
+    code = last_word(send("organizer", "REISSUE 林美玲"))
+    expect ballot_of(lin.name, code) == lin.ballot
+    expect refusal("laptop", "LOGIN {lin.code}") == "denied"
+    expect_kept(old_residents[..2])
+  })
+}
+
+test "an old vote has the same results, whichever version counts it" {
+  was_counted = each(true, false)
+  with_server_on(if was_counted { old_counted_vote } else { old_open_vote }, () => {
+    run("organizer", "ORGANIZER {token}")
+    if not was_counted { close_and_count() }
+    expect_kept(old_residents)
+    expect send("guest", "RESULTS") == """
+      OK The vote funded 1 of 2 projects, with NT$150 of NT$300.
+        3 residents voted, so each share was NT$100.
+        Round 1: #2 Lights, NT$150, at up to NT$75 a supporter.
+        Not funded: #1 Benches, NT$200. Its 2 supporters had NT$125 left.
+        Unspent: NT$150.
+        ROUND explains a round, and SHARE shows where your own share went.
+      """
   })
 }
 
@@ -463,10 +606,15 @@ test "a resident who confirms on two connections at once has one whole ballot" {
 test "two organizers can't enroll the same resident at once" {
   with_server(() => {
     for name in ["desk 1", "desk 2"] { run(name, "ORGANIZER {token}") }
-    replies =
-      simulate(only: [], () => tasks.map(["desk 1", "desk 2"], name => refusal(name, "ENROLL ann")))
+    requests = [("desk 1", "ann"), ("desk 2", each("ann", "a nn"))]
+    replies = simulate(
+      only: [],
+      () => tasks.map(requests, ((desk, name)) => refusal(desk, "ENROLL {name}")),
+    )
     expect replies.count(reply => reply == "name_taken") == 1
-    expect replies.count(reply => reply.starts_with("OK Enrolled ann.")) == 1
+    for at, reply in replies {
+      expect reply == "name_taken" or reply.starts_with("OK Enrolled {requests[at].1}.")
+    }
   })
 }
 

@@ -1,0 +1,2 @@
+
+409056588 2807 6 3 2650

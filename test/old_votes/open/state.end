@@ -1,0 +1,2 @@
+
+5579485 2936 14 2 2009

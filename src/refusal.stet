@@ -12,6 +12,7 @@ pub table Refusal | explanation: Str {
   number_taken    | "A project already has that number. WITHDRAW it first."
   name_taken      | "That name is enrolled. REISSUE its code, or add an address if it's someone else."
   no_resident     | "Nobody is enrolled under that name."
+  ambiguous       | "That name is enrolled more than once, so no code was replaced."
   roll_full       | "There's no room for another resident."
   not_ready       | "A vote needs a budget and at least one project."
   not_open        | "Voting hasn't opened yet."

@@ -154,6 +154,24 @@ pub fn State.withdraw(edit self, number: ProjectNumber) {
 pub fn State.resident_count(self) -> Size { @residents.size() }
 
 pub fn State.enroll(edit self, name: Name, code: CodeHash) {
+  // While the roll is open and has room, a name is enrolled exactly when nobody has it.
+  claim succeeds
+    == (old @phase is :preparing | :voting
+      and (old @residents).size() < max_residents
+      and every key: ResidentKey { not (old self).has_name(key, name) })
+
+  // It adds that resident, and leaves the others and every ballot alone.
+  claim if succeeds {
+    any key: ResidentKey {
+      (old @residents).row(key) is none
+        and @residents.row(key) == Resident { name, code }
+        and @residents.differs_only_at(old @residents, key)
+    }
+  }
+
+  claim identical(self, State { ..old self, residents: @residents })
+  claim if fails { identical(self, old self) }
+
   @check_is_not_closed()
   key = roll.key_of(name)
   if @residents.has(key) { fail Refusal.name_taken }
@@ -164,6 +182,24 @@ pub fn State.enroll(edit self, name: Name, code: CodeHash) {
 // The resident's old code stops working. This ends with the voting, so that the organizer can't
 // use it afterward to see how someone voted.
 pub fn State.reissue(edit self, name: Name, code: CodeHash) {
+  // Until then, a name gets a new code exactly when one resident has it.
+  claim succeeds
+    == (old @phase is :preparing | :voting
+      and any key: ResidentKey { (old self).alone_has_name(key, name) })
+
+  // It replaces her code and nobody else's, and keeps her name and every ballot.
+  claim if succeeds {
+    any key: ResidentKey {
+      (old self).has_name(key, name)
+        and (old @residents).row(key) is some(resident)
+        and @residents.row(key) == Resident { ..resident, code }
+        and @residents.differs_only_at(old @residents, key)
+    }
+  }
+
+  claim identical(self, State { ..old self, residents: @residents })
+  claim if fails { identical(self, old self) }
+
   @check_is_not_closed()
   is_enrolled = @residents.update(roll.key_of(name), resident => { resident.code = code })
   if not is_enrolled { fail Refusal.no_resident }
@@ -172,6 +208,14 @@ pub fn State.reissue(edit self, name: Name, code: CodeHash) {
 pub fn State.name_of(self, code: CodeHash) -> Name {
   (_, resident) = @residents.find(it => it.code, code) else fail Refusal.denied
   resident.name
+}
+
+spec fn State.has_name(self, key: ResidentKey, name: Name) -> Bool {
+  @residents.row(key) is some(resident) and roll.key_of(resident.name) == roll.key_of(name)
+}
+
+spec fn State.alone_has_name(self, key: ResidentKey, name: Name) -> Bool {
+  @has_name(key, name) and every other: ResidentKey { other == key or not @has_name(other, name) }
 }
 
 // ## Ballots

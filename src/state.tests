@@ -1,5 +1,9 @@
-// These tests break each rule in `State.rules` on purpose, which the commands never do.
+import unicode
 import ./helpers { approving, costing }
+
+// ## The rules
+//
+// These tests break each rule in `State.rules` on purpose, which the commands never do.
 
 fn outcome_for(budget: Dollars) -> Frozen<Outcome> { Frozen.of(count.count(budget, [], [])) }
 
@@ -41,4 +45,120 @@ test "the vote never goes back, and its outcome is final" {
   expect not is_allowed(:counted(outcome_for(100)), state => {
     state.phase = :counted(outcome_for(99))
   })
+}
+
+// ## The roll
+//
+// These tests know whose name they've typed, so they don't rely on how the code compares names.
+
+// Each row is one person's name, in different cases and widths. An accent or a Hangul syllable may
+// also be typed in parts, so that a space can fall between them.
+const spellings: List<[Text; 3]> = [
+  ["王明12a", "王明１２Ａ", "王明1２A"],
+  ["王明14a", "王明１４Ａ", "王明1４A"],
+  ["Zoé", "ZOE\u{301}", "ｚｏÉ"],
+  ["Zoe", "ZOE", "ｚｏｅ"],
+  ["이수", "\u{110b}\u{1175}\u{1109}\u{116e}", "이\u{1109}\u{116e}"],
+  ["ガク", "ｶﾞｸ", "カ゛ク"],
+]
+
+// Every space that a name may hold.
+const spaces: List<Char> = (
+  " \u{a0}\u{1680}\u{2000}\u{2001}\u{2002}\u{2003}\u{2004}\u{2005}\u{2006}"
+    + "\u{2007}\u{2008}\u{2009}\u{200a}\u{200b}\u{202f}\u{205f}\u{3000}\u{feff}"
+).char_list()
+
+type Person = Size where it < spellings.size
+type Form = Size where it < 3
+type Space = Size where it < spaces.size
+type Gaps = List<(u8, Space)> where it.size <= 8
+data Spelling { person: Person, form: Form, gaps: Gaps }
+
+fn Spelling.name(self) -> Name {
+  var chars = spellings[@person][@form].char_list()
+  for (at, space) in @gaps { chars.insert(Int(at) % (chars.size + 1), spaces[space]) }
+  chars.map(c => "{c}").join("")
+}
+
+type Step = enroll(Spelling) | reissue(Spelling)
+data Entry { person: Person, name: Name, code: CodeHash, ballot: Ballot }
+
+fn new_entry(spelling: Spelling) -> Entry {
+  Entry {
+    person: spelling.person,
+    name: spelling.name(),
+    code: roll.hash_of(roll.new_code()),
+    ballot: approving([Random.below(100) + 1]),
+  }
+}
+
+// The key that the first version saved a resident under. It tells some spacings apart.
+fn first_version_key(name: Name) -> ResidentKey {
+  unicode.words(unicode.name_key(unicode.nfkc(name))).join(" ")
+}
+
+test "the roll agrees with a plain list of people, however their names are typed" (
+  saved: List<Spelling>,
+  steps: List<Step>,
+) {
+  var state = State { phase: :voting }, model = List<Entry>()
+  for entry in saved.map(new_entry) {
+    key = first_version_key(entry.name)
+    if state.residents.has(key) { continue }
+    state.residents.insert(key, Resident { name: entry.name, code: entry.code })
+    state.ballots.insert(key, entry.ballot)
+    model.push(entry)
+  }
+
+  for step in steps {
+    match step {
+      :enroll(spelling) => enroll_in_both(edit state, edit model, new_entry(spelling))
+      :reissue(spelling) => reissue_in_both(edit state, edit model, new_entry(spelling))
+    }
+
+    expect state.resident_count() == model.size and state.voter_count() == model.size
+    for entry in model {
+      expect state.name_of(entry.code) == entry.name
+      expect state.ballot_of(entry.code) == entry.ballot
+    }
+  }
+}
+
+fn enroll_in_both(edit state: State, edit model: List<Entry>, given: Entry) {
+  if model.any(entry => entry.person == given.person) {
+    expect state.enroll(given.name, given.code) fails :name_taken
+    return
+  }
+
+  state.enroll(given.name, given.code)
+  state.confirm(given.code, given.ballot)
+  model.push(given)
+}
+
+fn reissue_in_both(edit state: State, edit model: List<Entry>, given: Entry) {
+  match model.count(entry => entry.person == given.person) {
+    0 => expect state.reissue(given.name, given.code) fails :no_resident
+    1 => {
+      expect state.reissue(given.name, given.code) succeeds
+      edit hers =
+        model.first_where(entry => entry.person == given.person) else panic("she was counted")
+      expect state.name_of(hers.code) fails :denied
+      hers.code = given.code
+    }
+    else => expect state.reissue(given.name, given.code) fails :ambiguous
+  }
+}
+
+test "no space, anywhere in a name, lets its owner enroll again" {
+  person = each(0..spellings.size)
+  var state = State {}
+  state.enroll(spellings[person][0], roll.hash_of("1"))
+  for form in 0..3 {
+    for at in 0..=spellings[person][form].char_count() {
+      for space in 0..spaces.size {
+        name = Spelling { person, form, gaps: [(u8(at), space)] }.name()
+        expect state.enroll(name, roll.hash_of("2")) fails :name_taken
+      }
+    }
+  }
 }

@@ -109,7 +109,11 @@ fn parse_dollars(word: Str) -> Dollars {
   Dollars.of(dollars) else fail Refusal.bad_dollars
 }
 
-fn parse_name(text: Str) -> Name { Name.of(text) else fail Refusal.bad_text }
+fn parse_name(text: Str) -> Name {
+  // Name itself allows this, since an earlier version may have saved such a name.
+  if text.chars.all(roll.counts_as_space) { fail Refusal.bad_text }
+  Name.of(text) else fail Refusal.bad_text
+}
 
 // Returns the first word and the rest, without the spaces around them.
 fn first_word(text: Str) -> (Str, Str) {

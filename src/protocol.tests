@@ -16,6 +16,8 @@ expect parse("PROJECT {each("0", "101", "-1", "1 2", "99999999999999999999")}") 
 expect parse("BUDGET {each("0", "1.5", "1,000", "1000000000001")}") fails :bad_dollars
 expect parse("PROPOSE 1 5 {each("| text", "a\u{7}", "a | b\rc")}") fails :bad_text
 expect parse("PROPOSE 1 5 {"x".repeat(301)}") fails :bad_text
+expect parse("{each("ENROLL", "REISSUE")} \u{3000}") fails :usage
+expect parse("{each("ENROLL", "REISSUE")} {each("\u{200b}", "\u{feff}　\u{200b}")}") fails :bad_text
 
 test "no arguments make the parser panic" (verb: Verb, rest: Text) {
   _ = parse("{verb.name} {rest}") catch _ { none }

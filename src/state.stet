@@ -153,6 +153,14 @@ pub fn State.withdraw(edit self, number: ProjectNumber) {
 
 pub fn State.resident_count(self) -> Size { @residents.size() }
 
+// There's at most one, unless an earlier version enrolled the name with different spacings.
+fn State.residents_named(self, name: Name) -> List<ResidentKey> {
+  claim every key: ResidentKey { result.has(key) == @has_name(key, name) }
+  claim if result.size > 1 { result[0] != result[1] }
+
+  @residents.all_with_key(it => it.name, roll.key_of(name)).keys()
+}
+
 pub fn State.enroll(edit self, name: Name, code: CodeHash) {
   // While the roll is open and has room, a name is enrolled exactly when nobody has it.
   claim succeeds
@@ -173,10 +181,9 @@ pub fn State.enroll(edit self, name: Name, code: CodeHash) {
   claim if fails { identical(self, old self) }
 
   @check_is_not_closed()
-  key = roll.key_of(name)
-  if @residents.has(key) { fail Refusal.name_taken }
+  if not @residents_named(name).is_empty() { fail Refusal.name_taken }
   if @residents.size() >= max_residents { fail Refusal.roll_full }
-  @residents.insert(key, Resident { name, code })
+  @residents.insert(roll.key_of(name), Resident { name, code })
 }
 
 // The resident's old code stops working. This ends with the voting, so that the organizer can't
@@ -201,8 +208,10 @@ pub fn State.reissue(edit self, name: Name, code: CodeHash) {
   claim if fails { identical(self, old self) }
 
   @check_is_not_closed()
-  is_enrolled = @residents.update(roll.key_of(name), resident => { resident.code = code })
-  if not is_enrolled { fail Refusal.no_resident }
+  keys = @residents_named(name)
+  if keys.is_empty() { fail Refusal.no_resident }
+  if keys.size > 1 { fail Refusal.ambiguous }
+  _ = @residents.update(keys[0], resident => { resident.code = code })
 }
 
 pub fn State.name_of(self, code: CodeHash) -> Name {

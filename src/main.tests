@@ -618,6 +618,20 @@ test "two organizers can't enroll the same resident at once" {
   })
 }
 
+test "two organizers who replace a resident's code at once leave her just one, and her ballot" {
+  with_server(() => {
+    _ = open_for(["ann"])
+    vote("ann", "2")
+    requests = [("desk 1", "REISSUE ann"), ("desk 2", "REISSUE a nn")]
+    for (desk, _) in requests { run(desk, "ORGANIZER {token}") }
+    replies = simulate(only: [], () => tasks.map(requests, ((desk, line)) => send(desk, line)))
+    expect replies.all(reply => reply.starts_with("OK "))
+
+    working = replies.map(last_word).filter(code => refusal(code, "LOGIN {code}") != "denied")
+    expect working.map(code => ballot_of("ann", code)) == ["#2 Lights, NT$80"]
+  })
+}
+
 test "whatever fails, a confirmed ballot is kept, and any other is saved whole or not at all" {
   with_server(() => {
     codes = open_for(["ann"])

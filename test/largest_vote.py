@@ -92,7 +92,7 @@ def enroll_and_vote(first):
     """Does that for every hundredth resident, and returns their codes."""
     client, residents = Client(), range(first, RESIDENTS, CLIENTS)
     client.run(f"ORGANIZER {TOKEN}")
-    codes = {i: client.run(f"ENROLL {'名' * 65}{i:05}")[1] for i in residents}
+    codes = {i: client.run(f"ENROLL {'名' * 65}{i:>5}")[1] for i in residents}
     for i in residents:
         client.run(f"LOGIN {codes[i]}")
         client.run("APPROVE " + " ".join(map(str, ballots[i])))
@@ -113,6 +113,9 @@ def hold_vote():
         for some in pool.map(enroll_and_vote, range(CLIENTS)):
             codes.update(some)
     assert organizer.send("ENROLL one too many")[0].startswith("ERR roll_full ")
+    respaced = f"{'名' * 65} 0"
+    assert organizer.send(f"ENROLL {respaced}")[0].startswith("ERR name_taken ")
+    codes[0] = organizer.run(f"REISSUE {respaced}")[1]
     organizer.run("CLOSE")
     return codes
 

@@ -1,10 +1,7 @@
 # Notes
 
 ## Open questions about the spec
-- **Who gets a share?** The spec says both "each voter" and "everyone". Here it's each resident who confirmed a ballot, even a blank one. A resident who didn't vote gets none, so a low turnout doesn't lock the budget away.
-- **What happens to the money that's left?** The method of equal shares often leaves some, and cities usually spend it by a second rule. The spec names none, so it's reported as unspent.
-- **Who wins a tie?** The spec doesn't say. Here it's the project with the lower number, which everyone can see before they vote.
-- **Who is a resident, and who opens and closes the vote?** The spec doesn't say. Here an organizer does that, and enrolls each resident, who gets a secret code.
+- **Should other invisible characters in a name count as spaces?** Only U+200B and U+FEFF do. So a word joiner (U+2060), a soft hyphen or a variation selector makes a different name, though it may look the same.
 
 ## Rules that must always hold
 1. My share never pays for a project that I didn't approve.
@@ -14,14 +11,21 @@
 5. Only my last confirmed ballot counts, and once I'm told that it's confirmed, it isn't lost.
 6. The budget and the projects don't change once voting opens, and no ballot changes once it closes.
 7. Nobody can cast my ballot, or see it or my share, without my code.
+8. However my name is spaced, I can be enrolled only once.
+9. A new code for my name replaces my code and nobody else's, and keeps my ballot.
+10. A vote that an earlier version saved still opens, and no resident, code, ballot or result in it is lost or changed.
 
 ## Other rules that a user would notice
+- A share goes to each resident who confirmed a ballot, even a blank one. A resident who didn't vote gets none.
+- What the count leaves is reported as unspent.
+- A tie goes to the project with the lower number.
+- The organizer enrolls residents, and opens and closes the vote.
 - Budgets and costs are whole New Taiwan dollars, from 1 to 1,000,000,000,000. A project may cost more than the budget, and then can't be funded.
 - The organizer numbers the projects, from 1 to 100, so that they can match a printed leaflet. To correct one before voting opens, withdraw it and propose it again.
 - A title may take 300 bytes, a description 3,000, a name 200 and a line 4,096. Text can't hold control characters, and a title can't hold `|`.
 - Voting opens only with a budget and at least one project. It opens and closes by the organizer's command and not by a clock, and can't be reopened.
 - Residents can be enrolled, and codes replaced, until voting closes. A new code shuts out the old one at once, and keeps the resident's ballot.
-- Names that differ only in case, width or spacing are the same resident. Tell namesakes apart by adding an address.
+- Those limits apply to a name as it's typed. So the spaces inside it count toward its 200 bytes, and a tab or a line break inside it is refused as a control character.
 - A resident may approve any number of projects, whatever they cost together. A confirmed ballot can be replaced but not taken back.
 - A draft belongs to one connection, starts as the ballot that was confirmed when it signed in, and ends with it. If one number in `APPROVE` or `UNAPPROVE` is wrong, none is applied.
 - Until the count ends, all that's public about the ballots is how many there are. The results then give each project's number of supporters, which in a tiny vote can give away who voted for what.

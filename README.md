@@ -63,6 +63,11 @@ A write gets `OK` only once it's on disk. After `ERR unsaved` or no reply, it ma
 
 There's room for 100 projects and 50,000 residents. A vote of that size takes from 5 to 30 seconds to count, and about 200 MB of memory.
 
+## Names
+For `ENROLL` and `REISSUE`, case, width and spaces don't matter, so `王　明` and `王明` are one resident. The zero-width space (U+200B) and the byte order mark (U+FEFF) count as spaces, and a name of nothing but spaces is refused. Tell namesakes apart by adding an address. `LOGIN` greets a resident by her name as it was enrolled.
+
+**A vote that an earlier version saved may have one name more than once,** with different spacing. Those entries all stay, each with its own code and ballot, and each that votes gets a share. `REISSUE` of that name gets `ERR ambiguous` however it's spaced, and changes nothing, so those codes can't be replaced. Nor can the code of an entry whose name is nothing but spaces.
+
 ## What's proved
 About the count, for the budget, projects and ballots that it's given (src/method.stet has the exact terms):
 - Every voter starts with the same share. It never pays for a project that she didn't approve, and never falls below zero.
@@ -72,11 +77,15 @@ About the count, for the budget, projects and ballots that it's given (src/metho
 
 About the saved vote, assuming that the store works as documented:
 - While voting is open, a resident's code replaces her saved ballot, and nobody else's. Looking up a ballot takes its owner's code.
+- Until voting closes, and while there's room, a name is enrolled exactly when it matches nobody's. That changes no other resident, and no ballot.
+- Until voting closes, a name gets a new code exactly when it matches just one resident's. That replaces her code and nobody else's, and keeps her name and every ballot. If it's refused, nothing changes.
 - The ballots that are gathered for the count are the saved ones, each once.
 - The budget and the projects don't change once voting opens, a ballot changes only while it's open, and the outcome is final. These are also checked on every write.
 
 ## What's only tested
 - The dialogue: parsing, signing in, who may use which command, drafts, and that each command passes the right values to the proved functions.
+- Which names match: that case, width and spaces don't matter, that a letter or an address does, and that a name of only spaces is refused.
+- That a vote which an earlier version saved opens with its residents, codes, ballots and results. test/old_votes has two such folders.
 - The wording and rounding of results, including the numbers of supporters and what's said about the projects that lost.
 - That confirmed ballots survive crashes and disk faults, that a ballot which races the closing counts exactly when it was confirmed, and that a closed vote always gets counted.
 

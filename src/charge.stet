@@ -58,6 +58,13 @@ pub spec fn raised(voters: [Voter], project: ProjectNumber, charge: Charge) -> I
   })
 }
 
+// How many of them can pay the whole of this charge.
+pub spec fn able_to_pay(voters: [Voter], project: ProjectNumber, charge: Charge) -> Int {
+  voters.count(voter => {
+    voter.ballot.approves(project) and voter.purse.value() * charge.payers >= charge.units.value()
+  })
+}
+
 pub spec fn is_best_offer(
   offer: Offer,
   voters: [Voter],
@@ -68,6 +75,8 @@ pub spec fn is_best_offer(
     // The charge raises the exact cost, and no lower one raises enough.
     :affordable(charge) => not voters.is_empty()
       and raised(voters, project, charge) == cost * charge.payers
+      and charge.units.value() > 0
+      and charge.payers == able_to_pay(voters, project, charge)
       and every lower: Charge {
         if is_lower(lower, charge) { raised(voters, project, lower) < cost * lower.payers }
       }
@@ -110,6 +119,7 @@ pub fn best_offer(voters: [Voter], project: ProjectNumber, cost: Nat) -> Offer {
     if times(voter.purse, payers).compare(unpaid) >= 0 {
       charge = Charge { units: unpaid, payers }
       proof raises_exactly(voters, project, at, charge)
+      proof only_the_rest_are_able(voters, project, at, charge)
       prove every lower: Charge {
         if is_lower(lower, charge) { raised(voters, project, lower) < cost.value() * lower.payers }
       } by {
@@ -150,4 +160,19 @@ proof fn raises_at_most(voters: [Voter], project: ProjectNumber, at: Int, charge
   claim raised(voters, project, charge)
     <= held(voters[..at], project) * charge.payers
       + voters[at..].count(voter => voter.ballot.approves(project)) * charge.units.value()
+}
+
+// The supporters before `at` can't pay the charge, and the rest can.
+proof fn only_the_rest_are_able(voters: [Voter], project: ProjectNumber, at: Int, charge: Charge) {
+  require 0 <= at <= voters.size
+  require every voter in voters[..at] {
+    if voter.ballot.approves(project) { voter.purse.value() * charge.payers < charge.units.value() }
+  }
+
+  require every voter in voters[at..] {
+    voter.purse.value() * charge.payers >= charge.units.value()
+  }
+
+  claim able_to_pay(voters, project, charge)
+    == voters[at..].count(voter => voter.ballot.approves(project))
 }

@@ -9,7 +9,8 @@ part proofs/count
 import big { Nat }
 import ./ballot { Ballot }
 import ./charge {
-  best_offer, Charge, held, is_best_offer, is_lower, Offer, raised, supporter_count, times, Voter,
+  able_to_pay, best_offer, Charge, held, is_best_offer, is_lower, Offer, raised, supporter_count,
+  times, Voter,
 }
 import ./method
 import ./project { Dollars, Project, ProjectNumber }
@@ -41,6 +42,16 @@ pub fn count(budget: Dollars, projects: [Project], ballots: [Ballot]) -> Outcome
 
   claim method.is_finished(budget, projects, ballots, result.rounds)
 
+  // What it reports is true too, of the projects that lost as well as of those that won.
+  claim every i, round in result.rounds {
+    method.is_truly_reported(budget, projects, ballots, result.rounds[..i], round)
+  }
+
+  claim method.are_true_standings(budget, projects, ballots, result.rounds, result.unfunded)
+  claim every standing in result.unfunded { standing.offer is :short(_) }
+  claim result.rounds.size + result.unfunded.size == projects.size
+  claim result.units_per_dollar.value() == method.dollar(ballots.size, result.rounds)
+
   // Whatever the method says, the neighborhood never spends more than it has.
   claim method.spent(projects, result.rounds) <= budget
 
@@ -59,12 +70,20 @@ pub fn count(budget: Dollars, projects: [Project], ballots: [Ballot]) -> Outcome
       waiting.has(project) or method.is_funded(rounds, project.number)
     }
 
-    // The claim about the rounds is built up one round at a time.
+    // The claims about the rounds are built up one round at a time.
     invariant every i, round in rounds {
       method.is_fair(budget, projects, ballots, rounds[..i], round)
     }
 
+    invariant every i, round in rounds {
+      method.is_truly_reported(budget, projects, ballots, rounds[..i], round)
+    }
+
+    invariant numbers_rise(waiting)
+    invariant rounds.size + waiting.size == projects.size
+
     standings = standings_of(waiting, voters, units_per_dollar)
+    proof standings_are_true(budget, projects, ballots, rounds, voters, waiting, standings)
     (at, charge) = cheapest(standings) else {
       prove method.is_finished(budget, projects, ballots, rounds) by {
         nothing_is_affordable(budget, projects, ballots, rounds, voters, waiting, standings)
@@ -82,6 +101,7 @@ pub fn count(budget: Dollars, projects: [Project], ballots: [Ballot]) -> Outcome
 
     round = Round { project: waiting[at].number, charge, units_per_dollar, standings }
     proof cheapest_is_fair(budget, projects, ballots, rounds, voters, waiting, at, round)
+    proof winner_is_reported(budget, projects, ballots, rounds, at, round)
     waiting.remove(at)
     collect(edit voters, round.project, charge)
     units_per_dollar = times(units_per_dollar, charge.payers)

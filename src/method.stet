@@ -2,7 +2,7 @@
 // These definitions are for claims, and never run. count.stet explains the units.
 import ./ballot { Ballot }
 import ./charge { Charge, is_lower }
-import ./count { Round }
+import ./count { Round, Standing }
 import ./project { Dollars, Project, ProjectNumber }
 
 // How many units make a dollar after these rounds.
@@ -92,4 +92,84 @@ pub spec fn is_finished(
         if ballot.approves(project.number) { purse(budget, ballot, rounds) } else { 0 }
       }) < project.cost * dollar(ballots.size, rounds)
   }
+}
+
+// ## What the results say about each project
+
+// How many voters would pay the whole of this charge, after these rounds.
+pub spec fn full_payers(
+  budget: Dollars,
+  ballots: [Ballot],
+  rounds: [Round],
+  project: ProjectNumber,
+  charge: Charge,
+) -> Int {
+  ballots.count(ballot => {
+    payment(purse(budget, ballot, rounds), ballot, project, charge) == charge.units.value()
+  })
+}
+
+// Whether this is how the project stood after these rounds.
+pub spec fn is_true_standing(
+  budget: Dollars,
+  ballots: [Ballot],
+  rounds: [Round],
+  project: Project,
+  standing: Standing,
+) -> Bool {
+  is_true_offer = match standing.offer {
+    // The charge pays for it exactly, no lower one would, and `payers` voters would pay it in full.
+    :affordable(charge) => surplus(budget, ballots, rounds, project, charge) == 0
+      and charge.payers == full_payers(budget, ballots, rounds, project.number, charge)
+      and every lower: Charge {
+        if is_lower(lower, charge) { surplus(budget, ballots, rounds, project, lower) < 0 }
+      }
+    // That's all that its supporters have left, and it isn't enough.
+    :short(held) => held.value() == ballots.sum(ballot => {
+      if ballot.approves(project.number) { purse(budget, ballot, rounds) } else { 0 }
+    }) and (ballots.is_empty() or held.value() < project.cost * dollar(ballots.size, rounds))
+  }
+
+  standing.project == project.number
+    and standing.supporters == ballots.count(ballot => ballot.approves(project.number))
+    and is_true_offer
+}
+
+// Whether these are the standings of just the projects that these rounds didn't fund, each once and
+// in the order of their numbers.
+pub spec fn are_true_standings(
+  budget: Dollars,
+  projects: [Project],
+  ballots: [Ballot],
+  rounds: [Round],
+  standings: [Standing],
+) -> Bool {
+  each_is_true = every standing in standings {
+    not is_funded(rounds, standing.project)
+      and any project in projects { is_true_standing(budget, ballots, rounds, project, standing) }
+  }
+
+  none_is_missing = every project in projects {
+    is_funded(rounds, project.number)
+      or any standing in standings { standing.project == project.number }
+  }
+
+  each_is_true
+    and none_is_missing
+    and every i in 1..standings.size { standings[i - 1].project < standings[i].project }
+}
+
+// Whether `round` truly reports how things stood after the `earlier` ones, and who paid in full.
+pub spec fn is_truly_reported(
+  budget: Dollars,
+  projects: [Project],
+  ballots: [Ballot],
+  earlier: [Round],
+  round: Round,
+) -> Bool {
+  are_true_standings(budget, projects, ballots, earlier, round.standings)
+    and round.charge.payers == full_payers(budget, ballots, earlier, round.project, round.charge)
+    and any winner in round.standings {
+      winner.project == round.project and winner.offer == :affordable(round.charge)
+    }
 }

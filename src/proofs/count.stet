@@ -16,6 +16,7 @@ spec fn are_standings(
 ) -> Bool {
   standings.size == projects.size and every i, project in projects {
     standings[i].project == project.number
+      and standings[i].supporters == voters.count(voter => voter.ballot.approves(project.number))
       and is_best_offer(standings[i].offer, voters, project.number, dollar * project.cost)
   }
 }
@@ -128,6 +129,80 @@ proof fn nothing_is_affordable(
   require are_standings(standings, waiting, voters, method.dollar(ballots.size, rounds))
   require every standing in standings { standing.offer is :short(_) }
   claim method.is_finished(budget, projects, ballots, rounds)
+}
+
+proof fn standing_is_true(
+  budget: Dollars,
+  ballots: [Ballot],
+  rounds: [Round],
+  voters: [Voter],
+  project: Project,
+  standing: Standing,
+) {
+  require have_paid(voters, budget, ballots, rounds), standing.project == project.number
+  require standing.supporters == voters.count(voter => voter.ballot.approves(project.number))
+  require is_best_offer(
+    standing.offer,
+    voters,
+    project.number,
+    method.dollar(ballots.size, rounds) * project.cost,
+  )
+  claim method.is_true_standing(budget, ballots, rounds, project, standing)
+
+  prove standing.supporters == ballots.count(ballot => ballot.approves(project.number))
+
+  if standing.offer is :affordable(charge) {
+    surplus_is_raised(budget, ballots, rounds, voters, project, charge)
+    prove able_to_pay(voters, project.number, charge)
+      == method.full_payers(budget, ballots, rounds, project.number, charge)
+    prove every lower: Charge {
+      if is_lower(lower, charge) { method.surplus(budget, ballots, rounds, project, lower) < 0 }
+    } by {
+      surplus_is_raised(budget, ballots, rounds, voters, project, lower)
+    }
+  }
+}
+
+proof fn standings_are_true(
+  budget: Dollars,
+  projects: [Project],
+  ballots: [Ballot],
+  rounds: [Round],
+  voters: [Voter],
+  waiting: [Project],
+  standings: [Standing],
+) {
+  require have_paid(voters, budget, ballots, rounds), numbers_rise(waiting)
+  require every project in waiting {
+    projects.has(project) and not method.is_funded(rounds, project.number)
+  }
+
+  require every project in projects {
+    waiting.has(project) or method.is_funded(rounds, project.number)
+  }
+
+  require are_standings(standings, waiting, voters, method.dollar(ballots.size, rounds))
+  claim method.are_true_standings(budget, projects, ballots, rounds, standings)
+
+  prove every i, standing in standings {
+    method.is_true_standing(budget, ballots, rounds, waiting[i], standing)
+  } by {
+    standing_is_true(budget, ballots, rounds, voters, waiting[i], standing)
+  }
+}
+
+proof fn winner_is_reported(
+  budget: Dollars,
+  projects: [Project],
+  ballots: [Ballot],
+  rounds: [Round],
+  at: Int,
+  round: Round,
+) {
+  require method.are_true_standings(budget, projects, ballots, rounds, round.standings)
+  require is_first_cheapest(round.standings, at, round.charge)
+  require round.standings[at].project == round.project
+  claim method.is_truly_reported(budget, projects, ballots, rounds, round)
 }
 
 spec fn numbers_rise(projects: [Project]) -> Bool {

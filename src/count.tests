@@ -1,4 +1,4 @@
-import ./helpers { approving, costing }
+import ./helpers { approving, costing, FewMarks, numbers_marked, SmallBudget, SmallCost }
 import ./model
 import ./statement
 
@@ -51,15 +51,6 @@ test "the largest budget can be spent to the last dollar" {
 
 fn small(number: Nat) -> Int {
   Int(number.to_u64() else panic("a small vote has small numbers"))
-}
-
-// These are small, so that ties and empty purses are common.
-type SmallBudget = Int where 1 <= it <= 60
-type SmallCost = Int where 1 <= it <= 20
-type FewMarks = List<[Bool; 5]> where it.size <= 7
-
-fn numbers_marked(marks: [Bool; 5]) -> List<Int> {
-  List.filled_by(5, i => i + 1).filter(number => marks[number - 1])
 }
 
 test "the rounds and the statements agree with a plain model" (

@@ -23,6 +23,9 @@ pub type State {
 
 pub State is store.Tables
 
+// For other modules' tests. The server gets its State from the store.
+pub fn State.new() -> State { State {} }
+
 pub const database = saved_state.Database<State>.new()
 
 pub State is saved_state.Stored {

@@ -1,0 +1,149 @@
+// These tests work out every line of RESULTS, ROUND and SHARE from the plain model.
+import ./helpers { approving, costing, FewMarks, numbers_marked, SmallBudget, SmallCost }
+import ./model { fraction, Fraction }
+import ./roll
+
+// Projects are numbered from 1, and a ballot is a list of those numbers.
+data Vote { budget: Int, costs: List<Int>, ballots: List<List<Int>> }
+
+fn Vote.hold(self) -> State {
+  var state = State.new()
+  state.set_budget(@budget)
+  for project in costing(@costs.map(cost => cost)) { state.propose(project) }
+  state.open()
+  for i, numbers in @ballots {
+    state.enroll("Resident {i}", roll.hash_of("{i}"))
+    state.confirm(roll.hash_of("{i}"), approving(numbers.map(n => n)))
+  }
+
+  state.close()
+  papers = state.papers()
+  state.publish(Frozen.of(count.count(papers.budget, papers.projects, papers.ballots)))
+  state
+}
+
+fn shown(amount: Fraction) -> Text {
+  if amount.bottom == 1 { return "NT${amount.top}" }
+  cents = (amount.top * 200 + amount.bottom) / (amount.bottom * 2)
+  about = if 100 % amount.bottom == 0 { "" } else { "about " }
+  "{about}NT${cents / 100}.{(cents % 100).zero_pad(2)}"
+}
+
+fn plural(number: Int, noun: Str) -> Text { number.with_noun(noun, "{noun}s") }
+
+fn Vote.label(self, number: Int) -> Text { "#{number} Project {number}, NT${@costs[number - 1]}" }
+
+fn Vote.waiting(self, funded: [(Int, Fraction)]) -> List<Int> {
+  List
+    .filled_by(@costs.size, i => i + 1)
+    .filter(number => funded.all(((done, _)) => done != number))
+}
+
+fn expected_shortfall(purses: [Fraction]) -> Text {
+  if purses.is_empty() { return "Nobody approved it." }
+  var total = fraction(0, 1)
+  for purse in purses { total = total.plus(purse) }
+  "Its {plural(purses.size, "supporter")} had {shown(total)} left."
+}
+
+fn Vote.expected_summary(self, counted: model.Result) -> Reply {
+  var lines: List<Text> = ["Nobody voted."]
+  if not @ballots.is_empty() {
+    share = shown(fraction(@budget, @ballots.size))
+    lines = ["{plural(@ballots.size, "resident")} voted, so each share was {share}."]
+  }
+
+  for at, (number, charge) in counted.funded {
+    lines.push("Round {at + 1}: {@label(number)}, at up to {shown(charge)} a supporter.")
+  }
+
+  for number in @waiting(counted.funded) {
+    purses = model.supporting(number, @ballots, counted.left)
+    lines.push("Not funded: {@label(number)}. {expected_shortfall(purses)}")
+  }
+
+  spent = counted.funded.sum(((number, _)) => @costs[number - 1])
+  lines.push("Unspent: NT${@budget - spent}.")
+  lines.push("ROUND explains a round, and SHARE shows where your own share went.")
+  funded = "{counted.funded.size} of {plural(@costs.size, "project")}"
+  ok("The vote funded {funded}, with NT${spent} of NT${@budget}.", lines)
+}
+
+fn Vote.expected_round(self, counted: model.Result, at: Int) -> Reply {
+  (winner, lowest) = counted.funded[at]
+  payers = model.supporting(winner, @ballots, counted.had[at])
+  poor = payers.count(purse => purse.is_below(lowest))
+  var lines: List<Text> = [
+    "Its maximum charge, {shown(lowest)}, was the lowest of any affordable project.",
+    "{plural(payers.size - poor, "supporter")} paid that much.",
+  ]
+  if poor > 0 {
+    lines.push("{plural(poor, "supporter")} had less, and paid whatever was left.")
+  }
+
+  for number in @waiting(counted.funded[..at + 1]) {
+    purses = model.supporting(number, @ballots, counted.had[at])
+    reason: Text = match model.charge_for(fraction(@costs[number - 1], 1), purses) {
+      none => "Out of reach. {expected_shortfall(purses)}"
+      some(charge) if charge == lowest =>
+        "Would have charged the same, but a tie goes to the lower number."
+      some(charge) => "Would have charged up to {shown(charge)}."
+    }
+
+    lines.push("{@label(number)}: {reason}")
+  }
+
+  ok("Round {at + 1} funded {@label(winner)}.", lines)
+}
+
+fn Vote.expected_share(self, counted: model.Result, voter: Int) -> Reply {
+  her_purse = (counted.had + [counted.left]).map(purses => purses[voter])
+  var lines = List<Text>()
+  for at, (number, _) in counted.funded {
+    if not @ballots[voter].has(number) { continue }
+    (paid, left) = (shown(her_purse[at].minus(her_purse[at + 1])), shown(her_purse[at + 1]))
+    lines.push("Round {at + 1}: {@label(number)}. You paid {paid}, which left {left}.")
+  }
+
+  for number in @waiting(counted.funded) {
+    if @ballots[voter].has(number) {
+      lines.push("Not funded: {@label(number)}. You paid nothing.")
+    }
+  }
+
+  lines.push("Unspent: {shown(counted.left[voter])}.")
+  ok("Your share was {shown(her_purse[0])}.", lines)
+}
+
+fn expect_explained(vote: Vote) {
+  state = vote.hold()
+  counted = model.equal_shares(vote.budget, vote.costs, vote.ballots)
+  expect summary(state).text() == vote.expected_summary(counted).text()
+  for at in 0..counted.funded.size {
+    expect explain_round(state, at + 1).text() == vote.expected_round(counted, at).text()
+  }
+
+  expect explain_round(state, counted.funded.size + 1) fails :no_round
+  for voter in 0..vote.ballots.size {
+    confirmed = state.ballot_of(roll.hash_of("{voter}"))
+    expect explain_share(state, confirmed).text() == vote.expected_share(counted, voter).text()
+  }
+}
+
+test "every line of the results agrees with a plain model" (
+  budget: SmallBudget,
+  costs: [SmallCost; 5],
+  marks: FewMarks,
+) {
+  expect_explained(Vote {
+    budget,
+    costs: costs.map(cost => Int(cost)),
+    ballots: marks.map(numbers_marked),
+  })
+}
+
+test "a supporter paid in full if she had just enough, and not if she had less or nothing" {
+  // Each share is 10, so the first voter has 7, 6, 5 or nothing when project 3 asks her for 6.
+  first_costs: List<Int> = each([1, 2], [2, 2], [2, 3], [5, 5])
+  expect_explained(Vote { budget: 30, costs: first_costs + [18], ballots: [[1, 2, 3], [3], [3]] })
+}

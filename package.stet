@@ -6,3 +6,4 @@ limits src/main.stet
   may read $BACKUP_SENT
   may edit $--data, data
   nobody may use src/state.State.new
+  nobody may use saved_state.Tx.skip_proof

@@ -48,6 +48,34 @@ pub State is saved_state.Stored {
     )
     proved require kept_cast_in_time
 
+    residents_stay = after.residents.all_changes(
+      before.residents,
+      (_, was, now) => was is none or now?.name == was?.name,
+    )
+    kept_residents_stay = tx.keeps_rule("a resident is never removed or renamed", residents_stay)
+    proved require kept_residents_stay
+
+    roll_is_fixed = before.phase is :preparing | :voting
+      or after.residents.all_changes(before.residents, (_, was, now) => was == now)
+    kept_roll_is_fixed =
+      tx.keeps_rule("the residents and their codes don't change once voting closes", roll_is_fixed)
+    proved require kept_roll_is_fixed
+
+    // This is only about new residents, since an earlier version may have enrolled a name twice.
+    names_are_new = after.residents.all_changes(before.residents, (_, was, now) => {
+      resident = now else return true
+      was is not none or after.residents.count_by(it => it.name, roll.key_of(resident.name)) == 1
+    })
+
+    kept_names_are_new = tx.keeps_rule("a new resident's name is nobody else's", names_are_new)
+    proved require kept_names_are_new
+
+    voters_are_enrolled =
+      after.ballots.all_changes(before.ballots, (key, _, _) => after.residents.has(key))
+    kept_voters_are_enrolled =
+      tx.keeps_rule("a ballot is saved only for a resident", voters_are_enrolled)
+    proved require kept_voters_are_enrolled
+
     moves_forward = match (before.phase, after.phase) {
       (:preparing, :voting) | (:voting, :counting) | (:counting, :counted(_)) => true
       (was, now) => was == now
@@ -263,6 +291,9 @@ pub fn State.confirm(edit self, code: CodeHash, ballot: Ballot) {
         and @ballots.differs_only_at(old @ballots, key)
     }
   }
+
+  claim identical(self, State { ..old self, ballots: @ballots })
+  claim if fails { identical(self, old self) }
 
   owner = @owner_of(code)
   @check_is_open()

@@ -7,10 +7,17 @@ import ./helpers { approving, costing }
 
 fn outcome_for(budget: Dollars) -> Frozen<Outcome> { Frozen.of(count.count(budget, [], [])) }
 
+fn resident(name: Name, code: Str) -> Resident { Resident { name, code: roll.hash_of(code) } }
+
 // Returns whether the rules allow this edit in that phase, when Ann has voted for the only project.
+// Bo hasn't voted, and an earlier version enrolled him twice.
 fn is_allowed(phase: Phase, make_edit: fn(edit State)) -> Bool {
   var before = State { phase, budget: 100 }
   before.projects.put(1, costing([60])[0])
+  for name in ["ann", "bo", "b o"] {
+    before.residents.put(name, resident(name, "{name.size}{name}"))
+  }
+
   before.ballots.put("ann", approving([1]))
 
   var after = copy before, tx = saved_state.fake_tx("", Moment.epoch())
@@ -36,6 +43,32 @@ test "a ballot changes only while voting is open, and is never removed" {
   owner = each("ann", "bo")
   expect is_allowed(phase, state => state.ballots.put(owner, approving([]))) == (phase is :voting)
   expect not is_allowed(phase, state => state.ballots.remove("ann"))
+}
+
+test "a ballot is saved only for a resident" {
+  expect not is_allowed(:voting, state => state.ballots.put("stranger", approving([1])))
+}
+
+test "a resident is never removed or renamed, whether or not she has voted" {
+  (phase, key) = (any_phase(), each("ann", "bo"))
+  expect not is_allowed(phase, state => state.residents.remove(key))
+  expect not is_allowed(phase, state => {
+    _ = state.residents.update(key, her => { her.name = "cy" })
+  })
+}
+
+test "residents are enrolled, and codes replaced, only until voting closes" {
+  (phase, name) = (any_phase(), each("ann", "bo", "cy"))
+  expect is_allowed(phase, state => state.residents.put(name, resident(name, "new")))
+    == (phase is :preparing | :voting)
+}
+
+test "a new resident's name is nobody else's, whatever key it's saved under" {
+  expect not is_allowed(:voting, state => state.residents.put("cy", resident("A nn", "new")))
+  expect not is_allowed(:voting, state => {
+    state.residents.put("cy", resident("cy", "first"))
+    state.residents.put("c y", resident("c y", "second"))
+  })
 }
 
 test "the vote never goes back, and its outcome is final" {

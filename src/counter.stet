@@ -2,8 +2,8 @@
 // background, so a large one doesn't hold up clients, and a restart picks up one that was cut off.
 import cores
 import tasks
-import ./count { count }
-import ./state { change, database, Papers }
+import ./state { change, database }
+import ./tally { Papers, Tally }
 
 const retry_delay = 5s
 
@@ -13,7 +13,7 @@ pub fn run() {
     state = database.state()
     match state.phase {
       :preparing | :voting => wait_for_closing()
-      :counting => count_and_save(state.papers())
+      :counting => count_and_save(Frozen.of(state.papers()))
       :counted(_) => return
     }
   }
@@ -28,12 +28,11 @@ fn wait_for_closing() {
   _ = news.key.wait_until(forever, () => news.is_due())
 }
 
-fn count_and_save(papers: Papers) {
-  outcome = cores.compute(() => Frozen.of(count(papers.budget, papers.projects, papers.ballots)))
-    else return pause()
+fn count_and_save(papers: Frozen<Papers>) {
+  tally = cores.compute(() => Tally.of(papers)) else return pause()
 
   // `change` logs a failure, and the phase then calls for another try.
-  change(state => state.publish(outcome)) catch _ { pause() }
+  change(state => state.publish(tally)) catch _ { pause() }
 }
 
 fn pause() { _ = tasks.sleep(retry_delay) }

@@ -2,7 +2,7 @@
 // These definitions are for claims, and never run. count.stet explains the units.
 import ./ballot { Ballot }
 import ./charge { Charge, is_lower }
-import ./count { Round, Standing }
+import ./count { Outcome, Round, Standing }
 import ./project { Dollars, Project, ProjectNumber }
 
 // How many units make a dollar after these rounds.
@@ -172,4 +172,28 @@ pub spec fn is_truly_reported(
     and any winner in round.standings {
       winner.project == round.project and winner.offer == :affordable(round.charge)
     }
+}
+
+// ## The whole count
+
+// Whether this is the outcome of that vote, and all that it reports is true.
+pub spec fn is_true_outcome(
+  budget: Dollars,
+  projects: [Project],
+  ballots: [Ballot],
+  outcome: Outcome,
+) -> Bool {
+  rounds = outcome.rounds
+  rounds_are_right = every i, round in rounds {
+    is_fair(budget, projects, ballots, rounds[..i], round)
+      and is_truly_reported(budget, projects, ballots, rounds[..i], round)
+  }
+
+  outcome.budget == budget
+    and outcome.voter_count == ballots.size
+    and rounds_are_right
+    and is_finished(budget, projects, ballots, rounds)
+    and spent(projects, rounds) <= budget
+    and are_true_standings(budget, projects, ballots, rounds, outcome.unfunded)
+    and outcome.units_per_dollar.value() == dollar(ballots.size, rounds)
 }

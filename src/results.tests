@@ -2,6 +2,7 @@
 import ./helpers { approving, costing, FewMarks, numbers_marked, SmallBudget, SmallCost }
 import ./model { fraction, Fraction }
 import ./roll
+import ./tally { Tally }
 
 // Projects are numbered from 1, and a ballot is a list of those numbers.
 data Vote { budget: Int, costs: List<Int>, ballots: List<List<Int>> }
@@ -17,8 +18,7 @@ fn Vote.hold(self) -> State {
   }
 
   state.close()
-  papers = state.papers()
-  state.publish(Frozen.of(count.count(papers.budget, papers.projects, papers.ballots)))
+  state.publish(Tally.of(Frozen.of(state.papers())))
   state
 }
 

@@ -5,9 +5,11 @@ import server/saved_state
 import server/store
 import ./ballot { Ballot }
 import ./count { Outcome }
+import ./method
 import ./project { Dollars, Project, ProjectNumber }
 import ./refusal { Refusal }
 import ./roll { CodeHash, Name, Resident, ResidentIndexes, ResidentKey }
+import ./tally { Papers, Tally }
 
 const max_residents = 50_000
 
@@ -84,6 +86,12 @@ pub State is saved_state.Stored {
     kept_moves_forward =
       tx.keeps_rule("the vote never goes back, and its outcome is final", moves_forward)
     proved require kept_moves_forward
+
+    // Whichever change publishes an outcome, it's that of the saved vote. This one is only proved,
+    // since checking it would take another count.
+    proved require if before.phase is not :counted(_) and after.phase is :counted(_) {
+      tx.skips_proof or after.is_truly_counted()
+    }
   }
 }
 
@@ -125,14 +133,15 @@ pub fn State.close(edit self) {
   @phase = :counting
 }
 
-// All that the count needs. The ballots have no names on them.
-pub data Papers { budget: Dollars, projects: List<Project>, ballots: List<Ballot> }
-
 pub fn State.papers(self) -> Papers {
   require @phase is :counting
 
   // Each voter's saved ballot is counted once, and there are no others.
   claim result.ballots == @ballots.entries().map(((_, ballot)) => ballot)
+
+  // They're counted with the saved budget and projects.
+  claim @budget == result.budget
+  claim result.projects == @projects.entries().map(((_, project)) => project)
 
   Papers {
     budget: @budget else panic("voting doesn't open without a budget"),
@@ -141,9 +150,24 @@ pub fn State.papers(self) -> Papers {
   }
 }
 
-pub fn State.publish(edit self, outcome: Frozen<Outcome>) {
+pub fn State.publish(edit self, tally: Tally) {
+  claim @phase == if old @phase is :counting { :counted(tally.outcome) } else { old @phase }
+
   // An earlier try may have been saved, though it seemed to fail.
-  if @phase is :counting { @phase = :counted(outcome) }
+  if @phase is not :counting { return }
+
+  // The count ran outside this change, so only this test ties its papers to the saved ones.
+  if tally.papers.value != @papers() { panic("the papers don't change once voting closes") }
+  @phase = :counted(tally.outcome)
+}
+
+// Whether the saved outcome is what the method gives for the saved budget, projects and ballots.
+spec fn State.is_truly_counted(self) -> Bool {
+  :counted(outcome) = @phase else return false
+  budget = @budget else return false
+  projects = @projects.entries().map(((_, project)) => project)
+  ballots = @ballots.entries().map(((_, ballot)) => ballot)
+  method.is_true_outcome(budget, projects, ballots, outcome)
 }
 
 pub fn State.outcome(self) -> Frozen<Outcome> {

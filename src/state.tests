@@ -1,3 +1,5 @@
+import sim
+import tasks
 import unicode
 import ./helpers { approving, costing }
 
@@ -78,6 +80,40 @@ test "the vote never goes back, and its outcome is final" {
   expect not is_allowed(:counted(outcome_for(100)), state => {
     state.phase = :counted(outcome_for(99))
   })
+}
+
+// ## Publishing
+
+fn closed_vote() -> State {
+  var state = State { phase: :counting, budget: 100 }
+  state.projects.put(1, costing([60])[0])
+  state.ballots.put("ann", approving([1]))
+  state
+}
+
+test "an outcome can be published again, in case the first try seemed to fail" {
+  var state = closed_vote()
+  tally = Tally.of(Frozen.of(state.papers()))
+  for _ in 0..2 {
+    state.publish(tally)
+    expect state.outcome().rounds.map(round => round.project) == [1]
+  }
+}
+
+test "an outcome isn't published if it's of another budget, other projects or other ballots" {
+  sim.allow_panics(1)
+  saved = closed_vote().papers()
+  other = each(
+    Papers { ..saved, budget: 101 },
+    Papers { ..saved, projects: costing([61]) },
+    Papers { ..saved, ballots: [approving([])] },
+  )
+  tally = Tally.of(Frozen.of(other))
+  expect tasks.isolated(() => {
+    var state = closed_vote()
+    state.publish(tally)
+    state.phase
+  }) fails tasks.StopReport { .. }
 }
 
 // ## The roll

@@ -1,0 +1,18 @@
+// An outcome, kept with the papers that it was counted from, so that it can't be published for any
+// others.
+import ./ballot { Ballot }
+import ./count { count, Outcome }
+import ./method
+import ./project { Dollars, Project }
+
+// All that the count needs. The ballots have no names on them.
+pub data Papers { budget: Dollars, projects: List<Project>, ballots: List<Ballot> }
+
+pub type Tally { pub readonly papers: Frozen<Papers>, pub readonly outcome: Frozen<Outcome> }
+  claim method.is_true_outcome(@papers.budget, @papers.projects, @papers.ballots, @outcome)
+
+pub fn Tally.of(papers: Frozen<Papers>) -> Tally {
+  claim result.papers == papers
+
+  Tally { papers, outcome: Frozen.of(count(papers.budget, papers.projects, papers.ballots)) }
+}

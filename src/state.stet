@@ -40,6 +40,20 @@ pub State is saved_state.Stored {
       tx.keeps_rule("the budget and the projects don't change once voting opens", terms_are_fixed)
     proved require kept_terms_are_fixed
 
+    // The count relies on these two, and by then the budget and the projects can't be mended.
+    opens_ready = before.phase is not :preparing
+      or after.phase is :preparing
+      or (after.budget is not none and after.projects.size() > 0)
+    kept_opens_ready = tx.keeps_rule("voting opens only with a budget and a project", opens_ready)
+    proved require kept_opens_ready
+
+    numbers_match = after.projects.all_changes(
+      before.projects,
+      (number, _, project) => project is none or project?.number == number,
+    )
+    kept_numbers_match = tx.keeps_rule("a project is saved under its own number", numbers_match)
+    proved require kept_numbers_match
+
     cast_in_time = after.ballots.all_changes(
       before.ballots,
       (_, _, ballot) => before.phase is :voting and ballot is not none,
@@ -123,12 +137,18 @@ pub fn State.check_is_open(self) {
 }
 
 pub fn State.open(edit self) {
+  claim succeeds == (old @phase is :preparing and @budget is not none and @projects.size() > 0)
+  claim identical(self, if succeeds { State { ..old self, phase: :voting } } else { old self })
+
   @check_is_preparing()
   if @budget is none or @projects.size() == 0 { fail Refusal.not_ready }
   @phase = :voting
 }
 
 pub fn State.close(edit self) {
+  claim succeeds == (old @phase is :voting)
+  claim identical(self, if succeeds { State { ..old self, phase: :counting } } else { old self })
+
   @check_is_open()
   @phase = :counting
 }

@@ -40,6 +40,21 @@ test "the budget and the projects change only before voting opens" {
   expect is_allowed(phase, state => state.projects.remove(1)) == is_early
 }
 
+test "voting opens only with a budget and a project" {
+  lack = each("nothing", "budget", "project")
+  is_opened = is_allowed(:preparing, state => {
+    if lack == "budget" { state.budget = none }
+    if lack == "project" { state.projects.remove(1) }
+    state.phase = :voting
+  })
+
+  expect is_opened == (lack == "nothing")
+}
+
+test "a project is saved under its own number" {
+  expect not is_allowed(:preparing, state => state.projects.put(2, costing([60])[0]))
+}
+
 test "a ballot changes only while voting is open, and is never removed" {
   phase = any_phase()
   owner = each("ann", "bo")

@@ -4,6 +4,7 @@ import server/scenarios {
   power_loss, set_disk_fault, start, becomes_true, checkpoint, close, send_sigterm, wait,
   write_bytes, write_file,
 }
+import ./protocol
 
 with scenarios
 
@@ -417,6 +418,64 @@ test "a new code shuts out a connection that used the old one, and keeps the bal
     run("phone", "LOGIN {code}")
     expect send("phone", "BALLOT") == "OK This is your confirmed ballot.\n  #2 Lights, NT$80"
   })
+}
+
+// ## Secrecy
+
+// Every command that doesn't begin or end a sign-in, or end the voting.
+const prying_lines: List<Text> = [
+  "HELP", "STATUS", "PROJECTS", "PROJECT 1", "PROJECT 2", "PROJECT 9", "RESULTS", "ROUND 1",
+  "BALLOT", "APPROVE 1 2", "APPROVE 9", "UNAPPROVE 2", "CONFIRM", "BALLOT", "SHARE", "BUDGET 1",
+  "PROPOSE 2 1 Statue", "WITHDRAW 2", "ENROLL mei", "ENROLL cy", "REISSUE mei", "REISSUE dee",
+  "OPEN",
+]
+
+// Sends the lines together, and returns the lines of the replies, leaving out any random code.
+fn replies_to(connection: Str, lines: [Text]) -> List<Text> {
+  received = send(connection, lines.join("\r\n")).lines().map(line => "{line}")
+  expect received.count(line => line.starts_with("OK ") or line.starts_with("ERR ")) == lines.size
+  received.filter(line => not (line.trim().size == 39 and line.count("-") == 7))
+}
+
+fn pry(bos_code: Str) -> List<Text> {
+  var seen = replies_to("phone", ["ORGANIZER {token}", "LOGIN {bos_code}", "QUIT"])
+  close("phone")
+  for visitor in ["guest", "bo", "organizer"] { seen.append(replies_to(visitor, prying_lines)) }
+  seen
+}
+
+// Returns what the others are told until the count is saved, once Mei has confirmed this draft.
+// server/two_worlds can't do this, since it doesn't compare raw connections.
+fn seen_by_others(draft_line: Str) -> List<Text> {
+  var seen = List<Text>()
+  with_server(() => {
+    codes = open_for(["mei", "bo"])
+    for line in [draft_line, "CONFIRM"] { run("mei", line) }
+    seen.append(pry(codes[1]))
+
+    // The disk fills while the closing is being synced, so the count can't be saved.
+    set_disk_fault(:slow(2s))
+    _ = write_bytes("organizer", "CLOSE\r\n", 1s)
+    set_disk_fault(:full)
+    seen.push(send("organizer", ""))
+    seen.append(pry(codes[1]))
+    expect refusal("guest", "RESULTS") == "counting"
+  })
+
+  seen
+}
+
+test "until the count, nobody else's replies depend on what a ballot approves" {
+  // The first is also the ballot that Bo confirms.
+  draft_line = each("APPROVE 1", "APPROVE 1 2 3 7")
+  expect seen_by_others(draft_line) == seen_by_others("UNAPPROVE 1")
+}
+
+test "no command is left out of the test of secrecy" {
+  for verb in protocol.Verb.all {
+    expect verb is :login | :organizer | :quit | :close
+      or prying_lines.any(line => line.cut(' ').0 == verb.name.upper_ascii())
+  }
 }
 
 // ## Closing

@@ -11,13 +11,22 @@ import ./state { change, database, State }
 pub type Booth { code: CodeHash, draft: Ballot }
 
 // The draft begins as the resident's confirmed ballot, if she has one.
-pub fn enter(state: State, code: CodeHash) -> Booth {
-  Booth { code, draft: state.ballot_of(code) else Ballot.blank() }
+pub fn enter(state: State, code: CodeHash) -> (Booth, Reply) {
+  draft = state.ballot_of(code) else Ballot.blank()
+  (Booth { code, draft }, ok("Hello, {state.name_of(code)}."))
 }
 
+// Put any new logic in `answer` or `cast`, which are given the state, so that proofs can cover it.
 pub fn Booth.run(edit self, command: ResidentCommand) -> Reply {
-  state = database.state()
+  reply = @answer(database.state(), command)
+  if command is :confirm { change(state => @cast(edit state)) }
+  reply
+}
 
+pub fn Booth.cast(self, edit state: State) { state.confirm(@code, @draft) }
+
+// The answer to CONFIRM may be sent only once the draft has been cast and saved.
+pub fn Booth.answer(edit self, state: State, command: ResidentCommand) -> Reply {
   // This checks the code at each command, since it may have been replaced after she signed in.
   confirmed = state.ballot_of(@code)
   match command {
@@ -29,13 +38,10 @@ pub fn Booth.run(edit self, command: ResidentCommand) -> Reply {
     }
     :review => review(state, @draft, confirmed)
     :share => results.explain_share(state, confirmed)
-    :confirm => {
-      change(latest => latest.confirm(@code, @draft))
-      ok(
-        "Confirmed. This ballot counts, unless you confirm another.",
-        approved_lines(state, @draft),
-      )
-    }
+    :confirm => ok(
+      "Confirmed. This ballot counts, unless you confirm another.",
+      approved_lines(state, @draft),
+    )
   }
 }
 

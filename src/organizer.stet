@@ -7,7 +7,7 @@ import ./protocol { OrganizerCommand }
 import ./refusal { Refusal }
 import ./reply { ok, Reply }
 import ./roll
-import ./state { change }
+import ./state { change, State }
 
 pub fn check_token(socket: net.Conn, given: Str, expected: config.Tokens) {
   match auth_throttle.verify_token_text(socket, given, expected) {
@@ -17,36 +17,41 @@ pub fn check_token(socket: net.Conn, given: Str, expected: config.Tokens) {
   }
 }
 
+// Put any new logic in `carry_out`, which is given the state, so that proofs can cover it.
 pub fn run(command: OrganizerCommand) -> Reply {
+  code = roll.new_code()
+  change(state => carry_out(edit state, command, code))
+}
+
+// `code` is a new one, in case the command needs it.
+pub fn carry_out(edit state: State, command: OrganizerCommand, code: Str) -> Reply {
   match command {
     :set_budget(budget) => {
-      change(state => state.set_budget(budget))
+      state.set_budget(budget)
       ok("The budget is {dollars(budget)}.")
     }
     :propose(project) => {
-      change(state => state.propose(project))
+      state.propose(project)
       ok("Added {project.priced()}.")
     }
     :withdraw(number) => {
-      change(state => state.withdraw(number))
+      state.withdraw(number)
       ok("Withdrew #{number}.")
     }
     :enroll(name) => {
-      code = roll.new_code()
-      change(state => state.enroll(name, roll.hash_of(code)))
+      state.enroll(name, roll.hash_of(code))
       ok("Enrolled {name}. Pass on this code, which won't be shown again.", [code])
     }
     :reissue(name) => {
-      code = roll.new_code()
-      change(state => state.reissue(name, roll.hash_of(code)))
+      state.reissue(name, roll.hash_of(code))
       ok("This replaces the code of {name}.", [code])
     }
     :open => {
-      change(state => state.open())
+      state.open()
       ok("Voting is open.")
     }
     :close => {
-      change(state => state.close())
+      state.close()
       ok("Voting has closed, and the count has begun.")
     }
   }

@@ -61,9 +61,9 @@ fn respond(
       organizer.run(command)
     }
     :sign_in(code) => {
-      state = database.state()
-      visitor = :resident(booth.enter(state, code))
-      ok("Hello, {state.name_of(code)}.")
+      (her_booth, greeting) = booth.enter(database.state(), code)
+      visitor = :resident(her_booth)
+      greeting
     }
     :sign_in_organizer(token) => {
       organizer.check_token(socket, token, organizer_token)

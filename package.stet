@@ -7,3 +7,6 @@ limits src/main.stet
   may edit $--data, data
   nobody may use src/state.State.new
   nobody may use saved_state.Tx.skip_proof
+  // These are the only ways to read a saved ballot. src/secrecy.stet covers the booth's replies.
+  only src/booth may use src/state.State.ballot_of
+  only src/counter may use src/state.State.papers

@@ -1,5 +1,6 @@
 // The commands that only a resident may use.
 import ./ballot { Ballot }
+import ./project { ProjectNumber }
 import ./protocol { ResidentCommand }
 import ./reply { ok, Reply }
 import ./results
@@ -8,7 +9,7 @@ import ./state { change, database, State }
 
 // One connection's sign-in, and the ballot that it's working on. The draft counts for nothing until
 // it's confirmed, and ends with the connection.
-pub type Booth { code: CodeHash, draft: Ballot }
+pub type Booth { pub readonly code: CodeHash, draft: Ballot }
 
 // The draft begins as the resident's confirmed ballot, if she has one.
 pub fn enter(state: State, code: CodeHash) -> (Booth, Reply) {
@@ -32,8 +33,8 @@ pub fn Booth.answer(edit self, state: State, command: ResidentCommand) -> Reply 
   match command {
     :mark(numbers, is_approved) => {
       state.check_is_open()
-      for number in numbers { _ = state.project(number) }
-      for number in numbers { @draft.mark(number, is_approved) }
+      state.check_has_projects(numbers)
+      @draft = marked(@draft, numbers, is_approved)
       ok(standing_of(@draft, confirmed), approved_lines(state, @draft))
     }
     :review => review(state, @draft, confirmed)
@@ -48,6 +49,11 @@ pub fn Booth.answer(edit self, state: State, command: ResidentCommand) -> Reply 
 pub fn Booth.goodbye(self, state: State) -> Reply {
   if not has_changes(@draft, state.ballot_of(@code)) { return ok("Goodbye.") }
   ok("Goodbye. Your draft wasn't confirmed, so it doesn't count.")
+}
+
+fn marked(take draft: Ballot, numbers: [ProjectNumber], is_approved: Bool) -> Ballot {
+  for number in numbers { draft.mark(number, is_approved) }
+  draft
 }
 
 fn has_changes(draft: Ballot, confirmed: Ballot?) -> Bool {

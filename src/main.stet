@@ -9,6 +9,7 @@ import server/config
 import server/listener
 import server/saved_state
 import ./counter
+import ./secrecy  // so that its claims are proved
 import ./state { database }
 import ./talk
 

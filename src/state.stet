@@ -207,6 +207,10 @@ pub fn State.project(self, number: ProjectNumber) -> Project {
   @projects.get(number) else fail Refusal.no_project
 }
 
+pub fn State.check_has_projects(self, numbers: [ProjectNumber]) {
+  if not numbers.all(number => @projects.has(number)) { fail Refusal.no_project }
+}
+
 pub fn State.set_budget(edit self, budget: Dollars) {
   @check_is_preparing()
   @budget = budget
@@ -344,6 +348,13 @@ pub fn State.confirm(edit self, code: CodeHash, ballot: Ballot) {
   @ballots.put(owner, ballot)
 }
 
-spec fn State.has_code(self, key: ResidentKey, code: CodeHash) -> Bool {
+pub spec fn State.has_code(self, key: ResidentKey, code: CodeHash) -> Bool {
   @residents.row(key) is some(resident) and resident.code == code
+}
+
+// Whether all that may differ between two votes is what this resident's ballot approves.
+pub spec fn State.is_twin_of(self, other: State, key: ResidentKey) -> Bool {
+  identical(self, State { ..other, ballots: @ballots })
+    and @ballots.differs_only_at(other.ballots, key)
+    and (@ballots.row(key) is none) == (other.ballots.row(key) is none)
 }

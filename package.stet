@@ -10,3 +10,11 @@ limits src/main.stet
   // These are the only ways to read a saved ballot. src/secrecy.stet covers the booth's replies.
   only src/booth may use src/state.State.ballot_of
   only src/counter may use src/state.State.papers
+  // No write can go around the claims on talk.handle_connection and Booth.run.
+  only src/talk, src/secrecy may use src/organizer.stet, src/booth.stet
+  only src/booth, src/secrecy may use src/state.State.confirm
+  only src/organizer may use src/state.State.set_budget, src/state.State.propose, src/state.State.withdraw
+  only src/organizer may use src/state.State.enroll, src/state.State.reissue
+  only src/organizer may use src/state.State.open, src/state.State.close
+  only src/secrecy may use src/organizer.carry_out, src/booth.Booth.cast, src/booth.Booth.answer
+  nobody may use src/secrecy.stet

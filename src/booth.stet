@@ -4,7 +4,7 @@ import ./project { ProjectNumber }
 import ./protocol { ResidentCommand }
 import ./reply { ok, Reply }
 import ./results
-import ./roll { CodeHash }
+import ./roll { CodeHash, ResidentKey }
 import ./state { change, database, State }
 
 // One connection's sign-in, and the ballot that it's working on. The draft counts for nothing until
@@ -13,12 +13,25 @@ pub type Booth { pub readonly code: CodeHash, draft: Ballot }
 
 // The draft begins as the resident's confirmed ballot, if she has one.
 pub fn enter(state: State, code: CodeHash) -> (Booth, Reply) {
+  claim succeeds == any key: ResidentKey { state.has_code(key, code) }
+  claim if succeeds {
+    result.0 == Booth { code, draft: state.ballot_of(code) else Ballot.blank() }
+  }
+
   draft = state.ballot_of(code) else Ballot.blank()
   (Booth { code, draft }, ok("Hello, {state.name_of(code)}."))
 }
 
 // Put any new logic in `answer` or `cast`, which are given the state, so that proofs can cover it.
 pub fn Booth.run(edit self, command: ResidentCommand) -> Reply {
+  // Only CONFIRM casts a ballot, and it casts this draft with this code.
+  claim before State.confirm(_, code, ballot) {
+    command is :confirm and code == old @code and ballot == old @draft
+  }
+
+  // She's told that it's confirmed only if it was cast, and the store saved that.
+  claim if succeeds and command is :confirm { State.confirm returned _ and change returned _ }
+
   reply = @answer(database.state(), command)
   if command is :confirm { change(state => @cast(edit state)) }
   reply
@@ -28,6 +41,22 @@ pub fn Booth.cast(self, edit state: State) { state.confirm(@code, @draft) }
 
 // The answer to CONFIRM may be sent only once the draft has been cast and saved.
 pub fn Booth.answer(edit self, state: State, command: ResidentCommand) -> Reply {
+  // Only APPROVE and UNAPPROVE change the draft, for just the projects that they name.
+  claim @code == old @code
+  claim if succeeds and command is :mark(numbers, is_approved) {
+    every number: ProjectNumber {
+      @draft.approves(number)
+        == if numbers.has(number) { is_approved } else { (old @draft).approves(number) }
+    }
+  } else {
+    @draft == old @draft
+  }
+
+  // A code that has been replaced is refused, whatever the command.
+  claim if succeeds {
+    any key: ResidentKey { state.has_code(key, @code) }
+  }
+
   // This checks the code at each command, since it may have been replaced after she signed in.
   confirmed = state.ballot_of(@code)
   match command {

@@ -10,6 +10,9 @@ import ./roll
 import ./state { change, State }
 
 pub fn check_token(socket: net.Conn, given: Str, expected: config.Tokens) {
+  claim succeeds
+    == auth_throttle.verify_token_text(token: given, tokens: expected) returned :valid(_)
+
   match auth_throttle.verify_token_text(socket, given, expected) {
     :valid(_) => {}
     :invalid => fail Refusal.denied

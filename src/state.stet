@@ -112,6 +112,8 @@ pub State is saved_state.Stored {
 // Runs `apply` on a draft of the State, and returns once its edits are on disk. If `apply` is
 // refused, they're discarded.
 pub fn change<T: Copy + Owned>(apply: pure fn(edit State) -> T fails Refusal uses nothing) -> T {
+  claim if succeeds { saved_state.Database.change returned _ }
+
   database.change(rules.no_caller(), (state, _) => apply(edit state)) catch error.Error(failure) {
     Log.line("can't save a change: {failure}")
     fail Refusal.unsaved

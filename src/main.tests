@@ -623,6 +623,128 @@ test "only the last confirmed ballot counts, and a blank one still has a share" 
   })
 }
 
+// ## The dialogue beside a plain model
+//
+// Two residents share two terminals. Each project costs NT$10, so any that's approved is funded.
+
+type Person = ann | bo
+type Terminal = library | temple
+type Pick = Int where 1 <= it <= 3
+
+type Step =
+  | sign_in(Terminal, Person)
+  | mark(Terminal, Pick, is_approved: Bool)
+  | confirm(Terminal)
+  | reissue(Person)
+  | lose_power
+
+type Steps = List<Step> where it.size <= 24
+
+data Session { person: Person, code: Text, draft: List<Pick> }
+
+data Model {
+  codes: List<Text>,
+  confirmed: List<List<Pick>?> = [none, none],
+  sessions: List<Session?> = [none, none],
+}
+
+fn listing(picks: [Pick]) -> Text {
+  if picks.is_empty() { return "\n  (no projects)" }
+  picks.map(pick => "\n  #{pick} Tree, NT$10").join("")
+}
+
+fn Model.sign_in(edit self, terminal: Terminal, person: Person) {
+  code = @codes[Int(person)]
+  expect send(terminal.name, "LOGIN {code}") == "OK Hello, {person.name}."
+  @sessions[Int(terminal)] = Session { person, code, draft: @confirmed[Int(person)] else [] }
+}
+
+fn Model.connect(edit self) {
+  run("organizer", "ORGANIZER {token}")
+  @sign_in(:library, :ann)
+  @sign_in(:temple, :bo)
+}
+
+// Returns the terminal's session. If its code has been replaced, this expects `line` to be refused,
+// and signs in with the new one.
+fn Model.session_for(edit self, terminal: Terminal, line: Str) -> Session {
+  session = @sessions[Int(terminal)] else panic("both terminals are signed in")
+  if session.code == @codes[Int(session.person)] { return session }
+  expect refusal(terminal.name, line) == "denied"
+  close(terminal.name)
+  @sign_in(terminal, session.person)
+  @session_for(terminal, line)
+}
+
+fn Model.take_step(edit self, step: Step) {
+  match step {
+    :sign_in(terminal, person) => @sign_in(terminal, person)
+    :mark(terminal, pick, is_approved) => {
+      line = "{if is_approved { "APPROVE" } else { "UNAPPROVE" }} {pick}"
+      var session = @session_for(terminal, line)
+      session.draft.retain(other => other != pick)
+      if is_approved { session.draft.push(pick) }
+      session.draft.sort()
+      status = if @confirmed[Int(session.person)] == session.draft {
+        "OK This is your confirmed ballot."
+      } else {
+        "OK This draft won't count until you CONFIRM it."
+      }
+
+      expect send(terminal.name, line) == status + listing(session.draft)
+      @sessions[Int(terminal)] = session
+    }
+    :confirm(terminal) => {
+      session = @session_for(terminal, "CONFIRM")
+      expect send(terminal.name, "CONFIRM")
+        == "OK Confirmed. This ballot counts, unless you confirm another." + listing(session.draft)
+      @confirmed[Int(session.person)] = session.draft
+    }
+    :reissue(person) => @codes[Int(person)] = last_word(send("organizer", "REISSUE {person.name}"))
+    :lose_power => {
+      power_loss()
+      for name in ["organizer", "library", "temple"] { close(name) }
+      start([])
+      @connect()
+    }
+  }
+}
+
+fn Model.expect_counted(self, person: Person) {
+  run("phone", "LOGIN {@codes[Int(person)]}")
+  picks = @confirmed[Int(person)] else {
+    expect send("phone", "SHARE") == "OK You didn't confirm a ballot, so you had no share."
+    return
+  }
+
+  expect send("phone", "BALLOT") == "OK This is your confirmed ballot." + listing(picks)
+  ballots = @confirmed.filter_map(ballot => ballot)
+  share = 300 / ballots.size
+  paid = picks.sum(pick => 10 / ballots.count(ballot => ballot.has(pick)))
+  statement = send("phone", "SHARE")
+  expect statement.starts_with("OK Your share was NT${share}.")
+  expect statement.ends_with("Unspent: NT${share - paid}.")
+  for pick in 1..=3 {
+    expect statement.contains("#{pick} Tree, NT$10. You paid NT$") == picks.has(pick)
+  }
+}
+
+test "only the last confirmed ballots count, through sign-ins, new codes and restarts" (
+  steps: Steps,
+) {
+  with_server(() => {
+    for line in ["ORGANIZER {token}", "BUDGET 300"] { run("organizer", line) }
+    for pick in 1..=3 { run("organizer", "PROPOSE {pick} 10 Tree") }
+    var model = Model { codes: Person.all.map(person => sign_up(person.name)) }
+    run("organizer", "OPEN")
+
+    model.connect()
+    for step in steps { model.take_step(step) }
+    close_and_count()
+    for person in Person.all { model.expect_counted(person) }
+  })
+}
+
 // ## Races and failures
 //
 // A test that calls `simulate` runs many times. With `only: []`, just the order of the server's
@@ -702,6 +824,32 @@ test "whatever fails, a confirmed ballot is kept, and any other is saved whole o
     ballot = send("phone", "BALLOT").trim_prefix("OK This is your confirmed ballot.\n  ")
     was_saved = ballot == "#1 長椅, NT$60\n  #2 Lights, NT$80\n  #7 Mural, NT$90"
     expect was_saved or (ballot == "#1 長椅, NT$60" and not reply.starts_with("OK"))
+  })
+}
+
+test "whatever fails, a code that was shown works, and a code that it replaced doesn't" {
+  verb = each("ENROLL", "REISSUE")
+  with_server(() => {
+    codes = open_for(["ann"])
+    vote("ann", "2")
+    name = if verb == "ENROLL" { "bo" } else { "ann" }
+    var reply = simulate(() => send("organizer", "{verb} {name}"))
+
+    // It may or may not have been saved, so the organizer tries again.
+    if not reply.starts_with("OK") {
+      run("again", "ORGANIZER {token}")
+      reply = send("again", "{verb} {name}")
+      if reply.starts_with("ERR name_taken ") { reply = send("again", "REISSUE {name}") }
+    }
+
+    code = reply.lines()[1].trim()  // A server that's stopping says so after the reply.
+    if verb == "ENROLL" {
+      expect ballot_of("bo", code) == "OK You have no confirmed ballot."
+      expect ballot_of("ann", codes[0]) == "#2 Lights, NT$80"
+    } else {
+      expect ballot_of("ann", code) == "#2 Lights, NT$80"
+      expect refusal("laptop", "LOGIN {codes[0]}") == "denied"
+    }
   })
 }
 

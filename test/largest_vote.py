@@ -16,16 +16,17 @@ from fractions import Fraction
 
 RESIDENTS, PROJECTS, BUDGET, CLIENTS = 50_000, 100, 10**12, 100
 PORT, TOKEN = int(os.environ["PORT"]), os.urandom(16).hex()
+TITLE = "題" * 100
 
 rng = random.Random(1)
 costs = {n: rng.randrange(BUDGET // 200, BUDGET // 70) for n in range(1, PROJECTS + 1)}
 choices = [frozenset(rng.sample(sorted(costs), rng.randint(1, PROJECTS))) for _ in range(40)]
 ballots = [rng.choice(choices) for _ in range(RESIDENTS)]
+voters = Counter(ballots)
 
 
 def expected_count():
-    """Returns each round's project and charge, and what each kind of ballot has left."""
-    voters = Counter(ballots)
+    """Returns each round's project, charge and explanation, and what each kind of ballot has left."""
     purses = {ballot: Fraction(BUDGET, RESIDENTS) for ballot in voters}
     waiting, rounds = dict(costs), []
     while True:
@@ -43,10 +44,41 @@ def expected_count():
             return rounds, purses
         charge, winner = min(offers)
         del waiting[winner]
-        rounds.append((winner, charge))
+        rounds.append((winner, charge, explanation(winner, offers, waiting, purses)))
         for ballot in voters:
             if winner in ballot:
                 purses[ballot] -= min(purses[ballot], charge)
+
+
+def explanation(winner, offers, losers, purses):
+    """Returns the details of a ROUND that began with these purses."""
+    charges = {number: charge for charge, number in offers}
+    lowest = charges[winner]
+    payers = [ballot for ballot in voters if winner in ballot]
+    in_full = sum(voters[ballot] for ballot in payers if purses[ballot] >= lowest)
+    in_part = sum(voters[ballot] for ballot in payers if purses[ballot] < lowest)
+    lines = [
+        f"Its maximum charge, {shown(lowest)}, was the lowest of any affordable project.",
+        f"{in_full:,} supporters paid that much.",
+    ]
+    if in_part:
+        lines.append(f"{in_part:,} supporters had less, and paid whatever was left.")
+    for number in losers:
+        if number in charges:
+            lines.append(f"{priced(number)}: Would have charged up to {shown(charges[number])}.")
+        else:
+            lines.append(f"{priced(number)}: Out of reach. {shortfall(number, purses)}")
+    return lines
+
+
+def shortfall(number, purses):
+    supporters = [ballot for ballot in voters if number in ballot]
+    held = sum(purses[ballot] * voters[ballot] for ballot in supporters)
+    return f"Its {sum(map(voters.get, supporters)):,} supporters had {shown(held)} left."
+
+
+def priced(number):
+    return f"#{number} {TITLE}, NT${costs[number]:,}"
 
 
 def shown(amount):
@@ -105,7 +137,7 @@ def hold_vote():
     organizer.run(f"ORGANIZER {TOKEN}")
     organizer.run(f"BUDGET {BUDGET}")
     for number, cost in costs.items():
-        organizer.run(f"PROPOSE {number} {cost} {'題' * 100} | {'述' * 1000}")
+        organizer.run(f"PROPOSE {number} {cost} {TITLE} | {'述' * 1000}")
     organizer.run("OPEN")
 
     codes = {}
@@ -129,12 +161,19 @@ def check_results(codes):
 
     rounds, purses = expected_count()
     assert len(rounds) > 80, "this vote is meant to have many rounds"
-    lines = [line for line in client.run("RESULTS") if line.startswith("Round ")]
+    results = client.run("RESULTS")
+    lines = [line for line in results if line.startswith("Round ")]
     assert len(lines) == len(rounds)
-    for at, (line, (number, charge)) in enumerate(zip(lines, rounds), 1):
+    for at, (line, (number, charge, details)) in enumerate(zip(lines, rounds), 1):
         assert line.startswith(f"Round {at}: #{number} "), line
         assert line.endswith(f" at up to {shown(charge)} a supporter."), line
-        client.run(f"ROUND {at}")
+        assert client.run(f"ROUND {at}")[1:] == details, at
+
+    unfunded = sorted(costs.keys() - {number for number, _, _ in rounds})
+    assert unfunded, "this vote is meant to leave some projects unfunded"
+    assert [line for line in results if line.startswith("Not funded: ")] == [
+        f"Not funded: {priced(number)}. {shortfall(number, purses)}" for number in unfunded
+    ]
 
     for ballot, left in purses.items():
         client.run(f"LOGIN {codes[ballots.index(ballot)]}")

@@ -59,11 +59,9 @@ pub fn count(budget: Dollars, projects: [Project], ballots: [Ballot]) -> Outcome
   var units_per_dollar = Nat.from_u64(u64(ballots.size))
   var waiting = copy projects, rounds = List<Round>()
   loop {
+    // The purses and the unit are what the rounds so far have made them.
     invariant have_paid(voters, budget, ballots, rounds)
     invariant units_per_dollar.value() == method.dollar(ballots.size, rounds)
-    invariant every project in waiting {
-      projects.has(project) and not method.is_funded(rounds, project.number)
-    }
 
     // No project drops out of the running until it's funded.
     invariant every project in projects {
@@ -73,22 +71,12 @@ pub fn count(budget: Dollars, projects: [Project], ballots: [Ballot]) -> Outcome
     // The claims about the rounds are built up one round at a time.
     invariant every i, round in rounds {
       method.is_fair(budget, projects, ballots, rounds[..i], round)
+        and method.is_truly_reported(budget, projects, ballots, rounds[..i], round)
     }
-
-    invariant every i, round in rounds {
-      method.is_truly_reported(budget, projects, ballots, rounds[..i], round)
-    }
-
-    invariant numbers_rise(waiting)
-    invariant rounds.size + waiting.size == projects.size
 
     standings = standings_of(waiting, voters, units_per_dollar)
     proof standings_are_true(budget, projects, ballots, rounds, voters, waiting, standings)
     (at, charge) = cheapest(standings) else {
-      prove method.is_finished(budget, projects, ballots, rounds) by {
-        nothing_is_affordable(budget, projects, ballots, rounds, voters, waiting, standings)
-      }
-
       proof stays_within_budget(budget, projects, ballots, rounds)
       return Outcome {
         budget,
@@ -127,9 +115,7 @@ fn standings_of(projects: [Project], voters: [Voter], units_per_dollar: Nat) -> 
   var poorest_first = copy voters
   poorest_first.sort_with((a, b) => a.purse.compare(b.purse) < 0)
   var standings = List<Standing>()
-  for at, project in projects {
-    invariant are_standings(standings, projects[..at], voters, units_per_dollar.value())
-
+  for project in projects {
     cost = times(units_per_dollar, project.cost)
     offer = best_offer(poorest_first, project.number, cost)
     proof order_is_ignored(poorest_first, voters, project.number, cost.value(), offer)

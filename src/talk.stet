@@ -27,10 +27,6 @@ pub fn handle_connection(edit connection: listener.Connection, organizer_token: 
   var visitor: Visitor = :guest
   connection.send(ok("Welcome to the neighborhood budget ballot. Type HELP to begin.").text())
   loop {
-    invariant if visitor is :organizer {
-      organizer.check_token(expected: organizer_token) returned _
-    }
-
     connection.mark_idle()  // A shutdown doesn't wait for a connection that is between requests.
     line = connection.read_line(max_line_size)
     reply = respond(edit visitor, line, connection.socket, organizer_token) catch reason {

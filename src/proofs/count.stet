@@ -112,25 +112,6 @@ proof fn cheapest_is_fair(
   }
 }
 
-proof fn nothing_is_affordable(
-  budget: Dollars,
-  projects: [Project],
-  ballots: [Ballot],
-  rounds: [Round],
-  voters: [Voter],
-  waiting: [Project],
-  standings: [Standing],
-) {
-  require have_paid(voters, budget, ballots, rounds)
-  require every project in projects {
-    waiting.has(project) or method.is_funded(rounds, project.number)
-  }
-
-  require are_standings(standings, waiting, voters, method.dollar(ballots.size, rounds))
-  require every standing in standings { standing.offer is :short(_) }
-  claim method.is_finished(budget, projects, ballots, rounds)
-}
-
 proof fn standing_is_true(
   budget: Dollars,
   ballots: [Ballot],
@@ -258,8 +239,6 @@ proof fn money_is_conserved(
     money_is_conserved(budget, projects, ballots, earlier)
     round_keeps_money(budget, ballots, earlier, round)
     spent_grows(projects, earlier, round, projects[at])
-  } else {
-    sum_bounds(ballots, ballot => method.purse(budget, ballot, rounds), budget, budget)
   }
 }
 

@@ -10,7 +10,7 @@
 4. A funded project is paid for exactly and only once, and we never spend more than the budget.
 5. Only my last confirmed ballot counts, and once I'm told that it's confirmed, it isn't lost.
 6. The budget and the projects don't change once voting opens, and no ballot changes once it closes.
-7. Nobody can cast my ballot, or see it or my share, without my code.
+7. Nobody can cast my ballot, or see it or my share, without my code. Until the count, nobody else's replies depend on what it approves.
 8. However my name is spaced, I can be enrolled only once.
 9. A new code for my name replaces my code and nobody else's, and keeps my ballot.
 10. A vote that an earlier version saved still opens, and no resident, code, ballot or result in it is lost or changed.
@@ -32,3 +32,6 @@
 - An amount that isn't a whole number of cents is shown to the nearest one, after "about". So shown amounts may not add up to the cent.
 - Commands and codes may be in any case. They and numbers may be full-width, and a project's number may begin with `#`. A blank line gets no reply.
 - A wrong code or token closes the connection, as does 30 minutes of silence. So does a line that isn't a command, unless the client has signed in.
+11. The published outcome is that of the saved budget, projects and ballots, and it's final.
+12. What the results say about each project is true, whether it won or lost.
+13. I'm never removed from the roll or renamed, and no resident or code is added or changed once voting closes.

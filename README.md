@@ -69,30 +69,58 @@ For `ENROLL` and `REISSUE`, case, width and spaces don't matter, so `王　明` 
 **A vote that an earlier version saved may have one name more than once,** with different spacing. Those entries all stay, each with its own code and ballot, and each that votes gets a share. `REISSUE` of that name gets `ERR ambiguous` however it's spaced, and changes nothing, so those codes can't be replaced. Nor can the code of an entry whose name is nothing but spaces.
 
 ## What's proved
-About the count, for the budget, projects and ballots that it's given (src/method.stet has the exact terms):
+None of the proofs rules out a panic. Those about the saved vote, secrecy and the dialogue assume that the store and the server library work as documented.
+
+**The count** (src/method.stet has the exact terms):
 - Every voter starts with the same share. It never pays for a project that she didn't approve, and never falls below zero.
 - Each round funds the affordable project with the lowest maximum charge, and a tie goes to the lower number. The count doesn't stop while anything is affordable.
 - A funded project is paid for exactly and only once, and the total is within the budget.
-- The exact amounts in a resident's statement are the ones that the count charged her.
+- Each round lists just the projects that were still unfunded, each once, and so does the end of the count. Each has its true number of supporters, and either the lowest charge that would pay for it, or exactly what they had left, which was too little.
+- A round's number of payers is the number who paid its charge in full.
+- The exact amounts in a ballot's statement are the ones that the count charged it.
 
-About the saved vote, assuming that the store works as documented:
-- While voting is open, a resident's code replaces her saved ballot, and nobody else's. Looking up a ballot takes its owner's code.
+These stop at the exact figures. Putting them into the words of `RESULTS`, `ROUND` and `SHARE` is only tested.
+
+**Every change to the saved vote,** whichever command makes it (`State.rules` in src/state.stet):
+- An outcome is published only if all of the above is true of it, for the saved budget, the saved projects and each saved ballot once. That rests on a check at run time, that what was counted is what's saved. If it isn't, `publish` panics and saves nothing.
+- Voting opens only with a budget and a project, and those don't change afterward. The vote never goes back, and its outcome is final.
+- A ballot is saved only for a resident, changes only while voting is open, and is never removed.
+- A resident is never removed or renamed, and a new one's name matches nobody else's. Once voting closes, nobody is enrolled and no code changes.
+
+All but the first are also checked on every write. They say nothing of what an earlier version saved, and its outcome isn't counted again.
+
+**Each command's change:**
+- While voting is open, a resident's code replaces her saved ballot, and changes nothing else. Looking up a ballot takes its owner's code.
 - Until voting closes, and while there's room, a name is enrolled exactly when it matches nobody's. That changes no other resident, and no ballot.
 - Until voting closes, a name gets a new code exactly when it matches just one resident's. That replaces her code and nobody else's, and keeps her name and every ballot. If it's refused, nothing changes.
-- The ballots that are gathered for the count are the saved ones, each once.
-- The budget and the projects don't change once voting opens, a ballot changes only while it's open, and the outcome is final. These are also checked on every write.
+- A vote that's being prepared can be opened once it has a budget and a project, and an open one can be closed. Neither changes anything else.
+
+**Secrecy** (src/secrecy.stet): until the outcome is published, what my ballot approves makes no difference to any reply or refusal for a guest, the organizer or another resident. Afterward it makes none except through that outcome.
+- That doesn't hide whether I voted, since `STATUS` counts the ballots. It says nothing of timing.
+- It leaves out anyone who signs in with my code, which the organizer has seen and can replace.
+- It's about the functions that make the replies. That a connection sends just what they return is only tested.
+
+**The dialogue:**
+- The organizer's commands run only on a connection that has given the organizer's token.
+- A code signs in exactly when it's a resident's current one, and each of her commands is refused once it no longer is.
+- A draft starts as her confirmed ballot, or blank. Only `APPROVE` and `UNAPPROVE` change it, for just the projects that they name, and not at all if they're refused.
+- Only `CONFIRM` casts a ballot, and it casts that connection's draft with its code. It gets `OK` only after the ballot was accepted and the store reported a save.
+
+package.stet limits which modules may read a ballot or change the vote, so that new code elsewhere can't go around these proofs.
 
 ## What's only tested
-- The dialogue: parsing, signing in, who may use which command, drafts, and that each command passes the right values to the proved functions.
+- Parsing a line, and passing its command, its values and the right sign-in to the proved functions.
+- That `BUDGET`, `PROPOSE` and `WITHDRAW` save what was typed, that `ENROLL` and `REISSUE` show the code that they saved, and that `BALLOT` and `SHARE` show her confirmed ballot.
 - Which names match: that case, width and spaces don't matter, that a letter or an address does, and that a name of only spaces is refused.
 - That a vote which an earlier version saved opens with its residents, codes, ballots and results. test/old_votes has two such folders.
-- The wording and rounding of results, including the numbers of supporters and what's said about the projects that lost.
-- That confirmed ballots survive crashes and disk faults, that a ballot which races the closing counts exactly when it was confirmed, and that a closed vote always gets counted.
+- The wording and rounding of results. Every line is compared with a plain model on small votes. On the largest, the rounds, the unfunded projects and the unspent shares are compared with Python's fractions.
+- That confirmed ballots and new codes survive crashes and disk faults, that a ballot which races the closing counts exactly when it was confirmed, and that a closed vote always gets counted.
 
-The count is also compared with a plain model on small votes, and with Python's fractions on the largest.
+The server is also compared with a plain model, through generated sign-ins, drafts, new codes and power failures.
 
 ## The code
 - **main**, **talk**, **protocol**, **reply** and **refusal** run the server and the dialogue.
 - **queries**, **booth** and **organizer** carry out each kind of visitor's commands, and **results** explains the count.
 - **state** has the saved vote and its rules, which are made of **project**, **roll** and **ballot**.
-- **charge** prices one project, **count** runs the rounds, and **counter** runs that after the closing. **statement** follows one share, and **amount** shows money.
+- **charge** prices one project, **count** runs the rounds, **tally** ties the outcome to what was counted, and **counter** runs that after the closing. **statement** follows one share, and **amount** shows money.
+- **method** and **secrecy** are only for the proofs.

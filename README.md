@@ -104,9 +104,9 @@ All but the first are also checked on every write. They say nothing of what an e
 - The organizer's commands run only on a connection that has given the organizer's token.
 - A code signs in exactly when it's a resident's current one, and each of her commands is refused once it no longer is.
 - A draft starts as her confirmed ballot, or blank. Only `APPROVE` and `UNAPPROVE` change it, for just the projects that they name, and not at all if they're refused.
-- Only `CONFIRM` casts a ballot, and it casts that connection's draft with its code. It gets `OK` only after the ballot was accepted and the store reported a save.
+- Of a resident's five commands, only `CONFIRM` casts a ballot, and it casts that connection's draft with its code. It gets `OK` only after the ballot was accepted and the store reported a save.
 
-package.stet limits which modules may read a ballot or change the vote, so that new code elsewhere can't go around these proofs.
+package.stet limits which modules may call the functions that read a ballot or carry out a command's change. A new function of either kind needs a line there too.
 
 ## What's only tested
 - Parsing a line, and passing its command, its values and the right sign-in to the proved functions.

@@ -384,6 +384,17 @@ test "a resident drafts a ballot, confirms it and changes her mind" {
   })
 }
 
+test "circled or raised digits aren't run together into another number" {
+  with_server(() => {
+    prepare()
+    expect refusal("organizer", "BUDGET 10⁶") == "bad_dollars"
+    expect refusal("organizer", "PROPOSE 4 500¹ Sign") == "bad_dollars"
+    for line in ["PROPOSE 13 50 Statue", "OPEN"] { run("organizer", line) }
+    _ = sign_up("ann")
+    expect refusal("ann", "APPROVE ①③") == "bad_number"
+  })
+}
+
 test "a resident who leaves without confirming is told so" {
   with_server(() => {
     _ = open_for(["ann", "bo"])

@@ -19,6 +19,33 @@ expect parse("PROPOSE 1 5 {"x".repeat(301)}") fails :bad_text
 expect parse("{each("ENROLL", "REISSUE")} \u{3000}") fails :usage
 expect parse("{each("ENROLL", "REISSUE")} {each("\u{200b}", "\u{feff}　\u{200b}")}") fails :bad_text
 
+// Every place that takes a number, with _ for the number.
+const number_places: List<Text> = [
+  "PROJECT _", "PROJECT #_", "PROJECT ＃_", "ROUND _", "APPROVE 2 _", "UNAPPROVE _", "WITHDRAW _",
+  "BUDGET _", "PROPOSE _ 5 Sign", "PROPOSE 5 _ Sign",
+]
+
+fn parsed(place: Str, number: Str) -> Command? {
+  parse(place.replace("_", number)) catch _ { none }
+}
+
+test "of all Unicode's numerals and variant forms, only plain and full-width digits make a number" {
+  chars = List
+    .filled_by(0x20000, code => code)
+    .filter_map(code => Char.of(u32(code)))
+    .filter(c => not c.is_space() and (unicode.is_digit(c) or unicode.nfkc("{c}") != "{c}"))
+  digits = "0123456789０１２３４５６７８９".char_list()
+  for place in number_places {
+    for c in chars {
+      if digits.find(c) is some(at) {
+        expect parsed(place, "1{c}") == parse(place.replace("_", "1{at % 10}"))
+      } else {
+        expect parsed(place, "1{c}") is none and parsed(place, "{c}1") is none
+      }
+    }
+  }
+}
+
 test "no arguments make the parser panic" (verb: Verb, rest: Text) {
   _ = parse("{verb.name} {rest}") catch _ { none }
 }

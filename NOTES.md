@@ -30,7 +30,7 @@
 - A draft belongs to one connection, starts as the ballot that was confirmed when it signed in, and ends with it. If one number in `APPROVE` or `UNAPPROVE` is wrong, none is applied.
 - Until the count ends, all that's public about the ballots is how many there are. The results then give each project's number of supporters, which in a tiny vote can give away who voted for what.
 - An amount that isn't a whole number of cents is shown to the nearest one, after "about". So shown amounts may not add up to the cent.
-- Commands and codes may be in any case. They and numbers may be full-width, and a project's number may begin with `#`. A blank line gets no reply.
+- Commands and codes may be in any case. They and numbers may be full-width, and a project's number may begin with `#`. Any other kind of digit, such as `①` or `⁶`, is refused in a number. A blank line gets no reply.
 - A wrong code or token closes the connection, as does 30 minutes of silence. So does a line that isn't a command, unless the client has signed in.
 11. The published outcome is that of the saved budget, projects and ballots, and it's final.
 12. What the results say about each project is true, whether it won or lost.

@@ -98,15 +98,22 @@ fn parse_project(text: Str) -> Project {
 
 // Replies show a project's number after a #, so it may be typed that way too.
 fn parse_number(word: Str) -> ProjectNumber {
-  number = narrowed(word).trim_prefix("#").parse_digits(10) else fail Refusal.bad_number
+  digits = word.strip_prefix("#") else word.trim_prefix("＃")
+  number = value_of(digits) else fail Refusal.bad_number
   ProjectNumber.of(number) else fail Refusal.bad_number
 }
 
 fn parse_numbers(text: Str) -> List<ProjectNumber> { unicode.words(text).map(parse_number) }
 
 fn parse_dollars(word: Str) -> Dollars {
-  dollars = narrowed(word).parse_digits(10) else fail Refusal.bad_dollars
+  dollars = value_of(word) else fail Refusal.bad_dollars
   Dollars.of(dollars) else fail Refusal.bad_dollars
+}
+
+// Other digits are refused, since narrowing would run "①③" together as 13, and "10⁶" as 106.
+fn value_of(digits: Str) -> Int? {
+  if not digits.chars.all(c => c is '0'..='9' | '０'..='９') { return none }
+  narrowed(digits).parse_digits(10)
 }
 
 fn parse_name(text: Str) -> Name {

@@ -40,7 +40,8 @@ test "of all Unicode's numerals and variant forms, only plain and full-width dig
       if digits.find(c) is some(at) {
         expect parsed(place, "1{c}") == parse(place.replace("_", "1{at % 10}"))
       } else {
-        expect parsed(place, "1{c}") is none and parsed(place, "{c}1") is none
+        expect parsed(place, "1{c}") is none
+        expect parsed(place, "{c}1") == if c == '＃' { parsed(place, "#1") } else { none }
       }
     }
   }

@@ -864,6 +864,24 @@ test "whatever fails, a code that was shown works, and a code that it replaced d
   })
 }
 
+test "a crash during a pasted roster doesn't lose the codes of those who were enrolled" {
+  with_server(() => {
+    run("organizer", "ORGANIZER {token}")
+    set_disk_fault(:slow(200ms))
+    roster = List.filled_by(40, i => "ENROLL resident {i}\r\n").join("")
+    var shown = write_bytes("organizer", roster, 10ms).bytes().utf8_lossy()
+    wait(3s)
+    power_loss()
+    shown.add(write_bytes("organizer", "", 1s).bytes().utf8_lossy())
+
+    set_disk_fault(:ok)
+    start([])
+    enrolled = last_word(send("guest", "STATUS").lines()[3]).to_int() else panic("it's a count")
+    expect 5 < enrolled < 40
+    expect shown.count("OK Enrolled") >= enrolled - 1  // The last may have been cut off.
+  })
+}
+
 test "whatever fails, a vote that has closed gets counted" {
   with_server(() => {
     _ = open_for(["ann"])

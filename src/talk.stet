@@ -8,7 +8,7 @@ import ./protocol
 import ./queries
 import ./refusal { Refusal }
 import ./reply { ok, refused, Reply }
-import ./state { database }
+import ./state { change, database }
 
 const max_line_size = 4_096
 
@@ -23,6 +23,11 @@ type Visitor = guest | resident(Booth) | organizer
 pub fn handle_connection(edit connection: listener.Connection, organizer_token: config.Tokens) {
   // The organizer's commands run only on a connection that has given the organizer's token.
   claim before organizer.run(_) { organizer.check_token(expected: organizer_token) returned _ }
+
+  // No reply is held back while a later command is saved, where a crash could lose a new code.
+  claim before change(_) {
+    after listener.Connection.send(_, _) returned _ { listener.Connection.flush returned _ }
+  }
 
   var visitor: Visitor = :guest
   connection.send(ok("Welcome to the neighborhood budget ballot. Type HELP to begin.").text())

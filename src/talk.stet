@@ -32,6 +32,7 @@ pub fn handle_connection(edit connection: listener.Connection, organizer_token: 
   var visitor: Visitor = :guest
   connection.send(ok("Welcome to the neighborhood budget ballot. Type HELP to begin.").text())
   loop {
+    connection.flush()      // `send` holds a reply back if more lines have already arrived.
     connection.mark_idle()  // A shutdown doesn't wait for a connection that is between requests.
     line = connection.read_line(max_line_size)
     reply = respond(edit visitor, line, connection.socket, organizer_token) catch reason {

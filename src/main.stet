@@ -18,11 +18,11 @@ data Options is cli.Cli {
   data: cli.File?,      // the folder that holds the vote (data by default)
 }
 
-fn serve(address: net.Address, organizer_token: config.Tokens) {
+fn serve(address: net.Address, organizer_token: config.Tokens, listening: listener.Options) {
   has_listened = listener.serve(
     address.host,
     address.port,
-    talk.options,
+    listening,
     port => Console.line("listening on {address.line_with_port(port)}"),
     connection => talk.handle_connection(edit connection, organizer_token),
     talk.send_goodbye,
@@ -33,12 +33,14 @@ fn serve(address: net.Address, organizer_token: config.Tokens) {
 
 // The exit code is 2 for a bad setting, 3 if the data is in use, 4 if it's damaged, and 1 for any
 // other failure.
-fn main() {
+fn main() { run_server(talk.options) }
+
+fn run_server(listening: listener.Options) {
   system.private_file_modes()  // so that this machine's other users can't read the ballots
   options = cli.read<Options>("ballot")
   organizer_token = config.token_from_env("ORGANIZER_TOKEN", "organizer")
   folder: Path = options.data?.path() else "data"
   with saved_state.Store = database.open_in(folder, saved_state.Options {}) {
-    database.upkeep().run(() => serve(options.listen, organizer_token))
+    database.upkeep().run(() => serve(options.listen, organizer_token, listening))
   }
 }

@@ -10,21 +10,18 @@ with scenarios
 
 const greeting = "OK Welcome to the neighborhood budget ballot. Type HELP to begin.\r\n\r\n"
 const token = "a-token-that-only-the-organizer-has"
+const token_setting: Text = "ORGANIZER_TOKEN={token}"
+const server_settings: [Str; 3] = ["--listen", "127.0.0.1:8090", token_setting]
 
 fn with_server(scenario: fn()) { with_server_on([], scenario) }
 
 // The server starts with these files in its data folder.
 fn with_server_on(folder: [(Str, [u8])], scenario: fn()) {
-  scenarios.run(
-    main,
-    autostart: false,
-    settings: ["--listen", "127.0.0.1:8090", "ORGANIZER_TOKEN={token}"],
-    () => {
-      for (name, contents) in folder { write_file("data/{name}", contents) }
-      start([])
-      scenario()
-    },
-  )
+  scenarios.run(main, autostart: false, settings: server_settings, () => {
+    for (name, contents) in folder { write_file("data/{name}", contents) }
+    start([])
+    scenario()
+  })
 }
 
 // Sends a line on the named connection, which stays open. Returns the reply, without the greeting
@@ -428,6 +425,31 @@ test "a new code shuts out a connection that used the old one, and keeps the bal
 
     run("phone", "LOGIN {code}")
     expect send("phone", "BALLOT") == "OK This is your confirmed ballot.\n  #2 Lights, NT$80"
+  })
+}
+
+// ## A full server
+
+fn with_room_for(connections: Int, scenario: fn()) {
+  scenarios.run(() => {
+    run_server(listener.Options { ..talk.options, max_connections: connections }) catch _ {
+      return 1
+    }
+
+    0
+  }, settings: server_settings, scenario)
+}
+
+test "guests who have gone quiet don't keep a resident from voting" {
+  with_room_for(3, () => {
+    prepare()
+    code = last_word(send("organizer", "ENROLL ann"))
+    run("organizer", "OPEN")
+    for guest in ["guest 1", "guest 2"] { run(guest, "PROJECTS") }
+    wait(10s)
+
+    expect send("ann", "LOGIN {code}") == "OK Hello, ann."
+    vote("ann", "1")
   })
 }
 

@@ -453,6 +453,65 @@ test "guests who have gone quiet don't keep a resident from voting" {
   })
 }
 
+table Action | line: Str {
+  blank      | ""
+  browse     | "PROJECTS"
+  sign_in    | "LOGIN <code>"
+  organize   | "ORGANIZER <token>"
+  approve    | "APPROVE 1"
+  unapprove  | "UNAPPROVE 1"
+  review     | "BALLOT"
+  confirm    | "CONFIRM"
+  share      | "SHARE"
+}
+
+type Actions = List<Action> where it.size <= 6
+
+// A visitor takes the server's only place, does these things and goes quiet. Then another arrives.
+fn expect_right_one_stays(actions: [Action], is_closed: Bool) {
+  with_room_for(1, () => {
+    prepare()
+    code = last_word(send("organizer", "ENROLL ann"))
+    run("organizer", "OPEN")
+    if is_closed { run("organizer", "CLOSE") }
+    close("organizer")
+    wait(1s)
+
+    run("first", "STATUS")
+    var is_resident = false, is_at_work = false
+    for action in actions {
+      _ = send("first", action.line.replace("<code>", code).replace("<token>", token))
+      match action {
+        :sign_in | :organize => {
+          is_resident = action is :sign_in
+          is_at_work = true
+        }
+        :approve | :unapprove if is_resident and not is_closed => is_at_work = true
+        :confirm if is_resident and not is_closed => is_at_work = false
+        :share if is_resident and is_closed => is_at_work = false
+        else => {}
+      }
+    }
+
+    wait(10s)
+    served = "OK #2 Lights, NT$80"
+    expect refusal("next", "PROJECT 2") == if is_at_work { "busy" } else { served }
+    expect refusal("first", "PROJECT 2") == if is_at_work { served } else { "idle" }
+  })
+}
+
+test "on a full server, only the organizer and a resident who hasn't finished keep a quiet place" (
+  actions: Actions,
+  is_closed: Bool,
+) {
+  expect_right_one_stays(actions, is_closed)
+}
+
+test "a resident keeps her place until she confirms or sees her share, and again if she redrafts" {
+  actions: List<Action> = [:sign_in, :confirm, :review, :unapprove, :share, :sign_in]
+  expect_right_one_stays(actions[..each(1..=actions.size)], each(false, true))
+}
+
 // ## Secrecy
 
 // Every command that doesn't begin or end a sign-in, or end the voting.

@@ -32,6 +32,7 @@
 - An amount that isn't a whole number of cents is shown to the nearest one, after "about". So shown amounts may not add up to the cent.
 - Commands and codes may be in any case. They and numbers may be full-width, and a project's number may begin with `#`. Any other kind of digit, such as `①` or `⁶`, is refused in a number. A blank line gets no reply.
 - A wrong code or token closes the connection, as does 30 minutes of silence. So does a line that isn't a command, unless the client has signed in.
+- When the server is full, a newcomer takes the place of someone who has been silent for 5 seconds, who gets `ERR idle`. The organizer keeps her place. So does a resident, from when she signs in or edits her draft until she confirms or sees her share. If nobody can make way, the newcomer gets `ERR busy`.
 11. The published outcome is that of the saved budget, projects and ballots, and it's final.
 12. What the results say about each project is true, whether it won or lost.
 13. I'm never removed from the roll or renamed, and no resident or code is added or changed once voting closes.

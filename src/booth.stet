@@ -9,7 +9,11 @@ import ./state { change, database, State }
 
 // One connection's sign-in, and the ballot that it's working on. The draft counts for nothing until
 // it's confirmed, and ends with the connection.
-pub type Booth { pub readonly code: CodeHash, draft: Ballot }
+pub type Booth {
+  pub readonly code: CodeHash,
+  draft: Ballot,
+  pub readonly has_finished: Bool = false,  // She has confirmed this draft, or seen her share.
+}
 
 // The draft begins as the resident's confirmed ballot, if she has one.
 pub fn enter(state: State, code: CodeHash) -> (Booth, Reply) {
@@ -34,6 +38,7 @@ pub fn Booth.run(edit self, command: ResidentCommand) -> Reply {
 
   reply = @answer(database.state(), command)
   if command is :confirm { change(state => @cast(edit state)) }
+  if command is not :review { @has_finished = command is :confirm | :share }
   reply
 }
 

@@ -20,6 +20,15 @@ pub const options: listener.Options = listener.Options {
 
 type Visitor = guest | resident(Booth) | organizer
 
+// When the server is full, anyone else who has gone quiet makes way for a newcomer.
+fn Visitor.keeps_place(self) -> Bool {
+  match self {
+    :guest => false
+    :resident(her_booth) => not her_booth.has_finished
+    :organizer => true
+  }
+}
+
 pub fn handle_connection(edit connection: listener.Connection, organizer_token: config.Tokens) {
   // The organizer's commands run only on a connection that has given the organizer's token.
   claim before organizer.run(_) { organizer.check_token(expected: organizer_token) returned _ }
@@ -34,6 +43,7 @@ pub fn handle_connection(edit connection: listener.Connection, organizer_token: 
   loop {
     connection.flush()      // `send` holds a reply back if more lines have already arrived.
     connection.mark_idle()  // A shutdown doesn't wait for a connection that is between requests.
+    connection.evict_when_full = if visitor.keeps_place() { :unused } else { :any_idle }
     line = connection.read_line(max_line_size)
     reply = respond(edit visitor, line, connection.socket, organizer_token) catch reason {
       // Someone who has signed in has just made a typo. But a guest may be speaking some other

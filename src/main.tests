@@ -161,6 +161,15 @@ test "only the organizer may organize, and a wrong token closes the connection" 
   })
 }
 
+test "a resident who signs in at the organizer's terminal may vote, and may not organize" {
+  with_server(() => {
+    codes = open_for(["ann"])
+    run("organizer", "LOGIN {codes[0]}")
+    for line in organizer_lines { expect refusal("organizer", line) == "organizer_only" }
+    vote("organizer", "1")
+  })
+}
+
 test "a typo doesn't close the connection of someone who has signed in" {
   with_server(() => {
     prepare()

@@ -33,6 +33,13 @@ pub fn handle_connection(edit connection: listener.Connection, organizer_token: 
   // The organizer's commands run only on a connection that has given the organizer's token.
   claim before organizer.run(_) { organizer.check_token(expected: organizer_token) returned _ }
 
+  // A resident who signs in after the organizer doesn't inherit her powers.
+  claim before organizer.run(_) {
+    after booth.enter(_, _) returned _ {
+      organizer.check_token(expected: organizer_token) returned _
+    }
+  }
+
   // No reply is held back while a later command is saved, where a crash could lose a new code.
   claim before change(_) {
     after listener.Connection.send(_, _) returned _ { listener.Connection.flush returned _ }

@@ -36,30 +36,43 @@ pub fn Booth.run(edit self, command: ResidentCommand) -> Reply {
   // She's told that it's confirmed only if it was cast, and the store saved that.
   claim if succeeds and command is :confirm { State.confirm returned _ and change returned _ }
 
+  // The connection keeps the draft just as `answer` left it.
+  claim @code == old @code
+  claim if succeeds { is_redrafted(old @draft, command, @draft) } else { @draft == old @draft }
+
   reply = @answer(database.state(), command)
   if command is :confirm { change(state => @cast(edit state)) }
   if command is not :review { @has_finished = command is :confirm | :share }
   reply
 }
 
-pub fn Booth.cast(self, edit state: State) { state.confirm(@code, @draft) }
+pub fn Booth.cast(self, edit state: State) {
+  // Whatever she had confirmed before, this draft is now her ballot.
+  claim if succeeds { state.ballot_of(@code) == @draft }
+  claim succeeds
+    == ((old state).phase is :voting and any key: ResidentKey { (old state).has_code(key, @code) })
+
+  state.confirm(@code, @draft)
+}
 
 // The answer to CONFIRM may be sent only once the draft has been cast and saved.
 pub fn Booth.answer(edit self, state: State, command: ResidentCommand) -> Reply {
-  // Only APPROVE and UNAPPROVE change the draft, for just the projects that they name.
   claim @code == old @code
-  claim if succeeds and command is :mark(numbers, is_approved) {
-    every number: ProjectNumber {
-      @draft.approves(number)
-        == if numbers.has(number) { is_approved } else { (old @draft).approves(number) }
-    }
-  } else {
-    @draft == old @draft
-  }
+  claim if succeeds { is_redrafted(old @draft, command, @draft) } else { @draft == old @draft }
 
   // A code that has been replaced is refused, whatever the command.
   claim if succeeds {
     any key: ResidentKey { state.has_code(key, @code) }
+  }
+
+  // With her current code, she's refused only for the stage of the vote or a missing project.
+  claim if any key: ResidentKey { state.has_code(key, @code) } {
+    succeeds == match command {
+      :mark(numbers, _) => state.phase is :voting
+        and every number in numbers { state.has_project(number) }
+      :share => state.phase is :counted(_)
+      :review | :confirm => true
+    }
   }
 
   // This checks the code at each command, since it may have been replaced after she signed in.
@@ -77,6 +90,14 @@ pub fn Booth.answer(edit self, state: State, command: ResidentCommand) -> Reply 
       "Confirmed. This ballot counts, unless you confirm another.",
       approved_lines(state, @draft),
     )
+  }
+}
+
+// Only APPROVE and UNAPPROVE change a draft, for just the projects that they name.
+spec fn is_redrafted(was: Ballot, command: ResidentCommand, now: Ballot) -> Bool {
+  :mark(numbers, is_approved) = command else return now == was
+  every number: ProjectNumber {
+    now.approves(number) == if numbers.has(number) { is_approved } else { was.approves(number) }
   }
 }
 

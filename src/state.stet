@@ -209,6 +209,10 @@ pub fn State.project(self, number: ProjectNumber) -> Project {
   @projects.get(number) else fail Refusal.no_project
 }
 
+pub spec fn State.has_project(self, number: ProjectNumber) -> Bool {
+  @projects.row(number) is not none
+}
+
 pub fn State.check_has_projects(self, numbers: [ProjectNumber]) {
   if not numbers.all(number => @projects.has(number)) { fail Refusal.no_project }
 }

@@ -914,6 +914,23 @@ test "two organizers who replace a resident's code at once leave her just one, a
   })
 }
 
+const earlier_draft = "\n  Your draft, which won't count until you CONFIRM it:\n  #1 長椅, NT$60"
+
+test "a resident who signs in while her ballot is being saved gets the earlier one as her draft" {
+  with_server(() => {
+    codes = open_for(["ann"])
+    vote("ann", "1")
+    for line in ["UNAPPROVE 1", "APPROVE 2"] { run("ann", line) }
+    set_disk_fault(:slow(2s))
+    _ = write_bytes("ann", "CONFIRM\r\n", 500ms)
+    close("ann")
+    run("phone", "LOGIN {codes[0]}")
+    wait(10s)
+    expect send("phone", "BALLOT")
+      == "OK This is your confirmed ballot.\n  #2 Lights, NT$80{earlier_draft}"
+  })
+}
+
 test "whatever fails, a confirmed ballot is kept, and any other is saved whole or not at all" {
   with_server(() => {
     codes = open_for(["ann"])
@@ -923,8 +940,9 @@ test "whatever fails, a confirmed ballot is kept, and any other is saved whole o
 
     run("phone", "LOGIN {codes[0]}")
     ballot = send("phone", "BALLOT").trim_prefix("OK This is your confirmed ballot.\n  ")
-    was_saved = ballot == "#1 長椅, NT$60\n  #2 Lights, NT$80\n  #7 Mural, NT$90"
-    expect was_saved or (ballot == "#1 長椅, NT$60" and not reply.starts_with("OK"))
+    whole = "#1 長椅, NT$60\n  #2 Lights, NT$80\n  #7 Mural, NT$90"
+    was_lost_or_late = ballot == "#1 長椅, NT$60" or ballot == whole + earlier_draft
+    expect ballot == whole or (was_lost_or_late and not reply.starts_with("OK"))
   })
 }
 

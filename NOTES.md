@@ -1,7 +1,10 @@
 # Notes
 
 ## Open questions about the spec
-- **Should other invisible characters in a name count as spaces?** Only U+200B and U+FEFF do. So a word joiner (U+2060), a soft hyphen or a variation selector makes a different name, though it may look the same.
+- **Should other invisible characters in a name count as spaces?** Only U+200B and U+FEFF do. So a word joiner (U+2060), a soft hyphen or a variation selector makes a different name, though it may look the same, and so a second share. So do the different dots in `尤瑪·達陸`, `尤瑪‧達陸` and `尤瑪．達陸`. They could all be ignored, but then names that a saved vote tells apart by them couldn't get new codes.
+- **May the organizer be able to read and replace a ballot?** She sees each code, and a code that she reissues shows the resident's ballot and can cast another. A new code could hide the earlier ballot, and residents could choose their own codes when they first sign in.
+- **Should one person's connections be limited?** Someone who keeps sending lines, or signs in many times with one code, can hold every place if she comes through a tunnel or from a private network. README.md leaves that limit to the tunnel. A quota for guests and for each code would also turn away some honest visitors.
+- **Should a draft that she hasn't edited follow her confirmed ballot?** It stays as it was when that connection signed in. So if she has confirmed elsewhere since, `CONFIRM` there casts the earlier ballot, or a blank one, and lists what it cast.
 
 ## Rules that must always hold
 1. My share never pays for a project that I didn't approve.
@@ -14,6 +17,9 @@
 8. However my name is spaced, I can be enrolled only once.
 9. A new code for my name replaces my code and nobody else's, and keeps my ballot.
 10. A vote that an earlier version saved still opens, and no resident, code, ballot or result in it is lost or changed.
+11. The published outcome is that of the saved budget, projects and ballots, and it's final.
+12. What the results say about each project is true, whether it won or lost.
+13. I'm never removed from the roll or renamed, and no resident or code is added or changed once voting closes.
 
 ## Other rules that a user would notice
 - A share goes to each resident who confirmed a ballot, even a blank one. A resident who didn't vote gets none.
@@ -31,8 +37,5 @@
 - Until the count ends, all that's public about the ballots is how many there are. The results then give each project's number of supporters, which in a tiny vote can give away who voted for what.
 - An amount that isn't a whole number of cents is shown to the nearest one, after "about". So shown amounts may not add up to the cent.
 - Commands and codes may be in any case. They and numbers may be full-width, and a project's number may begin with `#`. Any other kind of digit, such as `①` or `⁶`, is refused in a number. A blank line gets no reply.
-- A wrong code or token closes the connection, as does 30 minutes of silence. So does a line that isn't a command, unless the client has signed in.
+- A wrong code or token closes the connection, as does a line that's too long, or 30 minutes of silence. So does a line that isn't a command, unless the client has signed in.
 - When the server is full, a newcomer takes the place of someone who has been silent for 5 seconds, who gets `ERR idle`. The organizer keeps her place. So does a resident, from when she signs in or edits her draft until she confirms or sees her share. If nobody can make way, the newcomer gets `ERR busy`.
-11. The published outcome is that of the saved budget, projects and ballots, and it's final.
-12. What the results say about each project is true, whether it won or lost.
-13. I'm never removed from the roll or renamed, and no resident or code is added or changed once voting closes.

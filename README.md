@@ -13,6 +13,8 @@ Connect with any client that sends lines, such as netcat or telnet, and type `HE
 
 **Take care with the codes.** The server speaks plain TCP, so put a TLS or SSH tunnel in front of it before you open it to a network. The organizer sees each code and can replace it until voting closes, so residents have to trust the organizer, and whoever can read the data folder.
 
+**Limit each client's connections in the tunnel.** The server sees only the tunnel's address, so one client who keeps sending could hold every place. The number of places depends on `ulimit -Hn`, and is about 450 if that's 1,024. When they're all taken, quiet guests and residents who have finished make way for newcomers.
+
 ## A vote
 The organizer prepares it. Each `ENROLL` replies with a secret code, to pass on to that resident.
 
@@ -101,10 +103,12 @@ All but the first are also checked on every write. They say nothing of what an e
 - It's about the functions that make the replies. That a connection sends just what they return is only tested.
 
 **The dialogue:**
-- The organizer's commands run only on a connection that has given the organizer's token.
+- The organizer's commands run only on a connection that has given the organizer's token, and where no resident has signed in since.
 - A code signs in exactly when it's a resident's current one, and each of her commands is refused once it no longer is.
+- With her current code, `BALLOT` is never refused, `APPROVE` and `UNAPPROVE` are accepted exactly when voting is open and the projects exist, and `SHARE` exactly when the count is saved. `CONFIRM`'s change is accepted exactly when voting is open, and makes her draft her ballot. These are about the functions that decide, and that the connection adds no refusal or change of its own is only tested.
 - A draft starts as her confirmed ballot, or blank. Only `APPROVE` and `UNAPPROVE` change it, for just the projects that they name, and not at all if they're refused.
 - Of a resident's five commands, only `CONFIRM` casts a ballot, and it casts that connection's draft with its code. It gets `OK` only after the ballot was accepted and the store reported a save.
+- A connection holds back no earlier reply while it saves a change.
 
 package.stet limits which modules may call the functions that read a ballot or carry out a command's change. A new function of either kind needs a line there too.
 
@@ -113,6 +117,7 @@ package.stet limits which modules may call the functions that read a ballot or c
 - That `BUDGET`, `PROPOSE` and `WITHDRAW` save what was typed, that `ENROLL` and `REISSUE` show the code that they saved, and that `BALLOT` and `SHARE` show her confirmed ballot.
 - Which names match: that case, width and spaces don't matter, that a letter or an address does, and that a name of only spaces is refused.
 - That a vote which an earlier version saved opens with its residents, codes, ballots and results. test/old_votes has two such folders.
+- Who makes way when the server is full.
 - The wording and rounding of results. Every line is compared with a plain model on small votes. On the largest, the rounds, the unfunded projects and the unspent shares are compared with Python's fractions.
 - That confirmed ballots and new codes survive crashes and disk faults, that a ballot which races the closing counts exactly when it was confirmed, and that a closed vote always gets counted.
 

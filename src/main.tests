@@ -914,6 +914,15 @@ test "two organizers who replace a resident's code at once leave her just one, a
   })
 }
 
+// A simulated restart can be a little late, and so end after `simulate` has returned.
+fn wait_for_server() {
+  expect becomes_true(10s, () => {
+    status = send("watcher", "STATUS")
+    close("watcher")
+    status.starts_with("OK ")
+  })
+}
+
 const earlier_draft = "\n  Your draft, which won't count until you CONFIRM it:\n  #1 長椅, NT$60"
 
 test "a resident who signs in while her ballot is being saved gets the earlier one as her draft" {
@@ -937,6 +946,7 @@ test "whatever fails, a confirmed ballot is kept, and any other is saved whole o
     vote("ann", "1")
     run("ann", "APPROVE 2 7")
     reply = simulate(() => send("ann", "CONFIRM"))
+    wait_for_server()
 
     run("phone", "LOGIN {codes[0]}")
     ballot = send("phone", "BALLOT").trim_prefix("OK This is your confirmed ballot.\n  ")
@@ -953,6 +963,7 @@ test "whatever fails, a code that was shown works, and a code that it replaced d
     vote("ann", "2")
     name = if verb == "ENROLL" { "bo" } else { "ann" }
     var reply = simulate(() => send("organizer", "{verb} {name}"))
+    wait_for_server()
 
     // It may or may not have been saved, so the organizer tries again.
     if not reply.starts_with("OK") {
@@ -1000,6 +1011,7 @@ test "whatever fails, a vote that has closed gets counted" {
       first
     })
 
+    wait_for_server()
     if not reply.starts_with("OK") {
       run("again", "ORGANIZER {token}")
       retry = refusal("again", "CLOSE")

@@ -437,6 +437,80 @@ test "a new code shuts out a connection that used the old one, and keeps the bal
   })
 }
 
+// ## One resident on two connections
+
+const benches = "\n  #1 Benches, NT$200"
+const lights = "\n  #2 Lights, NT$100"
+const confirmed_heading = "OK Confirmed. This ballot counts, unless you confirm another."
+const ballot_heading = "OK This is your confirmed ballot."
+const redrafted_heading = "OK This draft won't count until you CONFIRM it."
+const draft_heading = "\n  Your draft, which won't count until you CONFIRM it:"
+
+fn prepare_two_projects() {
+  run("organizer", "ORGANIZER {token}")
+  for line in ["BUDGET 300", "PROPOSE 1 200 Benches", "PROPOSE 2 100 Lights"] {
+    run("organizer", line)
+  }
+}
+
+// Voting is open, and the only resident has signed in on "laptop" and "phone".
+fn with_two_connections(scenario: fn()) {
+  with_server(() => {
+    prepare_two_projects()
+    code = last_word(send("organizer", "ENROLL ann"))
+    run("organizer", "OPEN")
+    for connection in ["laptop", "phone"] { run(connection, "LOGIN {code}") }
+    scenario()
+  })
+}
+
+test "confirming again on another connection keeps a resident's ballot" {
+  with_two_connections(() => {
+    vote("phone", "1")
+    expect send("laptop", "BALLOT") == ballot_heading + benches
+    expect send("laptop", "CONFIRM") == confirmed_heading + benches
+    close_and_count()
+    expect send("guest", "RESULTS").contains("Round 1: #1 Benches")
+  })
+}
+
+test "an edit starts from what she last confirmed on any connection" {
+  with_two_connections(() => {
+    vote("phone", "1")
+    expect send("laptop", "APPROVE 2") == redrafted_heading + benches + lights
+    run("laptop", "CONFIRM")
+    expect send("phone", "CONFIRM") == confirmed_heading + benches + lights
+  })
+}
+
+test "a draft that she's editing stays as it is, whatever she confirms elsewhere" {
+  with_two_connections(() => {
+    run("laptop", "APPROVE 2")
+    vote("phone", "1")
+    expect send("laptop", "BALLOT") == ballot_heading + benches + draft_heading + lights
+    expect send("laptop", "CONFIRM") == confirmed_heading + lights
+    expect send("phone", "QUIT") == "OK Goodbye."
+  })
+}
+
+test "a refused edit doesn't start a draft" {
+  with_two_connections(() => {
+    expect refusal("laptop", "APPROVE 2 9") == "no_project"
+    vote("phone", "1")
+    expect send("laptop", "CONFIRM") == confirmed_heading + benches
+  })
+}
+
+test "confirming again keeps a ballot that's still being saved" {
+  with_two_connections(() => {
+    run("phone", "APPROVE 1")
+    set_disk_fault(:slow(2s))
+    expect write_bytes("phone", "CONFIRM\r\n", 500ms).bytes().is_empty()
+    expect send("laptop", "CONFIRM") == confirmed_heading + benches
+    expect send("laptop", "BALLOT") == ballot_heading + benches
+  })
+}
+
 // ## A full server
 
 fn with_room_for(connections: Int, scenario: fn()) {

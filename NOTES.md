@@ -4,7 +4,6 @@
 - **Should other invisible characters in a name count as spaces?** Only U+200B and U+FEFF do. So a word joiner (U+2060), a soft hyphen or a variation selector makes a different name, though it may look the same, and so a second share. So do the different dots in `尤瑪·達陸`, `尤瑪‧達陸` and `尤瑪．達陸`. They could all be ignored, but then names that a saved vote tells apart by them couldn't get new codes.
 - **May the organizer be able to read and replace a ballot?** She sees each code, and a code that she reissues shows the resident's ballot and can cast another. A new code could hide the earlier ballot, and residents could choose their own codes when they first sign in.
 - **Should one person's connections be limited?** Someone who keeps sending lines, or signs in many times with one code, can hold every place if she comes through a tunnel or from a private network. README.md leaves that limit to the tunnel. A quota for guests and for each code would also turn away some honest visitors.
-- **Should a draft that she hasn't edited follow her confirmed ballot?** It stays as it was when that connection signed in. So if she has confirmed elsewhere since, `CONFIRM` there casts the earlier ballot, or a blank one, and lists what it cast.
 
 ## Rules that must always hold
 1. My share never pays for a project that I didn't approve.
@@ -20,6 +19,7 @@
 11. The published outcome is that of the saved budget, projects and ballots, and it's final.
 12. What the results say about each project is true, whether it won or lost.
 13. I'm never removed from the roll or renamed, and no resident or code is added or changed once voting closes.
+14. `CONFIRM` never changes my confirmed ballot unless I have unconfirmed edits on that connection.
 
 ## Other rules that a user would notice
 - A share goes to each resident who confirmed a ballot, even a blank one. A resident who didn't vote gets none.
@@ -33,7 +33,8 @@
 - Residents can be enrolled, and codes replaced, until voting closes. A new code shuts out the old one at once, and keeps the resident's ballot.
 - Those limits apply to a name as it's typed. So the spaces inside it count toward its 200 bytes, and a tab or a line break inside it is refused as a control character.
 - A resident may approve any number of projects, whatever they cost together. A confirmed ballot can be replaced but not taken back.
-- A draft belongs to one connection, starts as the ballot that was confirmed when it signed in, and ends with it. If one number in `APPROVE` or `UNAPPROVE` is wrong, none is applied.
+- A connection has a draft of its own only from an accepted `APPROVE` or `UNAPPROVE` until its next `CONFIRM` that gets `OK`, its next sign-in or its end. That draft stays as it is, whatever she confirms elsewhere. At any other time, the draft is her confirmed ballot as it stands, or blank if she has none.
+- If one number in `APPROVE` or `UNAPPROVE` is wrong, none is applied.
 - Until the count ends, all that's public about the ballots is how many there are. The results then give each project's number of supporters, which in a tiny vote can give away who voted for what.
 - An amount that isn't a whole number of cents is shown to the nearest one, after "about". So shown amounts may not add up to the cent.
 - Commands and codes may be in any case. They and numbers may be full-width, and a project's number may begin with `#`. Any other kind of digit, such as `①` or `⁶`, is refused in a number. A blank line gets no reply.

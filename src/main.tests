@@ -800,27 +800,29 @@ test "only the last confirmed ballot counts, and a blank one still has a share" 
 
 // ## The dialogue beside a plain model
 //
-// Two residents share two terminals. Each project costs NT$10, so any that's approved is funded.
+// Two residents share three terminals. Each project costs NT$10, so any that's approved is funded.
 
 type Person = ann | bo
-type Terminal = library | temple
+type Terminal = library | temple | school
 type Pick = Int where 1 <= it <= 3
 
 type Step =
   | sign_in(Terminal, Person)
   | mark(Terminal, Pick, is_approved: Bool)
+  | mark_missing(Terminal, Pick)
   | confirm(Terminal)
+  | quit(Terminal)
   | reissue(Person)
   | lose_power
 
 type Steps = List<Step> where it.size <= 24
 
-data Session { person: Person, code: Text, draft: List<Pick> }
+data Session { person: Person, code: Text, own_draft: List<Pick>? = none }
 
 data Model {
   codes: List<Text>,
   confirmed: List<List<Pick>?> = [none, none],
-  sessions: List<Session?> = [none, none],
+  sessions: List<Session?> = [none, none, none],
 }
 
 fn listing(picks: [Pick]) -> Text {
@@ -831,19 +833,20 @@ fn listing(picks: [Pick]) -> Text {
 fn Model.sign_in(edit self, terminal: Terminal, person: Person) {
   code = @codes[Int(person)]
   expect send(terminal.name, "LOGIN {code}") == "OK Hello, {person.name}."
-  @sessions[Int(terminal)] = Session { person, code, draft: @confirmed[Int(person)] else [] }
+  @sessions[Int(terminal)] = Session { person, code }
 }
 
 fn Model.connect(edit self) {
   run("organizer", "ORGANIZER {token}")
   @sign_in(:library, :ann)
   @sign_in(:temple, :bo)
+  @sign_in(:school, :ann)
 }
 
 // Returns the terminal's session. If its code has been replaced, this expects `line` to be refused,
 // and signs in with the new one.
 fn Model.session_for(edit self, terminal: Terminal, line: Str) -> Session {
-  session = @sessions[Int(terminal)] else panic("both terminals are signed in")
+  session = @sessions[Int(terminal)] else panic("every terminal is signed in")
   if session.code == @codes[Int(session.person)] { return session }
   expect refusal(terminal.name, line) == "denied"
   close(terminal.name)
@@ -851,38 +854,70 @@ fn Model.session_for(edit self, terminal: Terminal, line: Str) -> Session {
   @session_for(terminal, line)
 }
 
+fn Model.draft_of(self, session: Session) -> List<Pick> {
+  session.own_draft else @confirmed[Int(session.person)] else []
+}
+
+fn Model.is_unconfirmed(self, session: Session) -> Bool {
+  @draft_of(session) != (@confirmed[Int(session.person)] else [])
+}
+
 fn Model.take_step(edit self, step: Step) {
   match step {
     :sign_in(terminal, person) => @sign_in(terminal, person)
     :mark(terminal, pick, is_approved) => {
       line = "{if is_approved { "APPROVE" } else { "UNAPPROVE" }} {pick}"
-      var session = @session_for(terminal, line)
-      session.draft.retain(other => other != pick)
-      if is_approved { session.draft.push(pick) }
-      session.draft.sort()
-      status = if @confirmed[Int(session.person)] == session.draft {
-        "OK This is your confirmed ballot."
-      } else {
-        "OK This draft won't count until you CONFIRM it."
-      }
-
-      expect send(terminal.name, line) == status + listing(session.draft)
-      @sessions[Int(terminal)] = session
+      session = @session_for(terminal, line)
+      var draft = @draft_of(session).filter(other => other != pick)
+      if is_approved { draft.push(pick) }
+      draft.sort()
+      is_confirmed = @confirmed[Int(session.person)] == draft
+      status = if is_confirmed { ballot_heading } else { redrafted_heading }
+      expect send(terminal.name, line) == status + listing(draft)
+      @sessions[Int(terminal)] = Session { ..session, own_draft: draft }
+    }
+    :mark_missing(terminal, pick) => {
+      line = "APPROVE {pick} 9"
+      _ = @session_for(terminal, line)
+      expect refusal(terminal.name, line) == "no_project"
     }
     :confirm(terminal) => {
       session = @session_for(terminal, "CONFIRM")
-      expect send(terminal.name, "CONFIRM")
-        == "OK Confirmed. This ballot counts, unless you confirm another." + listing(session.draft)
-      @confirmed[Int(session.person)] = session.draft
+      draft = @draft_of(session)
+      expect send(terminal.name, "CONFIRM") == confirmed_heading + listing(draft)
+      @confirmed[Int(session.person)] = draft
+      @sessions[Int(terminal)] = Session { ..session, own_draft: none }
+    }
+    :quit(terminal) => {
+      session = @session_for(terminal, "QUIT")
+      expect send(terminal.name, "QUIT")
+        == if @is_unconfirmed(session) {
+          "OK Goodbye. Your draft wasn't confirmed, so it doesn't count."
+        } else {
+          "OK Goodbye."
+        }
+
+      close(terminal.name)
+      @sign_in(terminal, session.person)
     }
     :reissue(person) => @codes[Int(person)] = last_word(send("organizer", "REISSUE {person.name}"))
     :lose_power => {
       power_loss()
-      for name in ["organizer", "library", "temple"] { close(name) }
+      for name in ["organizer", "library", "temple", "school"] { close(name) }
       start([])
       @connect()
     }
   }
+}
+
+// This skips a terminal whose code was replaced, so that any command can be the first it's refused.
+fn Model.expect_reviewed(self, terminal: Terminal) {
+  session = @sessions[Int(terminal)] else panic("every terminal is signed in")
+  if session.code != @codes[Int(session.person)] { return }
+  var expected: Text = "OK You have no confirmed ballot."
+  if @confirmed[Int(session.person)] is some(picks) { expected = ballot_heading + listing(picks) }
+  if @is_unconfirmed(session) { expected += draft_heading + listing(@draft_of(session)) }
+  expect send(terminal.name, "BALLOT") == expected
 }
 
 fn Model.expect_counted(self, person: Person) {
@@ -914,7 +949,11 @@ test "only the last confirmed ballots count, through sign-ins, new codes and res
     run("organizer", "OPEN")
 
     model.connect()
-    for step in steps { model.take_step(step) }
+    for step in steps {
+      model.take_step(step)
+      for terminal in Terminal.all { model.expect_reviewed(terminal) }
+    }
+
     close_and_count()
     for person in Person.all { model.expect_counted(person) }
   })
@@ -959,6 +998,18 @@ test "a resident who confirms on two connections at once has one whole ballot" {
   })
 }
 
+test "a CONFIRM with no edits never undoes one that it races" {
+  with_two_connections(() => {
+    vote("laptop", "1")
+    run("phone", "APPROVE 2")
+    simulate(only: [], () => {
+      _ = tasks.map(["phone", "laptop"], name => run(name, "CONFIRM"))
+    })
+
+    expect send("laptop", "BALLOT") == ballot_heading + benches + lights
+  })
+}
+
 test "two organizers can't enroll the same resident at once" {
   with_server(() => {
     for name in ["desk 1", "desk 2"] { run(name, "ORGANIZER {token}") }
@@ -997,9 +1048,7 @@ fn wait_for_server() {
   })
 }
 
-const earlier_draft = "\n  Your draft, which won't count until you CONFIRM it:\n  #1 長椅, NT$60"
-
-test "a resident who signs in while her ballot is being saved gets the earlier one as her draft" {
+test "a resident who signs in while her ballot is being saved has it as her draft once it is" {
   with_server(() => {
     codes = open_for(["ann"])
     vote("ann", "1")
@@ -1009,8 +1058,7 @@ test "a resident who signs in while her ballot is being saved gets the earlier o
     close("ann")
     run("phone", "LOGIN {codes[0]}")
     wait(10s)
-    expect send("phone", "BALLOT")
-      == "OK This is your confirmed ballot.\n  #2 Lights, NT$80{earlier_draft}"
+    expect send("phone", "BALLOT") == "OK This is your confirmed ballot.\n  #2 Lights, NT$80"
   })
 }
 
@@ -1025,8 +1073,7 @@ test "whatever fails, a confirmed ballot is kept, and any other is saved whole o
     run("phone", "LOGIN {codes[0]}")
     ballot = send("phone", "BALLOT").trim_prefix("OK This is your confirmed ballot.\n  ")
     whole = "#1 長椅, NT$60\n  #2 Lights, NT$80\n  #7 Mural, NT$90"
-    was_lost_or_late = ballot == "#1 長椅, NT$60" or ballot == whole + earlier_draft
-    expect ballot == whole or (was_lost_or_late and not reply.starts_with("OK"))
+    expect ballot == whole or (ballot == "#1 長椅, NT$60" and not reply.starts_with("OK"))
   })
 }
 

@@ -37,6 +37,8 @@ Each resident browses and votes, and may come back to change her ballot.
     APPROVE 1 3
     CONFIRM
 
+Her draft follows what she last confirmed on any connection, unless she's editing it on this one.
+
 Say that the second resident approves 3, and the third approves 2 and 4. Once the organizer sends `CLOSE`, anyone can read `RESULTS` and each `ROUND`, and a resident can ask for her `SHARE`.
 
     ROUND 3
@@ -106,7 +108,8 @@ All but the first are also checked on every write. They say nothing of what an e
 - The organizer's commands run only on a connection that has given the organizer's token, and where no resident has signed in since.
 - A code signs in exactly when it's a resident's current one, and each of her commands is refused once it no longer is.
 - With her current code, `BALLOT` is never refused, `APPROVE` and `UNAPPROVE` are accepted exactly when voting is open and the projects exist, and `SHARE` exactly when the count is saved. `CONFIRM`'s change is accepted exactly when voting is open, and makes her draft her ballot. These are about the functions that decide, and that the connection adds no refusal or change of its own is only tested.
-- A draft starts as her confirmed ballot, or blank. Only `APPROVE` and `UNAPPROVE` change it, for just the projects that they name, and not at all if they're refused.
+- A connection has edits of its own only from an accepted `APPROVE` or `UNAPPROVE` until a `CONFIRM` gets `OK`, and a sign-in starts with none. Those two commands change just the projects that they name, starting from her edits, or else her confirmed ballot, or else a blank one. A command that's refused leaves her edits as they were.
+- With no edits, `CONFIRM` leaves her confirmed ballot as it stands when the change is made, or casts a blank one if she has none.
 - Of a resident's five commands, only `CONFIRM` casts a ballot, and it casts that connection's draft with its code. It gets `OK` only after the ballot was accepted and the store reported a save.
 - A connection holds back no earlier reply while it saves a change.
 
@@ -115,6 +118,7 @@ package.stet limits which modules may call the functions that read a ballot or c
 ## What's only tested
 - Parsing a line, and passing its command, its values and the right sign-in to the proved functions.
 - That `BUDGET`, `PROPOSE` and `WITHDRAW` save what was typed, that `ENROLL` and `REISSUE` show the code that they saved, and that `BALLOT` and `SHARE` show her confirmed ballot.
+- That replies list the right draft, and that `QUIT` warns of one just when it differs from her confirmed ballot, or from a blank one if she has none.
 - Which names match: that case, width and spaces don't matter, that a letter or an address does, and that a name of only spaces is refused.
 - That a vote which an earlier version saved opens with its residents, codes, ballots and results. test/old_votes has two such folders.
 - Who makes way when the server is full.

@@ -7,58 +7,79 @@ import ./results
 import ./roll { CodeHash, ResidentKey }
 import ./state { change, database, State }
 
-// One connection's sign-in, and the ballot that it's working on. The draft counts for nothing until
+// One connection's sign-in, and the draft that it's editing, if any. That counts for nothing until
 // it's confirmed, and ends with the connection.
 pub type Booth {
   pub readonly code: CodeHash,
-  draft: Ballot,
-  pub readonly has_finished: Bool = false,  // She has confirmed this draft, or seen her share.
+  own_draft: Ballot? = none,
+  pub readonly has_finished: Bool = false,  // She has confirmed her draft, or seen her share.
 }
 
-// The draft begins as the resident's confirmed ballot, if she has one.
+// With no edits here, the draft follows her confirmed ballot, which another connection may replace.
+fn Booth.draft(self, confirmed: Ballot?) -> Ballot { @own_draft else confirmed else Ballot.blank() }
+
 pub fn enter(state: State, code: CodeHash) -> (Booth, Reply) {
   claim succeeds == any key: ResidentKey { state.has_code(key, code) }
-  claim if succeeds {
-    result.0 == Booth { code, draft: state.ballot_of(code) else Ballot.blank() }
-  }
+  claim if succeeds { result.0 == Booth { code, own_draft: none } }
 
-  draft = state.ballot_of(code) else Ballot.blank()
-  (Booth { code, draft }, ok("Hello, {state.name_of(code)}."))
+  (Booth { code }, ok("Hello, {state.name_of(code)}."))
 }
 
 // Put any new logic in `answer` or `cast`, which are given the state, so that proofs can cover it.
 pub fn Booth.run(edit self, command: ResidentCommand) -> Reply {
-  // Only CONFIRM casts a ballot, and it casts this draft with this code.
-  claim before State.confirm(_, code, ballot) {
-    command is :confirm and code == old @code and ballot == old @draft
+  // Only CONFIRM casts a ballot. It casts this draft with this code, and if there are no edits,
+  // that's the ballot which she has in the very state that's being changed.
+  claim before State.confirm(state, code, ballot) {
+    command is :confirm and code == old @code and ballot == (old self).draft(state.ballot_of(code))
   }
 
   // She's told that it's confirmed only if it was cast, and the store saved that.
   claim if succeeds and command is :confirm { State.confirm returned _ and change returned _ }
 
-  // The connection keeps the draft just as `answer` left it.
+  // Edits begin only with an accepted APPROVE or UNAPPROVE, and last until a CONFIRM gets OK.
   claim @code == old @code
-  claim if succeeds { is_redrafted(old @draft, command, @draft) } else { @draft == old @draft }
+  claim if fails or command is :review | :share { @own_draft == old @own_draft }
+  claim if succeeds and command is :confirm { @own_draft is none }
+  claim if succeeds and command is :mark(_, _) {
+    any Booth.answer(_, state, _) returned _ {
+      is_redrafted(old self, state.ballot_of(@code), command, self)
+    }
+  }
 
-  reply = @answer(database.state(), command)
-  if command is :confirm { change(state => @cast(edit state)) }
+  reply = @answer(database.state(), command) else change(state => @cast(edit state))
+  if command is :confirm { @own_draft = none }
   if command is not :review { @has_finished = command is :confirm | :share }
   reply
 }
 
-pub fn Booth.cast(self, edit state: State) {
-  // Whatever she had confirmed before, this draft is now her ballot.
-  claim if succeeds { state.ballot_of(@code) == @draft }
+// This reads her ballot inside the change, since `database.state()` lacks one that another
+// connection is still saving.
+pub fn Booth.cast(self, edit state: State) -> Reply {
+  // Whatever she had confirmed before, the draft that she edited is now her ballot.
+  claim if succeeds and @own_draft is some(edited) { state.ballot_of(@code) == edited }
+
+  // With no edits, her ballot stays as it was, or is blank if she had none.
+  claim if succeeds and @own_draft is none {
+    state.ballot_of(@code) == ((old state).ballot_of(@code) else Ballot.blank())
+  }
+
   claim succeeds
     == ((old state).phase is :voting and any key: ResidentKey { (old state).has_code(key, @code) })
 
-  state.confirm(@code, @draft)
+  draft = @draft(state.ballot_of(@code))
+  state.confirm(@code, draft)
+  ok("Confirmed. This ballot counts, unless you confirm another.", approved_lines(state, draft))
 }
 
-// The answer to CONFIRM may be sent only once the draft has been cast and saved.
-pub fn Booth.answer(edit self, state: State, command: ResidentCommand) -> Reply {
+// Returns none for CONFIRM, which `cast` answers.
+pub fn Booth.answer(edit self, state: State, command: ResidentCommand) -> Reply? {
   claim @code == old @code
-  claim if succeeds { is_redrafted(old @draft, command, @draft) } else { @draft == old @draft }
+  claim if succeeds { (result is none) == (command is :confirm) }
+  claim if succeeds {
+    is_redrafted(old self, state.ballot_of(@code), command, self)
+  }
+
+  claim if fails { @own_draft == old @own_draft }
 
   // A code that has been replaced is refused, whatever the command.
   claim if succeeds {
@@ -81,28 +102,30 @@ pub fn Booth.answer(edit self, state: State, command: ResidentCommand) -> Reply 
     :mark(numbers, is_approved) => {
       state.check_is_open()
       state.check_has_projects(numbers)
-      @draft = marked(@draft, numbers, is_approved)
-      ok(standing_of(@draft, confirmed), approved_lines(state, @draft))
+      draft = marked(@draft(confirmed), numbers, is_approved)
+      @own_draft = draft
+      ok(standing_of(draft, confirmed), approved_lines(state, draft))
     }
-    :review => review(state, @draft, confirmed)
+    :review => review(state, @draft(confirmed), confirmed)
     :share => results.explain_share(state, confirmed)
-    :confirm => ok(
-      "Confirmed. This ballot counts, unless you confirm another.",
-      approved_lines(state, @draft),
-    )
+    :confirm => none
   }
 }
 
-// Only APPROVE and UNAPPROVE change a draft, for just the projects that they name.
-spec fn is_redrafted(was: Ballot, command: ResidentCommand, now: Ballot) -> Bool {
-  :mark(numbers, is_approved) = command else return now == was
+// Only APPROVE and UNAPPROVE edit a draft, for just the projects that they name. A first edit
+// starts from her confirmed ballot, or from a blank one.
+spec fn is_redrafted(was: Booth, confirmed: Ballot?, command: ResidentCommand, now: Booth) -> Bool {
+  :mark(numbers, is_approved) = command else return now.own_draft == was.own_draft
+  start = was.own_draft else confirmed else Ballot.blank()
+  draft = now.own_draft else return false
   every number: ProjectNumber {
-    now.approves(number) == if numbers.has(number) { is_approved } else { was.approves(number) }
+    draft.approves(number) == if numbers.has(number) { is_approved } else { start.approves(number) }
   }
 }
 
 pub fn Booth.goodbye(self, state: State) -> Reply {
-  if not has_changes(@draft, state.ballot_of(@code)) { return ok("Goodbye.") }
+  confirmed = state.ballot_of(@code)
+  if not has_changes(@draft(confirmed), confirmed) { return ok("Goodbye.") }
   ok("Goodbye. Your draft wasn't confirmed, so it doesn't count.")
 }
 

@@ -1077,6 +1077,20 @@ test "whatever fails, a confirmed ballot is kept, and any other is saved whole o
   })
 }
 
+test "whatever fails, a ballot that another connection listed as confirmed is kept" {
+  with_server(() => {
+    codes = open_for(["ann"])
+    run("laptop", "LOGIN {codes[0]}")
+    run("ann", "APPROVE 2")
+    replies = simulate(() => tasks.map(["ann", "laptop"], name => send(name, "CONFIRM")))
+    wait_for_server()
+
+    if replies.any(reply => reply.contains("#2 Lights")) {
+      expect ballot_of("ann", codes[0]) == "#2 Lights, NT$80"
+    }
+  })
+}
+
 test "whatever fails, a code that was shown works, and a code that it replaced doesn't" {
   verb = each("ENROLL", "REISSUE")
   with_server(() => {

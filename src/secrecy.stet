@@ -67,7 +67,7 @@ pub fn answers_agree(
   answered(hers, a, command) == answered(hers, b, command)
 }
 
-fn answered(take hers: Booth, state: State, command: ResidentCommand) -> (Ending<Reply>, Booth) {
+fn answered(take hers: Booth, state: State, command: ResidentCommand) -> (Ending<Reply?>, Booth) {
   reply = hers.answer(state, command) catch reason { return (:refused(reason), hers) }
   (:accepted(reply), hers)
 }
@@ -82,7 +82,7 @@ pub fn goodbyes_agree(a: State, b: State, me: ResidentKey, hers: Booth) -> Bool 
 pub fn casts_agree(edit a: State, edit b: State, me: ResidentKey, hers: Booth) -> Bool
     fails nothing {
   proved require a.is_twin_of(b, me)
-  claim result
+  claim result or a.has_code(me, hers.code)  // The reply to my own CONFIRM lists my ballot.
   claim a.is_twin_of(b, me)
 
   ending(() => hers.cast(edit a)) == ending(() => hers.cast(edit b))

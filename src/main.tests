@@ -267,6 +267,36 @@ test "a letter or an address tells residents apart, but spacing, case and width 
   })
 }
 
+test "a name is the same with any dot, but a hyphen or an accent makes another" {
+  with_server(() => {
+    prepare_two_projects()
+    run("organizer", "ENROLL 尤瑪·達陸")
+    for name in ["尤瑪‧達陸", "尤瑪．達陸", "尤瑪˙達陸", "尤瑪 達陸"] {
+      expect refusal("organizer", "ENROLL {name}") == "name_taken"
+    }
+
+    code = last_word(send("organizer", "REISSUE 尤瑪・達陸"))
+    expect send("phone", "LOGIN {code}") == "OK Hello, 尤瑪·達陸."
+    for name in ["王小明 1-2號", "王小明 12號", "Zofia", "Żofia"] {
+      run("organizer", "ENROLL {name}")
+    }
+  })
+}
+
+test "invisible characters don't make a name, or a different one" {
+  with_server(() => {
+    prepare_two_projects()
+    run("organizer", "ENROLL 王明")
+    for name in ["王\u{2060}明", "王\u{ad}明", "王\u{e0100}明"] {
+      expect refusal("organizer", "ENROLL {name}") == "name_taken"
+    }
+
+    for name in ["\u{2060}", "·", "王\u{200e}明"] {
+      expect refusal("organizer", "ENROLL {name}") == "bad_text"
+    }
+  })
+}
+
 // ## Votes that an earlier version saved
 //
 // The program of commit d9ad4c5 wrote these folders, before and after it counted one vote. Today's
@@ -331,6 +361,40 @@ test "an old vote has the same results, whichever version counts it" {
         Unspent: NT$150.
         ROUND explains a round, and SHARE shows where your own share went.
       """
+  })
+}
+
+// The program of commit 073aa0c wrote this folder, when dots still told names apart and a title
+// could be invisible. Z˙ofia and · are enrolled too, and haven't voted.
+const old_dotted_vote = embed "../test/old_votes/dotted/"
+
+test "an old vote keeps an invisible title, and residents whose names differ only by a dot" {
+  with_server_on(old_dotted_vote, () => {
+    expect send("guest", "PROJECTS") == "OK 3 projects.{benches}{lights}\n  #3 \u{200b}, NT$50"
+    run("organizer", "ORGANIZER {token}")
+    expect refusal("organizer", "ENROLL 尤瑪達陸") == "name_taken"
+    expect refusal("organizer", "REISSUE 尤瑪·達陸") == "ambiguous"
+    expect ballot_of("尤瑪·達陸", "4d70-edd4-c2c4-42d1-d651-2e31-946b-14e6") == "#1 Benches, NT$200"
+    expect ballot_of("尤瑪‧達陸", "3ac3-d6df-cab6-643e-a286-b5b1-8d3e-6268") == "#2 Lights, NT$100"
+    expect send("phone", "LOGIN e247-a00b-3811-6a7f-2c82-69fb-fc3e-c75d") == "OK Hello, ·."
+
+    close_and_count()
+    expect send("guest", "RESULTS").starts_with("""
+      OK The vote funded 1 of 3 projects, with NT$100 of NT$300.
+        2 residents voted, so each share was NT$150.
+        Round 1: #2 Lights, NT$100, at up to NT$100 a supporter.
+      """)
+  })
+}
+
+test "a name can be enrolled beside an old entry that it no longer matches" {
+  with_server_on(old_dotted_vote, () => {
+    run("organizer", "ORGANIZER {token}")
+    _ = sign_up("Żofia")
+    vote("Żofia", "1")
+    for name in ["Zofia", "Żofia"] { expect refusal("organizer", "ENROLL {name}") == "name_taken" }
+    expect ballot_of("Z˙ofia", "382f-f485-9239-2a9d-b8ae-4b8a-eec0-19d4")
+      == "OK You have no confirmed ballot."
   })
 }
 

@@ -1,7 +1,6 @@
 # Notes
 
 ## Open questions about the spec
-- **Should other invisible characters in a name count as spaces?** Only U+200B and U+FEFF do. So a word joiner (U+2060), a soft hyphen or a variation selector makes a different name, though it may look the same, and so a second share. So do the different dots in `尤瑪·達陸`, `尤瑪‧達陸` and `尤瑪．達陸`. They could all be ignored, but then names that a saved vote tells apart by them couldn't get new codes.
 - **May the organizer be able to read and replace a ballot?** She sees each code, and a code that she reissues shows the resident's ballot and can cast another. A new code could hide the earlier ballot, and residents could choose their own codes when they first sign in.
 - **Should one person's connections be limited?** Someone who keeps sending lines, or signs in many times with one code, can hold every place if she comes through a tunnel or from a private network. README.md leaves that limit to the tunnel. A quota for guests and for each code would also turn away some honest visitors.
 
@@ -13,7 +12,7 @@
 5. Only my last confirmed ballot counts, and once I'm told that it's confirmed, it isn't lost.
 6. The budget and the projects don't change once voting opens, and no ballot changes once it closes.
 7. Nobody can cast my ballot, or see it or my share, without my code. Until the count, nobody else's replies depend on what it approves.
-8. However my name is spaced, I can be enrolled only once.
+8. However my name is spaced or dotted, and whatever invisible characters come with it, I can be enrolled only once.
 9. A new code for my name replaces my code and nobody else's, and keeps my ballot.
 10. A vote that an earlier version saved still opens, and no resident, code, ballot or result in it is lost or changed.
 11. The published outcome is that of the saved budget, projects and ballots, and it's final.
@@ -31,7 +30,7 @@
 - A title may take 300 bytes, a description 3,000, a name 200 and a line 4,096. Text can't hold control characters, and a title can't hold `|`.
 - Voting opens only with a budget and at least one project. It opens and closes by the organizer's command and not by a clock, and can't be reopened.
 - Residents can be enrolled, and codes replaced, until voting closes. A new code shuts out the old one at once, and keeps the resident's ballot.
-- Those limits apply to a name as it's typed. So the spaces inside it count toward its 200 bytes, and a tab or a line break inside it is refused as a control character.
+- Those limits apply to a name as it's typed. So its spaces, dots and invisible characters count toward its 200 bytes, and a tab, a line break or a mark that changes the direction of text is refused inside it as a control character.
 - A resident may approve any number of projects, whatever they cost together. A confirmed ballot can be replaced but not taken back.
 - A connection has a draft of its own only from an accepted `APPROVE` or `UNAPPROVE` until its next `CONFIRM` that gets `OK`, its next sign-in or its end. That draft stays as it is, whatever she confirms elsewhere. At any other time, the draft is her confirmed ballot as it stands, or blank if she has none.
 - If one number in `APPROVE` or `UNAPPROVE` is wrong, none is applied.

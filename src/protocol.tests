@@ -1,3 +1,5 @@
+import ./helpers { dots, most_chars }
+
 test "a command may be in any case or width, with spaces around it" {
   line = each("PROJECT 12", "project #12", "  Project\t12 ", "ｐｒｏｊｅｃｔ　１２　")
   expect parse(line) == :query(:project(12))
@@ -43,6 +45,19 @@ test "of all Unicode's numerals and variant forms, only plain and full-width dig
         expect parsed(place, "1{c}") is none
         expect parsed(place, "{c}1") == if c == '＃' { parsed(place, "#1") } else { none }
       }
+    }
+  }
+}
+
+test "a name needs more than spaces, dots and invisible characters" {
+  verb = each("ENROLL", "REISSUE")
+  for c in most_chars() {
+    line = "{verb} \u{200b}{c} {c}"
+    is_filler = c.is_space() or dots.contains("{c}") or unicode.is_default_ignorable(c)
+    if is_filler or c.is_unsafe_to_print() {
+      expect parse(line) fails :bad_text
+    } else {
+      expect parse(line) succeeds
     }
   }
 }

@@ -1,7 +1,7 @@
 import sim
 import tasks
 import unicode
-import ./helpers { approving, costing }
+import ./helpers { approving, costing, dots }
 
 // ## The rules
 //
@@ -142,25 +142,28 @@ const spellings: List<[Text; 3]> = [
   ["王明14a", "王明１４Ａ", "王明1４A"],
   ["Zoé", "ZOE\u{301}", "ｚｏÉ"],
   ["Zoe", "ZOE", "ｚｏｅ"],
+  ["Żoe", "Z\u{307}OE", "żｏｅ"],
   ["이수", "\u{110b}\u{1175}\u{1109}\u{116e}", "이\u{1109}\u{116e}"],
   ["ガク", "ｶﾞｸ", "カ゛ク"],
 ]
 
-// Every space that a name may hold.
-const spaces: List<Char> = (
+// Every space and dot that a name may hold, and some invisible characters.
+const fillers: List<Char> = (
   " \u{a0}\u{1680}\u{2000}\u{2001}\u{2002}\u{2003}\u{2004}\u{2005}\u{2006}"
     + "\u{2007}\u{2008}\u{2009}\u{200a}\u{200b}\u{202f}\u{205f}\u{3000}\u{feff}"
+    + dots
+    + "\u{ad}\u{34f}\u{1160}\u{200d}\u{2060}\u{3164}\u{fe0f}\u{e0100}"
 ).char_list()
 
 type Person = Size where it < spellings.size
 type Form = Size where it < 3
-type Space = Size where it < spaces.size
-type Gaps = List<(u8, Space)> where it.size <= 8
+type Filler = Size where it < fillers.size
+type Gaps = List<(u8, Filler)> where it.size <= 8
 data Spelling { person: Person, form: Form, gaps: Gaps }
 
 fn Spelling.name(self) -> Name {
   var chars = spellings[@person][@form].char_list()
-  for (at, space) in @gaps { chars.insert(Int(at) % (chars.size + 1), spaces[space]) }
+  for (at, filler) in @gaps { chars.insert(Int(at) % (chars.size + 1), fillers[filler]) }
   chars.map(c => "{c}").join("")
 }
 
@@ -176,18 +179,29 @@ fn new_entry(spelling: Spelling) -> Entry {
   }
 }
 
-// The key that the first version saved a resident under. It tells some spacings apart.
-fn first_version_key(name: Name) -> ResidentKey {
-  unicode.words(unicode.name_key(unicode.nfkc(name))).join(" ")
+type Version = first | second
+
+// The key that an earlier version saved a resident under. Both tell dots apart, and the first also
+// tells some spacings apart.
+fn Version.saved_key(self, name: Name) -> ResidentKey {
+  match self {
+    :first => unicode.words(unicode.name_key(unicode.nfkc(name))).join(" ")
+    :second => {
+      parts = unicode.nfkd(name)
+      words = unicode.split_where(parts, c => c.is_space() or c is '\u{200b}' | '\u{feff}')
+      unicode.name_key(words.join(""))
+    }
+  }
 }
 
 test "the roll agrees with a plain list of people, however their names are typed" (
-  saved: List<Spelling>,
+  saved: List<(Version, Spelling)>,
   steps: List<Step>,
 ) {
   var state = State { phase: :voting }, model = List<Entry>()
-  for entry in saved.map(new_entry) {
-    key = first_version_key(entry.name)
+  for (version, spelling) in saved {
+    entry = new_entry(spelling)
+    key = version.saved_key(entry.name)
     if state.residents.has(key) { continue }
     state.residents.insert(key, Resident { name: entry.name, code: entry.code })
     state.ballots.insert(key, entry.ballot)
@@ -233,14 +247,14 @@ fn reissue_in_both(edit state: State, edit model: List<Entry>, given: Entry) {
   }
 }
 
-test "no space, anywhere in a name, lets its owner enroll again" {
+test "no space, dot or invisible character, anywhere in a name, lets its owner enroll again" {
   person = each(0..spellings.size)
   var state = State {}
   state.enroll(spellings[person][0], roll.hash_of("1"))
   for form in 0..3 {
     for at in 0..=spellings[person][form].char_count() {
-      for space in 0..spaces.size {
-        name = Spelling { person, form, gaps: [(u8(at), space)] }.name()
+      for filler in 0..fillers.size {
+        name = Spelling { person, form, gaps: [(u8(at), filler)] }.name()
         expect state.enroll(name, roll.hash_of("2")) fails :name_taken
       }
     }

@@ -31,7 +31,7 @@
 - Voting opens only with a budget and at least one project. It opens and closes by the organizer's command and not by a clock, and can't be reopened.
 - Residents can be enrolled, and codes replaced, until voting closes. A new code shuts out the old one at once, and keeps the resident's ballot.
 - Those limits apply to a name as it's typed. So its spaces, dots and invisible characters count toward its 200 bytes, and a tab, a line break or a mark that changes the direction of text is refused inside it as a control character.
-- A resident may approve any number of projects, whatever they cost together. A confirmed ballot can be replaced but not taken back.
+- In a name, Unicode's other forms of the six dots are ignored too: `﹒` (U+FE52), U+2024, U+0387, and the dot in a character such as `ŀ` or `⒈`. An ellipsis such as `…` or `‥` tells names apart. number of projects, whatever they cost together. A confirmed ballot can be replaced but not taken back.
 - A connection has a draft of its own only from an accepted `APPROVE` or `UNAPPROVE` until its next `CONFIRM` that gets `OK`, its next sign-in or its end. That draft stays as it is, whatever she confirms elsewhere. At any other time, the draft is her confirmed ballot as it stands, or blank if she has none.
 - If one number in `APPROVE` or `UNAPPROVE` is wrong, none is applied.
 - Until the count ends, all that's public about the ballots is how many there are. The results then give each project's number of supporters, which in a tiny vote can give away who voted for what.

@@ -68,9 +68,16 @@ A write gets `OK` only once it's on disk. After `ERR unsaved` or no reply, it ma
 There's room for 100 projects and 50,000 residents. A vote of that size takes from 5 to 30 seconds to count, and about 200 MB of memory.
 
 ## Names
-For `ENROLL` and `REISSUE`, case, width and spaces don't matter, so `王　明` and `王明` are one resident. The zero-width space (U+200B) and the byte order mark (U+FEFF) count as spaces, and a name of nothing but spaces is refused. Tell namesakes apart by adding an address. `LOGIN` greets a resident by her name as it was enrolled.
+For `ENROLL` and `REISSUE`, these don't matter, so `尤瑪·達陸`, `尤瑪‧達陸` and `尤瑪 達陸` are one resident:
+- Case, width and spaces.
+- Invisible characters, meaning Unicode's default ignorable code points, such as the word joiner, the soft hyphen and variation selectors. Those that change the direction of text are refused.
+- The dots `.`, `·` (U+00B7), `˙` (U+02D9), `•` (U+2022), `‧` (U+2027) and `・` (U+30FB), in either width.
 
-**A vote that an earlier version saved may have one name more than once,** with different spacing. Those entries all stay, each with its own code and ballot, and each that votes gets a share. `REISSUE` of that name gets `ERR ambiguous` however it's spaced, and changes nothing, so those codes can't be replaced. Nor can the code of an entry whose name is nothing but spaces.
+A name of nothing but spaces, those dots and invisible characters is refused. `LOGIN` greets a resident by her name as it was enrolled.
+
+**Hyphens, accents and all other characters tell names apart.** So `Mei-ling` and `Meiling`, or `Zofia` and `Żofia`, can both be enrolled, and it's up to the organizer to notice if they're one person. Tell namesakes apart by adding an address.
+
+**A vote that an earlier version saved may have one name more than once,** with different spaces, dots or invisible characters. Those entries all stay, each with its own code and ballot, and each that votes gets a share. `REISSUE` of that name gets `ERR ambiguous` however it's typed, and changes nothing, so those codes can't be replaced. Nor can the code of an entry whose name has nothing else in it.
 
 ## What's proved
 None of the proofs rules out a panic. Those about the saved vote, secrecy and the dialogue assume that the store and the server library work as documented.
@@ -119,8 +126,8 @@ package.stet limits which modules may call the functions that read a ballot or c
 - Parsing a line, and passing its command, its values and the right sign-in to the proved functions.
 - That `BUDGET`, `PROPOSE` and `WITHDRAW` save what was typed, that `ENROLL` and `REISSUE` show the code that they saved, and that `BALLOT` and `SHARE` show her confirmed ballot.
 - That replies list the right draft, and that `QUIT` warns of one just when it differs from her confirmed ballot, or from a blank one if she has none.
-- Which names match: that case, width and spaces don't matter, that a letter or an address does, and that a name of only spaces is refused.
-- That a vote which an earlier version saved opens with its residents, codes, ballots and results. test/old_votes has two such folders.
+- Which names match: that case, width, spaces, dots and invisible characters don't matter, that any other character does, and that a name with no other is refused.
+- That a vote which an earlier version saved opens with its projects, residents, codes, ballots and results. test/old_votes has three such folders.
 - Who makes way when the server is full.
 - The wording and rounding of results. Every line is compared with a plain model on small votes. On the largest, the rounds, the unfunded projects and the unspent shares are compared with Python's fractions.
 - That confirmed ballots and new codes survive crashes and disk faults, that a ballot which races the closing counts exactly when it was confirmed, and that a closed vote always gets counted.

@@ -117,9 +117,11 @@ fn value_of(digits: Str) -> Int? {
 }
 
 fn parse_name(text: Str) -> Name {
+  name = Name.of(text) else fail Refusal.bad_text
+
   // Name itself allows this, since an earlier version may have saved such a name.
-  if text.chars.all(roll.counts_as_space) { fail Refusal.bad_text }
-  Name.of(text) else fail Refusal.bad_text
+  if roll.key_of(name).is_empty() { fail Refusal.bad_text }
+  name
 }
 
 // Returns the first word and the rest, without the spaces around them.

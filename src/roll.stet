@@ -10,8 +10,8 @@ pub type Name = Text where it.size <= 200 and not it.is_empty() and is_safe_to_p
 // The same for every spelling of a name, so that a slip can't give one resident two ballots.
 pub type NameKey = Text
 
-// What a resident and her ballot are saved under. It's her NameKey as it was when she enrolled.
-// An earlier version kept spaces in those, so find a name by its index and never by this.
+// What a resident and her ballot are saved under. It's made from her NameKey as it was when she
+// enrolled. Earlier versions made those differently, so find a name by its index and never by this.
 pub type ResidentKey = Text
 
 // Only a code's hash is saved. A code is 16 random bytes, so a fast hash is enough.
@@ -28,14 +28,22 @@ pub ResidentIndexes is store.Indexes<ResidentKey, Resident> {
   }
 }
 
-// Case, width and spaces don't matter. The spaces are dropped while the characters are in parts,
-// since some have a space as a part, and a space would keep a letter from joining its accent.
-pub fn key_of(name: Name) -> NameKey {
-  unicode.name_key(unicode.split_where(unicode.nfkd(name), counts_as_space).join(""))
+// Case, width, spaces, dots and invisible characters don't matter.
+pub fn key_of(name: Name) -> NameKey { unicode.name_key(name.chars.map(parts_that_count).join("")) }
+
+// A character is taken apart, since it may have a space or a dot as a part, as ゛ and ŀ do.
+fn parts_that_count(c: Char) -> Text {
+  if is_ignored(c) { return "" }  // In parts, ˙ would be the same as the accent of Ż.
+  parts = unicode.nfkd("{c}")
+  if parts.contains("..") { return parts }  // An ellipsis isn't one of the dots.
+  unicode.split_where(parts, is_ignored).join("")
 }
 
-// The zero-width space and the byte order mark come along with pasted text.
-pub fn counts_as_space(c: Char) -> Bool { c.is_space() or c is '\u{200b}' | '\u{feff}' }
+fn is_ignored(c: Char) -> Bool {
+  c.is_space()
+    or unicode.is_default_ignorable(c)
+    or c is '.' | '\u{b7}' | '\u{2d9}' | '\u{2022}' | '\u{2027}' | '\u{30fb}'  // . · ˙ • ‧ ・
+}
 
 // It's in groups of four, since people copy it from paper.
 pub fn new_code() -> Text {

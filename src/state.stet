@@ -15,11 +15,13 @@ const max_residents = 50_000
 
 pub type Phase = preparing | voting | counting | counted(Frozen<Outcome>)
 
+type Residents = store.Table<ResidentKey, Resident, store.InMemory, ResidentIndexes>
+
 pub type State {
   pub readonly phase: Phase = :preparing,
   pub readonly budget: Dollars? = none,
   projects: store.Table<ProjectNumber, Project> = store.Table(),
-  residents: store.Table<ResidentKey, Resident, store.InMemory, ResidentIndexes> = store.Table(),
+  residents: Residents = store.Table(),
   ballots: store.Table<ResidentKey, Ballot> = store.Table(),  // each voter's last confirmed one
 }
 
@@ -268,7 +270,17 @@ pub fn State.enroll(edit self, name: Name, code: CodeHash) {
   @check_is_not_closed()
   if not @residents_named(name).is_empty() { fail Refusal.name_taken }
   if @residents.size() >= max_residents { fail Refusal.roll_full }
-  @residents.insert(roll.key_of(name), Resident { name, code })
+  @residents.insert(unused_key(@residents, name), Resident { name, code })
+}
+
+// An earlier version may have saved another name under this one's key, such as Z˙ofia under
+// Żofia's.
+fn unused_key(residents: Residents, name: Name) -> ResidentKey {
+  claim residents.row(result) is none
+
+  var key = roll.key_of(name)
+  while residents.has(key) { key.push('.') }
+  key
 }
 
 // The resident's old code stops working. This ends with the voting, so that the organizer can't

@@ -143,6 +143,18 @@ test "anyone can browse what the organizer has prepared" {
   })
 }
 
+test "a project's title has to be visible" {
+  with_server(() => {
+    prepare_two_projects()
+    for title in ["\u{200b}", "\u{3164}"] {
+      expect refusal("organizer", "PROPOSE 3 50 {title}") == "bad_text"
+    }
+
+    expect send("guest", "PROJECTS") == "OK 2 projects.{benches}{lights}"
+    expect send("organizer", "PROPOSE 3 50 Mural\u{200b}") == "OK Added #3 Mural\u{200b}, NT$50."
+  })
+}
+
 const organizer_lines: List<Text> = [
   "BUDGET 1", "PROPOSE 9 1 Statue", "WITHDRAW 1", "ENROLL Eve", "REISSUE ann", "OPEN", "CLOSE",
 ]

@@ -28,6 +28,7 @@
 - Budgets and costs are whole New Taiwan dollars, from 1 to 1,000,000,000,000. A project may cost more than the budget, and then can't be funded.
 - The organizer numbers the projects, from 1 to 100, so that they can match a printed leaflet. To correct one before voting opens, withdraw it and propose it again.
 - A title may take 300 bytes, a description 3,000, a name 200 and a line 4,096. Text can't hold control characters, and a title can't hold `|`.
+- A new title needs something other than spaces and invisible characters. One that an earlier version saved stays as it is.
 - Voting opens only with a budget and at least one project. It opens and closes by the organizer's command and not by a clock, and can't be reopened.
 - Residents can be enrolled, and codes replaced, until voting closes. A new code shuts out the old one at once, and keeps the resident's ballot.
 - Those limits apply to a name as it's typed. So its spaces, dots and invisible characters count toward its 200 bytes, and a tab, a line break or a mark that changes the direction of text is refused inside it as a control character.

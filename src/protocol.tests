@@ -62,6 +62,19 @@ test "a name needs more than spaces, dots and invisible characters" {
   }
 }
 
+test "a title needs more than spaces and invisible characters" {
+  ending = each("", " | A description")
+  for c in most_chars() {
+    line = "PROPOSE 3 50 \u{200b}{c} {c}{ending}"
+    is_blank = c.is_space() or unicode.is_default_ignorable(c)
+    if is_blank or c == '|' or c.is_unsafe_to_print() {
+      expect parse(line) fails :bad_text
+    } else {
+      expect parse(line) succeeds
+    }
+  }
+}
+
 test "no arguments make the parser panic" (verb: Verb, rest: Text) {
   _ = parse("{verb.name} {rest}") catch _ { none }
 }

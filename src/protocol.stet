@@ -1,6 +1,6 @@
 // Parses a line into a command.
 import unicode
-import ./project { Description, Dollars, Project, ProjectNumber, Title }
+import ./project { is_blank, Description, Dollars, Project, ProjectNumber, Title }
 import ./refusal { Refusal }
 import ./roll { CodeHash, Name }
 
@@ -91,7 +91,7 @@ fn parse_project(text: Str) -> Project {
   Project {
     number: parse_number(number),
     cost: parse_dollars(cost),
-    title: Title.of(unicode.trim(title)) else fail Refusal.bad_text,
+    title: parse_title(unicode.trim(title)),
     description: Description.of(unicode.trim(description else "")) else fail Refusal.bad_text,
   }
 }
@@ -114,6 +114,12 @@ fn parse_dollars(word: Str) -> Dollars {
 fn value_of(digits: Str) -> Int? {
   if not digits.chars.all(c => c is '0'..='9' | '０'..='９') { return none }
   narrowed(digits).parse_digits(10)
+}
+
+fn parse_title(text: Str) -> Title {
+  // Title itself allows this, since an earlier version may have saved such a title.
+  if text.chars.all(is_blank) { fail Refusal.bad_text }
+  Title.of(text) else fail Refusal.bad_text
 }
 
 fn parse_name(text: Str) -> Name {

@@ -3,7 +3,7 @@ import codec
 import sha256
 import unicode
 import server/store
-import ./project { is_safe_to_print }
+import ./project { is_blank, is_safe_to_print }
 
 pub type Name = Text where it.size <= 200 and not it.is_empty() and is_safe_to_print(it)
 
@@ -40,9 +40,8 @@ fn parts_that_count(c: Char) -> Text {
 }
 
 fn is_ignored(c: Char) -> Bool {
-  c.is_space()
-    or unicode.is_default_ignorable(c)
-    or c is '.' | '\u{b7}' | '\u{2d9}' | '\u{2022}' | '\u{2027}' | '\u{30fb}'  // . · ˙ • ‧ ・
+  // . · ˙ • ‧ ・
+  is_blank(c) or c is '.' | '\u{b7}' | '\u{2d9}' | '\u{2022}' | '\u{2027}' | '\u{30fb}'
 }
 
 // It's in groups of four, since people copy it from paper.

@@ -1,6 +1,7 @@
 # Notes
 
 ## Open questions about the spec
+- **Should an ellipsis in a name be ignored?** It isn't one of the six dots, so it counts. `王...明` matches `王明`, and `王…明` matches neither.
 - **May the organizer be able to read and replace a ballot?** She sees each code, and a code that she reissues shows the resident's ballot and can cast another. A new code could hide the earlier ballot, and residents could choose their own codes when they first sign in.
 - **Should one person's connections be limited?** Someone who keeps sending lines, or signs in many times with one code, can hold every place if she comes through a tunnel or from a private network. README.md leaves that limit to the tunnel. A quota for guests and for each code would also turn away some honest visitors.
 
@@ -35,7 +36,6 @@
 - In a name, Unicode's other forms of the six dots are ignored too: `﹒` (U+FE52), U+2024, U+0387, and the dot in a character such as `ŀ` or `⒈`. An ellipsis such as `…` or `‥` tells names apart. number of projects, whatever they cost together. A confirmed ballot can be replaced but not taken back.
 - A connection has a draft of its own only from an accepted `APPROVE` or `UNAPPROVE` until its next `CONFIRM` that gets `OK`, its next sign-in or its end. That draft stays as it is, whatever she confirms elsewhere. At any other time, the draft is her confirmed ballot as it stands, or blank if she has none.
 - If one number in `APPROVE` or `UNAPPROVE` is wrong, none is applied.
-- Until the count ends, all that's public about the ballots is how many there are. The results then give each project's number of supporters, which in a tiny vote can give away who voted for what.
 - An amount that isn't a whole number of cents is shown to the nearest one, after "about". So shown amounts may not add up to the cent.
 - Commands and codes may be in any case. They and numbers may be full-width, and a project's number may begin with `#`. Any other kind of digit, such as `①` or `⁶`, is refused in a number. A blank line gets no reply.
 - A wrong code or token closes the connection, as does a line that's too long, or 30 minutes of silence. So does a line that isn't a command, unless the client has signed in.

@@ -11,9 +11,15 @@ A TCP server where residents browse costed projects and confirm ballots, which a
 
 Connect with any client that sends lines, such as netcat or telnet, and type `HELP`. A data folder holds one vote, so use a new one for the next.
 
-**Take care with the codes.** The server speaks plain TCP, so put a TLS or SSH tunnel in front of it before you open it to a network. The organizer sees each code and can replace it until voting closes, so residents have to trust the organizer, and whoever can read the data folder.
+**Take care with the codes.** The server speaks plain TCP, so put a TLS or SSH tunnel in front of it before you open it to a network.
 
-**Limit each client's connections in the tunnel.** The server sees only the tunnel's address, so one client who keeps sending could hold every place. The number of places depends on `ulimit -Hn`, and is about 450 if that's 1,024. When they're all taken, quiet guests and residents who have finished make way for newcomers.
+**The organizer is trusted,** and so is whoever can read the data folder. She sees each code and can replace it until voting closes. A reissued code shows the resident's ballot, and can replace it while voting is open.
+
+**Limit each client's connections in the tunnel.** The server sees only the tunnel's address, and doesn't limit one person's connections. So a client who keeps sending, or signs in many times with one code, could hold every place. The number of places depends on `ulimit -Hn`, and is about 450 if that's 1,024. When they're all taken, quiet guests and residents who have finished make way for newcomers.
+
+**Turnout is public while voting is open,** since `STATUS` counts the ballots. The results give each project's number of supporters, so a tiny vote's results can reveal ballots.
+
+**A published outcome is never counted again,** even by a later version.
 
 ## A vote
 The organizer prepares it. Each `ENROLL` replies with a secret code, to pass on to that resident.
@@ -65,13 +71,13 @@ A request is one line of UTF-8. The greeting and each reply are a line that begi
 
 A write gets `OK` only once it's on disk. After `ERR unsaved` or no reply, it may or may not have been saved.
 
-There's room for 100 projects and 50,000 residents. A vote of that size takes from 5 to 30 seconds to count, and about 200 MB of memory.
+There's room for 100 projects and 50,000 residents. A vote of that size takes from 5 to 30 seconds to count, and about 200 MB of memory with ordinary names. The worst case that a review found, 50,000 names filled with U+FDFA, took about 520 MB of memory and 460 MB of disk.
 
 ## Names
 For `ENROLL` and `REISSUE`, these don't matter, so `尤瑪·達陸`, `尤瑪‧達陸` and `尤瑪 達陸` are one resident:
 - Case, width and spaces.
 - Invisible characters, meaning Unicode's default ignorable code points, such as the word joiner, the soft hyphen and variation selectors. Those that change the direction of text are refused.
-- The dots `.`, `·` (U+00B7), `˙` (U+02D9), `•` (U+2022), `‧` (U+2027) and `・` (U+30FB), in either width.
+- The dots `.`, `·` (U+00B7), `˙` (U+02D9), `•` (U+2022), `‧` (U+2027) and `・` (U+30FB), in either width. NOTES.md lists their rarer forms.
 
 A name of nothing but spaces, those dots and invisible characters is refused. `LOGIN` greets a resident by her name as it was enrolled.
 

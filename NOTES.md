@@ -2,8 +2,6 @@
 
 ## Open questions about the spec
 - **Should an ellipsis in a name be ignored?** It isn't one of the six dots, so it counts. `王...明` matches `王明`, and `王…明` matches neither.
-- **May the organizer be able to read and replace a ballot?** She sees each code, and a code that she reissues shows the resident's ballot and can cast another. A new code could hide the earlier ballot, and residents could choose their own codes when they first sign in.
-- **Should one person's connections be limited?** Someone who keeps sending lines, or signs in many times with one code, can hold every place if she comes through a tunnel or from a private network. README.md leaves that limit to the tunnel. A quota for guests and for each code would also turn away some honest visitors.
 
 ## Rules that must always hold
 1. My share never pays for a project that I didn't approve.

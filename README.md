@@ -81,7 +81,7 @@ For `ENROLL` and `REISSUE`, these don't matter, so `尤瑪·達陸`, `尤瑪‧�
 
 A name of nothing but spaces, those dots and invisible characters is refused. `LOGIN` greets a resident by her name as it was enrolled.
 
-**Hyphens, accents and all other characters tell names apart.** So `Mei-ling` and `Meiling`, or `Zofia` and `Żofia`, can both be enrolled, and it's up to the organizer to notice if they're one person. Tell namesakes apart by adding an address.
+**Hyphens, accents and all other characters tell names apart.** So `Mei-ling` and `Meiling`, or `Zofia` and `Żofia`, can both be enrolled, and it's up to the organizer to notice if they're one person. An ellipsis such as `…` or `‥` isn't one of the dots, so it tells names apart too: `王...明` matches `王明`, and `王…明` matches neither. Tell namesakes apart by adding an address.
 
 **A vote that an earlier version saved may have one name more than once,** with different spaces, dots or invisible characters. Those entries all stay, each with its own code and ballot, and each that votes gets a share. `REISSUE` of that name gets `ERR ambiguous` however it's typed, and changes nothing, so those codes can't be replaced. Nor can the code of an entry whose name has nothing else in it.
 

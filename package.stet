@@ -14,6 +14,7 @@ limits src/main.stet
   only src/talk, src/secrecy may use src/organizer.stet, src/booth.stet
   only src/booth, src/secrecy may use src/state.State.confirm
   only src/organizer may use src/state.State.set_budget, src/state.State.propose, src/state.State.withdraw
+  only src/organizer may use src/state.State.set_top_ups
   only src/organizer may use src/state.State.enroll, src/state.State.reissue
   only src/organizer may use src/state.State.open, src/state.State.close
   only src/secrecy may use src/organizer.carry_out, src/booth.Booth.cast, src/booth.Booth.answer

@@ -15,6 +15,9 @@ import ./charge {
 import ./method
 import ./project { Dollars, Project, ProjectNumber }
 
+// How many supporters a project needs to be eligible for top-ups.
+pub type Minimum = Int where 1 <= it <= 50_000
+
 // How a project that hasn't been funded stood at some point of the count.
 pub data Standing { project: ProjectNumber, supporters: Size, offer: Offer }
 

@@ -123,7 +123,7 @@ test "a shutdown doesn't wait for an idle client" {
 test "anyone can browse what the organizer has prepared" {
   with_server(() => {
     expect send("guest", "STATUS")
-      == "OK The vote is being prepared.\n  Budget: not set\n  Projects: 0\n  Residents: 0\n  Confirmed ballots: 0"
+      == "OK The vote is being prepared.\n  Budget: not set\n  Projects: 0\n  Residents: 0\n  Confirmed ballots: 0\n  Top-ups: off"
     prepare()
     expect refusal("organizer", "PROPOSE 2 5 Other lights") == "number_taken"
     expect send("organizer", "WITHDRAW 3") == "OK Withdrew #3."
@@ -155,8 +155,32 @@ test "a project's title has to be visible" {
   })
 }
 
+test "the organizer's choice of top-ups is saved, and is fixed once voting opens" {
+  with_server(() => {
+    prepare()
+    expect send("guest", "HELP").contains("\n  TOPUP minimum | OFF ")
+    expect send("organizer", "TOPUP 1")
+      == "OK Top-ups are on, for projects with at least 1 supporter."
+    expect send("organizer", "TOPUP OFF") == "OK Top-ups are off."
+    expect send("guest", "STATUS").ends_with("\n  Top-ups: off")
+    run("organizer", "TOPUP 2")
+    for word in ["0", "50001", "yes"] {
+      expect refusal("organizer", "TOPUP {word}") == "bad_minimum"
+    }
+
+    power_loss()
+    start([])
+    chosen = "\n  Top-ups: on, for projects with at least 2 supporters"
+    expect send("desk", "STATUS").ends_with(chosen)
+    for line in ["ORGANIZER {token}", "OPEN"] { run("desk", line) }
+    for line in ["TOPUP OFF", "TOPUP 1"] { expect refusal("desk", line) == "already_open" }
+    expect send("desk", "STATUS").ends_with(chosen)
+  })
+}
+
 const organizer_lines: List<Text> = [
   "BUDGET 1", "PROPOSE 9 1 Statue", "WITHDRAW 1", "ENROLL Eve", "REISSUE ann", "OPEN", "CLOSE",
+  "TOPUP 2",
 ]
 
 test "only the organizer may organize, and a wrong token closes the connection" {
@@ -338,7 +362,7 @@ const old_residents: List<OldResident> = [
 ]
 
 fn expect_kept(residents: [OldResident]) {
-  expect send("guest", "STATUS").ends_with("Residents: 3\n  Confirmed ballots: 3")
+  expect send("guest", "STATUS").ends_with("Residents: 3\n  Confirmed ballots: 3\n  Top-ups: off")
   for resident in residents {
     expect ballot_of(resident.name, resident.code) == resident.ballot
   }
@@ -444,7 +468,7 @@ test "a resident drafts a ballot, confirms it and changes her mind" {
     expect refusal("ann", "APPROVE 3 4") == "no_project"
     expect send("ann", "UNAPPROVE 2")
       == "OK This draft won't count until you CONFIRM it.\n  #1 長椅, NT$60\n  #7 Mural, NT$90"
-    expect send("guest", "STATUS").ends_with("Confirmed ballots: 0")
+    expect send("guest", "STATUS").ends_with("Confirmed ballots: 0\n  Top-ups: off")
 
     expect send("ann", "CONFIRM").ends_with("another.\n  #1 長椅, NT$60\n  #7 Mural, NT$90")
     run("ann", "UNAPPROVE 1 7")
@@ -462,7 +486,7 @@ test "a resident drafts a ballot, confirms it and changes her mind" {
     run("phone", "CONFIRM")
     expect send("ann", "BALLOT")
       .starts_with("OK This is your confirmed ballot.\n  #1 長椅, NT$60\n  Your")
-    expect send("guest", "STATUS").ends_with("Confirmed ballots: 1")
+    expect send("guest", "STATUS").ends_with("Confirmed ballots: 1\n  Top-ups: off")
   })
 }
 
@@ -678,7 +702,7 @@ const prying_lines: List<Text> = [
   "HELP", "STATUS", "PROJECTS", "PROJECT 1", "PROJECT 2", "PROJECT 9", "RESULTS", "ROUND 1",
   "BALLOT", "APPROVE 1 2", "APPROVE 9", "UNAPPROVE 2", "CONFIRM", "BALLOT", "SHARE", "BUDGET 1",
   "PROPOSE 2 1 Statue", "WITHDRAW 2", "ENROLL mei", "ENROLL cy", "REISSUE mei", "REISSUE dee",
-  "OPEN",
+  "TOPUP 1", "OPEN",
 ]
 
 // Sends the lines together, and returns the lines of the replies, leaving out any random code.
@@ -1058,6 +1082,18 @@ test "a ballot that races the closing is counted exactly when it was confirmed" 
   })
 }
 
+test "a choice of top-ups that races the opening holds exactly when it was accepted" {
+  with_server(() => {
+    prepare()
+    run("desk", "ORGANIZER {token}")
+    requests = [("desk", "TOPUP 2"), ("organizer", "OPEN")]
+    replies = simulate(only: [], () => tasks.map(requests, ((name, line)) => send(name, line)))
+
+    is_off = send("guest", "STATUS").ends_with("Top-ups: off")
+    expect replies[0].starts_with(if is_off { "ERR already_open " } else { "OK Top-ups are on" })
+  })
+}
+
 test "a resident who confirms on two connections at once has one whole ballot" {
   with_server(() => {
     codes = open_for(["ann"])
@@ -1070,7 +1106,7 @@ test "a resident who confirms on two connections at once has one whole ballot" {
 
     close_and_count()
     expect send("guest", "RESULTS").starts_with("OK The vote funded 1 of 4 projects")
-    expect send("guest", "STATUS").ends_with("Confirmed ballots: 1")
+    expect send("guest", "STATUS").ends_with("Confirmed ballots: 1\n  Top-ups: off")
   })
 }
 

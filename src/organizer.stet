@@ -6,6 +6,7 @@ import ./amount { dollars }
 import ./protocol { OrganizerCommand }
 import ./refusal { Refusal }
 import ./reply { ok, Reply }
+import ./results
 import ./roll
 import ./state { change, State }
 
@@ -32,6 +33,10 @@ pub fn carry_out(edit state: State, command: OrganizerCommand, code: Str) -> Rep
     :set_budget(budget) => {
       state.set_budget(budget)
       ok("The budget is {dollars(budget)}.")
+    }
+    :set_top_ups(minimum) => {
+      state.set_top_ups(minimum)
+      ok("Top-ups are {results.top_up_choice(minimum)}.")
     }
     :propose(project) => {
       state.propose(project)

@@ -1,5 +1,6 @@
 // Parses a line into a command.
 import unicode
+import ./count { Minimum }
 import ./project { is_blank, Description, Dollars, Project, ProjectNumber, Title }
 import ./refusal { Refusal }
 import ./roll { CodeHash, Name }
@@ -21,6 +22,7 @@ pub table Verb | arguments: Str                  | purpose: Str {
   quit         | ""                              | "Leaves."
   organizer    | "token"                         | "Signs in as the organizer, who may use the rest."
   budget       | "dollars"                       | "Sets the budget."
+  topup        | "minimum | OFF"                 | "Tops up shares, for projects with that many supporters."
   propose      | "number dollars title [| text]" | "Adds a project."
   withdraw     | "number"                        | "Removes a project."
   enroll       | "name"                          | "Adds a resident, and shows a new secret code."
@@ -44,6 +46,7 @@ pub type ResidentCommand = mark(List<ProjectNumber>, is_approved: Bool) | review
 
 pub type OrganizerCommand =
   | set_budget(Dollars)
+  | set_top_ups(Minimum?)
   | propose(Project)
   | withdraw(ProjectNumber)
   | enroll(Name)
@@ -74,6 +77,7 @@ pub fn parse(line: [u8]) -> Command? {
     :quit => :quit
     :organizer => :sign_in_organizer(rest)
     :budget => :organize(:set_budget(parse_dollars(rest)))
+    :topup => :organize(:set_top_ups(parse_minimum(rest)))
     :propose => :organize(:propose(parse_project(rest)))
     :withdraw => :organize(:withdraw(parse_number(rest)))
     :enroll => :organize(:enroll(parse_name(rest)))
@@ -108,6 +112,13 @@ fn parse_numbers(text: Str) -> List<ProjectNumber> { unicode.words(text).map(par
 fn parse_dollars(word: Str) -> Dollars {
   dollars = value_of(word) else fail Refusal.bad_dollars
   Dollars.of(dollars) else fail Refusal.bad_dollars
+}
+
+// Returns none for OFF.
+fn parse_minimum(word: Str) -> Minimum? {
+  if narrowed(word).lower_ascii() == "off" { return none }
+  supporters = value_of(word) else fail Refusal.bad_minimum
+  Minimum.of(supporters) else fail Refusal.bad_minimum
 }
 
 // Other digits are refused, since narrowing would run "①③" together as 13, and "10⁶" as 106.

@@ -13,9 +13,16 @@ test "a project's text is kept as it was typed" {
 expect parse("  ") is none
 expect parse(each("DANCE", "PROJECTS1")) fails :unknown
 expect parse([0xff, 0xfe]) fails :unknown
-expect parse(each("PROJECT", "PROJECTS 1", "PROPOSE 1 5")) fails :usage
+expect parse(each("PROJECT", "PROJECTS 1", "PROPOSE 1 5", "TOPUP")) fails :usage
 expect parse("PROJECT {each("0", "101", "-1", "1 2", "99999999999999999999")}") fails :bad_number
 expect parse("BUDGET {each("0", "1.5", "1,000", "1000000000001")}") fails :bad_dollars
+expect parse("TOPUP {each("OFF", "off", "Ｏｆｆ")}") == :organize(:set_top_ups(none))
+expect parse("TOPUP 50000") == :organize(:set_top_ups(50_000))
+
+expect parse(
+  "TOPUP {each("ON", "-1", "#2", "1 2", "1,000", "OFF 1", "9".repeat(20))}"
+) fails :bad_minimum
+
 expect parse("PROPOSE 1 5 {each("| text", "a\u{7}", "a | b\rc")}") fails :bad_text
 expect parse("PROPOSE 1 5 {"x".repeat(301)}") fails :bad_text
 expect parse("{each("ENROLL", "REISSUE")} \u{3000}") fails :usage
@@ -24,7 +31,7 @@ expect parse("{each("ENROLL", "REISSUE")} {each("\u{200b}", "\u{feff}　\u{200b}
 // Every place that takes a number, with _ for the number.
 const number_places: List<Text> = [
   "PROJECT _", "PROJECT #_", "PROJECT ＃_", "ROUND _", "APPROVE 2 _", "UNAPPROVE _", "WITHDRAW _",
-  "BUDGET _", "PROPOSE _ 5 Sign", "PROPOSE 5 _ Sign",
+  "BUDGET _", "TOPUP _", "PROPOSE _ 5 Sign", "PROPOSE 5 _ Sign",
 ]
 
 fn parsed(place: Str, number: Str) -> Command? {

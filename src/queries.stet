@@ -47,5 +47,6 @@ fn status(state: State) -> Reply {
     "Projects: {state.all_projects().size}",
     "Residents: {state.resident_count().with_commas()}",
     "Confirmed ballots: {state.voter_count().with_commas()}",
+    "Top-ups: {results.top_up_choice(state.top_up_minimum)}",
   ])
 }

@@ -4,6 +4,7 @@ pub table Refusal | explanation: Str {
   usage           | "That command takes different arguments. HELP lists them."
   bad_number      | "Projects and rounds are numbered from 1 to 100."
   bad_dollars     | "An amount is whole dollars, from 1 to 1000000000000, with no commas."
+  bad_minimum     | "TOPUP takes OFF, or a number of supporters from 1 to 50000, with no commas."
   bad_text        | "That text is empty, is too long or has control characters."
   denied          | "That code isn't valid."
   organizer_only  | "Only the organizer may do that."

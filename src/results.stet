@@ -3,7 +3,7 @@ import big { Nat }
 import ./amount { Amount, dollars }
 import ./ballot { Ballot }
 import ./charge { Charge, times }
-import ./count { Outcome, Round, Standing }
+import ./count { Minimum, Outcome, Round, Standing }
 import ./project { Project, ProjectNumber }
 import ./refusal { Refusal }
 import ./reply { ok, Reply }
@@ -95,6 +95,12 @@ pub fn explain_share(state: State, confirmed: Ballot?) -> Reply {
   unspent = if entries.last() is some(last) { last.left.text() } else { first_share(outcome) }
   lines.push("Unspent: {unspent}.")
   ok("Your share was {first_share(outcome)}.", lines)
+}
+
+// Such as "off", or "on, for projects with at least 2 supporters".
+pub fn top_up_choice(minimum: Minimum?) -> Text {
+  needed = minimum else return "off"
+  "on, for projects with at least {supporters(needed)}"
 }
 
 fn why_it_lost(round: Round, standing: Standing) -> Text {

@@ -4,7 +4,7 @@ import server/rules
 import server/saved_state
 import server/store
 import ./ballot { Ballot }
-import ./count { Outcome }
+import ./count { Minimum, Outcome }
 import ./method
 import ./project { Dollars, Project, ProjectNumber }
 import ./refusal { Refusal }
@@ -20,6 +20,7 @@ type Residents = store.Table<ResidentKey, Resident, store.InMemory, ResidentInde
 pub type State {
   pub readonly phase: Phase = :preparing,
   pub readonly budget: Dollars? = none,
+  pub readonly top_up_minimum: Minimum? = none,  // With none, top-ups are off.
   projects: store.Table<ProjectNumber, Project> = store.Table(),
   residents: Residents = store.Table(),
   ballots: store.Table<ResidentKey, Ballot> = store.Table(),  // each voter's last confirmed one
@@ -41,6 +42,11 @@ pub State is saved_state.Stored {
     kept_terms_are_fixed =
       tx.keeps_rule("the budget and the projects don't change once voting opens", terms_are_fixed)
     proved require kept_terms_are_fixed
+
+    top_ups_are_fixed = before.phase is :preparing or after.top_up_minimum == before.top_up_minimum
+    kept_top_ups_are_fixed =
+      tx.keeps_rule("the choice of top-ups doesn't change once voting opens", top_ups_are_fixed)
+    proved require kept_top_ups_are_fixed
 
     // The count relies on these two, and by then the budget and the projects can't be mended.
     opens_ready = before.phase is not :preparing
@@ -202,7 +208,7 @@ pub fn State.outcome(self) -> Frozen<Outcome> {
   }
 }
 
-// ## The budget and the projects
+// ## The budget, the top-ups and the projects
 
 // The projects, in the order of their numbers.
 pub fn State.all_projects(self) -> List<Project> { @projects.all().values() }
@@ -222,6 +228,17 @@ pub fn State.check_has_projects(self, numbers: [ProjectNumber]) {
 pub fn State.set_budget(edit self, budget: Dollars) {
   @check_is_preparing()
   @budget = budget
+}
+
+pub fn State.set_top_ups(edit self, minimum: Minimum?) {
+  claim succeeds == (old @phase is :preparing)
+  claim identical(
+    self,
+    if succeeds { State { ..old self, top_up_minimum: minimum } } else { old self },
+  )
+
+  @check_is_preparing()
+  @top_up_minimum = minimum
 }
 
 pub fn State.propose(edit self, project: Project) {

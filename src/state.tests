@@ -32,10 +32,11 @@ fn any_phase() -> Phase {
   each(:preparing, :voting, :counting, :counted(outcome_for(100)))
 }
 
-test "the budget and the projects change only before voting opens" {
+test "the budget, the top-ups and the projects change only before voting opens" {
   phase = any_phase()
   is_early = phase is :preparing
   expect is_allowed(phase, state => { state.budget = 101 }) == is_early
+  expect is_allowed(phase, state => { state.top_up_minimum = 1 }) == is_early
   expect is_allowed(phase, state => state.projects.put(1, costing([61])[0])) == is_early
   expect is_allowed(phase, state => state.projects.remove(1)) == is_early
 }

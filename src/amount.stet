@@ -12,7 +12,8 @@ pub fn Amount.text(self) -> Text {
   division = @units.mul(Nat.from_u64(100)).div_rem(@units_per_dollar)
     else panic("a dollar is 0 units only if nobody voted, and then nobody has any money")
   rounds_up = division.remainder.shl(1).compare(@units_per_dollar) >= 0
-  whole_cents = division.quotient.to_u64() else panic("an amount is within the budget")
+  whole_cents =
+    division.quotient.to_u64() else panic("an amount is within twice the budget, even with top-ups")
   cents = Int(whole_cents) + if rounds_up { 1 } else { 0 }
   whole = dollars(cents / 100)
   fraction = ".{(cents % 100).zero_pad(2)}"

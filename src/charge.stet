@@ -31,6 +31,8 @@ pub fn times(amount: Nat, factor: Size) -> Nat {
   amount.mul(Nat.from_u64(u64(factor)))
 }
 
+pub fn Voter.receive(edit self, units: Nat) { @purse = @purse.add(units) }
+
 // Takes a voter's part of a funded project from her purse, and returns it. The payment and the
 // purse are then in units that are `charge.payers` times smaller, even if she paid nothing.
 pub fn Voter.pay(edit self, project: ProjectNumber, charge: Charge) -> Nat {

@@ -4,6 +4,9 @@
 // is a whole number of units. A unit starts as a dollar divided by the number of voters, so each
 // purse starts with `budget` units. When a round splits a cost among k payers, it makes the unit k
 // times smaller, so that the split leaves no remainder.
+//
+// With top-ups on, the count goes on once nothing is affordable. From then on only eligible
+// projects are in the running, and every share is topped up whenever none of them is affordable.
 part proofs/count
 
 import big { Nat }
@@ -14,6 +17,7 @@ import ./charge {
 }
 import ./method
 import ./project { Dollars, Project, ProjectNumber }
+import ./top_up { Bar, least_top_up }
 
 // How many supporters a project needs to be eligible for top-ups.
 pub type Minimum = Int where 1 <= it <= 50_000
@@ -25,7 +29,8 @@ pub data Round {
   project: ProjectNumber,  // the one that was funded
   charge: Charge,          // in the units that the round began with, like `standings`
   units_per_dollar: Nat,
-  standings: List<Standing>,  // every project that was in the running, including the winner
+  standings: List<Standing>,  // every project that was still unfunded, including the winner
+  top_up: Size = 0,  // the dollars that were added to every share, before `standings` were taken
 }
 
 pub data Outcome {
@@ -34,9 +39,15 @@ pub data Outcome {
   rounds: List<Round>,
   unfunded: List<Standing>,  // the other projects, as they stood at the end
   units_per_dollar: Nat,     // at the end
+  minimum: Minimum? = none,  // With none, top-ups were off.
 }
 
-pub fn count(budget: Dollars, projects: [Project], ballots: [Ballot]) -> Outcome {
+pub fn count(
+  budget: Dollars,
+  projects: [Project],
+  ballots: [Ballot],
+  minimum: Minimum?,
+) -> Outcome {
   require every i in 1..projects.size { projects[i - 1].number < projects[i].number }
   claim result.budget == budget and result.voter_count == ballots.size
   claim every i, round in result.rounds {
@@ -60,7 +71,8 @@ pub fn count(budget: Dollars, projects: [Project], ballots: [Ballot]) -> Outcome
 
   var voters = ballots.map(ballot => Voter { ballot, purse: Nat.from_u64(u64(budget)) })
   var units_per_dollar = Nat.from_u64(u64(ballots.size))
-  var waiting = copy projects, rounds = List<Round>()
+  var waiting = copy projects, rounds = List<Round>(), left: Int = budget
+  var minimum_in_force: Minimum? = none
   loop {
     // The purses and the unit are what the rounds so far have made them.
     invariant have_paid(voters, budget, ballots, rounds)
@@ -77,9 +89,23 @@ pub fn count(budget: Dollars, projects: [Project], ballots: [Ballot]) -> Outcome
         and method.is_truly_reported(budget, projects, ballots, rounds[..i], round)
     }
 
+    bar = minimum_in_force.map(needed => Bar { minimum: needed, left })
+    top_up = if bar is some(to_meet) {
+      least_top_up(waiting, voters, units_per_dollar, to_meet) else 0
+    } else {
+      0
+    }
+
+    if top_up > 0 { give_everyone(edit voters, times(units_per_dollar, top_up)) }
+
     standings = standings_of(waiting, voters, units_per_dollar)
     proof standings_are_true(budget, projects, ballots, rounds, voters, waiting, standings)
-    (at, charge) = cheapest(standings) else {
+    (at, charge) = cheapest(standings, waiting, bar) else {
+      if minimum_in_force != minimum {
+        minimum_in_force = minimum
+        continue
+      }
+
       proof stays_within_budget(budget, projects, ballots, rounds)
       return Outcome {
         budget,
@@ -87,17 +113,23 @@ pub fn count(budget: Dollars, projects: [Project], ballots: [Ballot]) -> Outcome
         rounds,
         unfunded: standings,
         units_per_dollar,
+        minimum,
       }
     }
 
-    round = Round { project: waiting[at].number, charge, units_per_dollar, standings }
+    round = Round { project: waiting[at].number, charge, units_per_dollar, standings, top_up }
     proof cheapest_is_fair(budget, projects, ballots, rounds, voters, waiting, at, round)
     proof winner_is_reported(budget, projects, ballots, rounds, at, round)
+    left -= waiting[at].cost
     waiting.remove(at)
     collect(edit voters, round.project, charge)
     units_per_dollar = times(units_per_dollar, charge.payers)
     rounds.push(round)
   }
+}
+
+fn give_everyone(edit voters: [Voter], units: Nat) {
+  for edit voter in voters { voter.receive(units) }
 }
 
 fn collect(edit voters: [Voter], project: ProjectNumber, charge: Charge) {
@@ -133,7 +165,8 @@ fn standings_of(projects: [Project], voters: [Voter], units_per_dollar: Nat) -> 
 }
 
 // Returns the position and the charge of the first affordable project whose charge is the lowest.
-fn cheapest(standings: [Standing]) -> (Size, Charge)? {
+// With a bar, only eligible projects count.
+fn cheapest(standings: [Standing], projects: [Project], bar: Bar?) -> (Size, Charge)? {
   claim if result is none {
     every standing in standings { standing.offer is :short(_) }
   }
@@ -149,6 +182,7 @@ fn cheapest(standings: [Standing]) -> (Size, Charge)? {
     invariant if best is some((first, lowest)) { is_first_cheapest(standings[..at], first, lowest) }
 
     :affordable(charge) = standing.offer else continue
+    if bar?.obstacle(standing.supporters, projects[at].cost) is not none { continue }
     if best is some((_, lowest)) and not charge.is_below(lowest) { continue }
     best = (at, charge)
   }

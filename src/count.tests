@@ -1,9 +1,16 @@
-import ./helpers { approving, costing, FewMarks, numbers_marked, SmallBudget, SmallCost }
+import ./helpers {
+  approving, costing, FewMarks, numbers_marked, SmallBudget, SmallCost, SmallMinimum,
+}
 import ./model
 import ./statement
 
-fn counted(budget: Dollars, costs: [Dollars], ballots: [List<ProjectNumber>]) -> Outcome {
-  count(budget, costing(costs), ballots.map(numbers => approving(numbers)))
+fn counted(
+  budget: Dollars,
+  costs: [Dollars],
+  ballots: [List<ProjectNumber>],
+  minimum: Minimum? = none,
+) -> Outcome {
+  count(budget, costing(costs), ballots.map(numbers => approving(numbers)), minimum)
 }
 
 fn funded(
@@ -49,6 +56,59 @@ test "the largest budget can be spent to the last dollar" {
   expect funded(most, [most - 1, 1], [[1, 2], [1, 2], [1, 2]]) == [2, 1]
 }
 
+// Returns each round's top-up and the project that it funded.
+fn topped_up(
+  budget: Dollars,
+  costs: [Dollars],
+  ballots: [List<ProjectNumber>],
+  minimum: Minimum,
+) -> List<(Int, Int)> {
+  counted(budget, costs, ballots, minimum).rounds
+    .map(round => (Int(round.top_up), Int(round.project)))
+}
+
+test "a top-up is the fewest whole dollars that make an eligible project affordable" {
+  expect topped_up(300, [60, 110, 130, 10], [[1], [2], [3]], 1) == [(0, 1), (10, 2), (20, 3)]
+  expect topped_up(100, [34, 67], [[1], [2], [2]], 1) == [(1, 2)]
+  expect topped_up(400, [150, 150], [[1], [2], [], []], 1) == [(50, 1), (0, 2)]
+}
+
+test "the minimum applies only from the first top-up on" {
+  expect topped_up(400, [50, 250], [[1], [2], [2], []], 3) == [(0, 1)]
+
+  // The top-up gives the first voter enough for project 1, at a lower charge than project 2's.
+  expect topped_up(400, [110, 250], [[1], [2], [2], []], 2) == [(25, 2)]
+}
+
+test "top-ups can spend the largest budget to the last dollar, and no more" {
+  most = project.max_dollars
+  expect topped_up(most, [most], [[1], [], []], 1) == [(666_666_666_667, 1)]
+  expect topped_up(most, [most, 1], [[1], [2], []], 1) == [(0, 2)]
+}
+
+test "nothing is topped up without voters or supporters" {
+  expect topped_up(100, [1], each([], [[]]), 1) == []
+}
+
+test "top-ups cost no project its place, overspend nothing and leave nothing that fits" (
+  budget: SmallBudget,
+  costs: [SmallCost; 5],
+  marks: FewMarks,
+  minimum: SmallMinimum,
+) {
+  ballots = marks.map(numbers_marked).map(numbers => numbers.map(n => ProjectNumber(n)))
+  without = counted(budget, costs.map(cost => cost), ballots).rounds
+  rounds = counted(budget, costs.map(cost => cost), ballots, minimum).rounds
+  expect rounds.first_items(without.size) == without
+
+  left = budget - rounds.sum(round => costs[round.project - 1])
+  expect left >= 0
+  for at, cost in costs {
+    if rounds.any(round => round.project == at + 1) { continue }
+    expect cost > left or marks.count(marked => marked[at]) < minimum
+  }
+}
+
 fn small(number: Nat) -> Int {
   Int(number.to_u64() else panic("a small vote has small numbers"))
 }
@@ -57,16 +117,20 @@ test "the rounds and the statements agree with a plain model" (
   budget: SmallBudget,
   costs: [SmallCost; 5],
   marks: FewMarks,
+  top_ups: SmallMinimum,
 ) {
+  minimum: Minimum? = each(none, top_ups)
   ballots = marks.map(numbers_marked)
-  outcome = counted(budget, costs.map(cost => cost), ballots.map(numbers => numbers.map(n => n)))
+  outcome =
+    counted(budget, costs.map(cost => cost), ballots.map(numbers => numbers.map(n => n)), minimum)
   rounds = outcome.rounds.map(round => {
     bottom = small(round.units_per_dollar) * round.charge.payers
     (Int(round.project), model.fraction(small(round.charge.units), bottom))
   })
 
-  expected = model.equal_shares(budget, costs.map(cost => Int(cost)), ballots)
+  expected = model.equal_shares(budget, costs.map(cost => Int(cost)), ballots, minimum)
   expect rounds == expected.funded
+  expect outcome.rounds.map(round => Int(round.top_up)) == expected.top_ups
 
   for i, numbers in ballots {
     last = statement.entries(outcome, approving(numbers.map(n => n))).last() else continue

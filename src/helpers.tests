@@ -21,6 +21,7 @@ pub fn costing(costs: [Dollars]) -> List<Project> {
 // These are small, so that ties and empty purses are common.
 pub type SmallBudget = Int where 1 <= it <= 60
 pub type SmallCost = Int where 1 <= it <= 20
+pub type SmallMinimum = Int where 1 <= it <= 4
 pub type FewMarks = List<[Bool; 5]> where it.size <= 7
 
 pub fn numbers_marked(marks: [Bool; 5]) -> List<Int> {

@@ -117,7 +117,7 @@ fn Vote.expected_share(self, counted: model.Result, voter: Int) -> Reply {
 
 fn expect_explained(vote: Vote) {
   state = vote.hold()
-  counted = model.equal_shares(vote.budget, vote.costs, vote.ballots)
+  counted = model.equal_shares(vote.budget, vote.costs, vote.ballots, none)
   expect summary(state).text() == vote.expected_summary(counted).text()
   for at in 0..counted.funded.size {
     expect explain_round(state, at + 1).text() == vote.expected_round(counted, at).text()

@@ -7,7 +7,7 @@ import ./helpers { approving, costing, dots }
 //
 // These tests break each rule in `State.rules` on purpose, which the commands never do.
 
-fn outcome_for(budget: Dollars) -> Frozen<Outcome> { Frozen.of(count.count(budget, [], [])) }
+fn outcome_for(budget: Dollars) -> Frozen<Outcome> { Frozen.of(count.count(budget, [], [], none)) }
 
 fn resident(name: Name, code: Str) -> Resident { Resident { name, code: roll.hash_of(code) } }
 

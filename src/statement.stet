@@ -30,6 +30,7 @@ pub fn entries(outcome: Outcome, ballot: Ballot) -> List<Entry> {
     invariant voter.ballot == ballot and found.size == at
     invariant voter.purse.value() == method.purse(outcome.budget, ballot, outcome.rounds[..at])
 
+    voter.receive(times(round.units_per_dollar, round.top_up))
     paid = voter.pay(round.project, round.charge)
     units_per_dollar = times(round.units_per_dollar, round.charge.payers)
     found.push(Entry {

@@ -14,5 +14,5 @@ pub type Tally { pub readonly papers: Frozen<Papers>, pub readonly outcome: Froz
 pub fn Tally.of(papers: Frozen<Papers>) -> Tally {
   claim result.papers == papers
 
-  Tally { papers, outcome: Frozen.of(count(papers.budget, papers.projects, papers.ballots)) }
+  Tally { papers, outcome: Frozen.of(count(papers.budget, papers.projects, papers.ballots, none)) }
 }

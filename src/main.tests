@@ -898,6 +898,197 @@ test "only the last confirmed ballot counts, and a blank one still has a share" 
   })
 }
 
+// ## Top-ups
+
+const voter_names: [Str; 4] = ["ann", "bo", "cy", "di"]
+
+// Prepares a vote whose projects are numbered from 1, and then sends those lines.
+fn prepare_trees(budget: Int, costs: [Int], lines: [Str]) {
+  run("organizer", "ORGANIZER {token}")
+  run("organizer", "BUDGET {budget}")
+  for at, cost in costs { run("organizer", "PROPOSE {at + 1} {cost} Tree") }
+  for line in lines { run("organizer", line) }
+}
+
+// Ann, Bo, Cy and Di confirm those ballots in turn, and then the vote is counted.
+fn count_ballots(ballots: [Str]) {
+  run("organizer", "OPEN")
+  for at, numbers in ballots {
+    _ = sign_up(voter_names[at])
+    if not numbers.is_empty() { run(voter_names[at], "APPROVE {numbers}") }
+    run(voter_names[at], "CONFIRM")
+  }
+
+  close_and_count()
+}
+
+const topped_up_results = """
+  OK The vote funded 3 of 4 projects, with NT$300 of NT$300.
+    3 residents voted, so each share was NT$100.
+    Round 1: #1 Tree, NT$60, at up to NT$60 a supporter.
+    Top-up: NT$10 for every share.
+    Round 2: #2 Tree, NT$110, at up to NT$110 a supporter.
+    Top-up: NT$20 for every share.
+    Round 3: #3 Tree, NT$130, at up to NT$130 a supporter.
+    Not funded: #4 Tree, NT$10. Nobody approved it.
+    Unspent: NT$0.
+    ROUND explains a round, and SHARE shows where your own share went.
+  """
+
+const plain_results = """
+  OK The vote funded 1 of 4 projects, with NT$60 of NT$300.
+    3 residents voted, so each share was NT$100.
+    Round 1: #1 Tree, NT$60, at up to NT$60 a supporter.
+    Not funded: #2 Tree, NT$110. Its 1 supporter had NT$100 left.
+    Not funded: #3 Tree, NT$130. Its 1 supporter had NT$100 left.
+    Not funded: #4 Tree, NT$10. Nobody approved it.
+    Unspent: NT$240.
+    ROUND explains a round, and SHARE shows where your own share went.
+  """
+
+const plain_first_round = """
+  OK Round 1 funded #1 Tree, NT$60.
+    Its maximum charge, NT$60, was the lowest of any affordable project.
+    1 supporter paid that much.
+    #2 Tree, NT$110: Out of reach. Its 1 supporter had NT$100 left.
+    #3 Tree, NT$130: Out of reach. Its 1 supporter had NT$100 left.
+    #4 Tree, NT$10: Out of reach. Nobody approved it.
+  """
+
+test "top-ups spend what the count leaves, and the results explain each one" {
+  with_server(() => {
+    prepare_trees(300, [60, 110, 130, 10], ["TOPUP 1"])
+    count_ballots(["1", "2", "3"])
+    expect send("guest", "RESULTS") == topped_up_results
+    expect send("guest", "ROUND 1") == plain_first_round
+    expect send("guest", "ROUND 2") == """
+      OK Round 2 funded #2 Tree, NT$110.
+        First, every share was topped up by NT$10, the least that made an eligible project affordable.
+        Its maximum charge, NT$110, was the lowest of any affordable project.
+        1 supporter paid that much.
+        #3 Tree, NT$130: Out of reach. Its 1 supporter had NT$110 left.
+        #4 Tree, NT$10: Nobody approved it.
+      """
+  })
+}
+
+test "nothing is topped up once top-ups are turned off again" {
+  with_server(() => {
+    prepare_trees(300, [60, 110, 130, 10], ["TOPUP 1", "TOPUP OFF"])
+    count_ballots(["1", "2", "3"])
+    expect send("guest", "RESULTS") == plain_results
+  })
+}
+
+test "with a minimum of 1, one supporter is enough for a top-up" {
+  with_server(() => {
+    prepare_trees(400, [110, 250], ["TOPUP 1"])
+    count_ballots(["1", "2", "2", ""])
+    expect send("guest", "RESULTS").contains("""
+      so each share was NT$100.
+        Top-up: NT$10 for every share.
+        Round 1: #1 Tree, NT$110, at up to NT$110 a supporter.
+        Top-up: NT$15 for every share.
+        Round 2: #2 Tree, NT$250, at up to NT$125 a supporter.
+        Unspent: NT$40.
+      """)
+  })
+}
+
+test "a project with too few supporters isn't funded, though a top-up gives them enough" {
+  with_server(() => {
+    prepare_trees(400, [110, 250], ["TOPUP 2"])
+    count_ballots(["1", "2", "2", ""])
+    expect send("guest", "RESULTS").contains("""
+      so each share was NT$100.
+        Top-up: NT$25 for every share.
+        Round 1: #2 Tree, NT$250, at up to NT$125 a supporter.
+        Not funded: #1 Tree, NT$110. It had 1 supporter, and top-ups need 2.
+        Unspent: NT$150.
+      """)
+    expect send("guest", "ROUND 1")
+      .ends_with("\n  #1 Tree, NT$110: It had 1 supporter, and top-ups need 2.")
+  })
+}
+
+test "when a top-up makes two projects affordable, the lower charge may leave no room for the other" {
+  with_server(() => {
+    prepare_trees(100, [34, 67], ["TOPUP 1"])
+    count_ballots(["1", "2", "2"])
+    expect send("guest", "RESULTS").contains("""
+      so each share was about NT$33.33.
+        Top-up: NT$1 for every share.
+        Round 1: #2 Tree, NT$67, at up to NT$33.50 a supporter.
+        Not funded: #1 Tree, NT$34. It cost more than the NT$33 left in the budget.
+        Unspent: NT$33.
+      """)
+    expect send("guest", "ROUND 1").ends_with("\n  #1 Tree, NT$34: Would have charged up to NT$34.")
+  })
+}
+
+test "a round that needs no top-up shows none" {
+  with_server(() => {
+    prepare_trees(400, [150, 150], ["TOPUP 1"])
+    count_ballots(["1", "2", "", ""])
+    expect send("guest", "RESULTS").contains("""
+      so each share was NT$100.
+        Top-up: NT$50 for every share.
+        Round 1: #1 Tree, NT$150, at up to NT$150 a supporter.
+        Round 2: #2 Tree, NT$150, at up to NT$150 a supporter.
+        Unspent: NT$100.
+      """)
+    expect send("guest", "ROUND 1").ends_with("but a tie goes to the lower number.")
+    expect send("guest", "ROUND 2") == """
+      OK Round 2 funded #2 Tree, NT$150.
+        Its maximum charge, NT$150, was the lowest of any affordable project.
+        1 supporter paid that much.
+      """
+  })
+}
+
+test "a project that costs more than is left isn't funded, however much its supporters hold" {
+  with_server(() => {
+    prepare_trees(300, [301, 250], ["TOPUP 1"])
+    count_ballots(["1", "1", "1 2"])
+    expect send("guest", "RESULTS").contains("""
+      so each share was NT$100.
+        Top-up: NT$150 for every share.
+        Round 1: #2 Tree, NT$250, at up to NT$250 a supporter.
+        Not funded: #1 Tree, NT$301. It cost more than the NT$50 left in the budget.
+        Unspent: NT$50.
+      """)
+    expect send("guest", "ROUND 1")
+      .ends_with("\n  #1 Tree, NT$301: It cost more than the NT$300 left in the budget.")
+  })
+}
+
+test "the minimum doesn't apply before a top-up" {
+  with_server(() => {
+    prepare_trees(400, [50, 250], ["TOPUP 3"])
+    count_ballots(["1", "2", "2", ""])
+    expect send("guest", "RESULTS").contains("""
+      so each share was NT$100.
+        Round 1: #1 Tree, NT$50, at up to NT$50 a supporter.
+        Not funded: #2 Tree, NT$250. It had 2 supporters, and top-ups need 3.
+        Unspent: NT$350.
+      """)
+  })
+}
+
+test "with no ballots, nothing is funded or topped up" {
+  with_server(() => {
+    prepare_trees(400, [50, 250], ["TOPUP 1"])
+    count_ballots([])
+    expect send("guest", "RESULTS").starts_with("""
+      OK The vote funded 0 of 2 projects, with NT$0 of NT$400.
+        Nobody voted.
+        Not funded: #1 Tree, NT$50. Nobody approved it.
+        Not funded: #2 Tree, NT$250. Nobody approved it.
+        Unspent: NT$400.
+      """)
+  })
+}
+
 // ## The dialogue beside a plain model
 //
 // Two residents share three terminals. Each project costs NT$10, so any that's approved is funded.

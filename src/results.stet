@@ -9,6 +9,7 @@ import ./refusal { Refusal }
 import ./reply { ok, Reply }
 import ./state { State }
 import ./statement
+import ./top_up { Bar }
 
 pub fn summary(state: State) -> Reply {
   outcome = state.outcome()
@@ -24,17 +25,24 @@ pub fn summary(state: State) -> Reply {
   for at, round in outcome.rounds {
     project = counted_project(state, round.project)
     spent += project.cost
+    if round.top_up > 0 {
+      lines.push("Top-up: {dollars(round.top_up)} for every share.")
+    }
+
     lines.push(
       "Round {at + 1}: {project.priced()}, at up to {charge_text(round, round.charge)} a supporter."
     )
   }
 
+  bar = bar_after(state, outcome, outcome.rounds)
   for standing in outcome.unfunded {
-    :short(held) = standing.offer else panic("the count goes on until nothing is affordable")
     project = counted_project(state, standing.project)
-    lines.push(
-      "Not funded: {project.priced()}. {shortfall(standing, held, outcome.units_per_dollar)}"
-    )
+    reason = why_ineligible(bar, project, standing) else {
+      :short(held) = standing.offer else panic("the count goes on until nothing is affordable")
+      shortfall(standing, held, outcome.units_per_dollar)
+    }
+
+    lines.push("Not funded: {project.priced()}. {reason}")
   }
 
   lines.push("Unspent: {dollars(outcome.budget - spent)}.")
@@ -54,20 +62,28 @@ pub fn explain_round(state: State, number: Int) -> Reply {
     else panic("the winner was in the running")
 
   charge = charge_text(round, round.charge)
-  var lines: List<Text> = [
-    "Its maximum charge, {charge}, was the lowest of any affordable project.",
-    "{supporters(round.charge.payers)} paid that much.",
-  ]
+  var lines = List<Text>()
+  if round.top_up > 0 {
+    lines.push(
+      "First, every share was topped up by {dollars(round.top_up)}, the least that made an eligible project affordable."
+    )
+  }
+
+  lines.push("Its maximum charge, {charge}, was the lowest of any affordable project.")
+  lines.push("{supporters(round.charge.payers)} paid that much.")
   emptied = winner.supporters - round.charge.payers
   if emptied > 0 {
     lines.push("{supporters(emptied)} had less, and paid whatever was left.")
   }
 
+  // Until the first top-up, every project was in the running.
+  is_topped_up = outcome.rounds[..number].any(held => held.top_up > 0)
+  bar = if is_topped_up { bar_after(state, outcome, outcome.rounds[..number - 1]) } else { none }
   for standing in round.standings {
     if standing.project == round.project { continue }
-    lines.push(
-      "{counted_project(state, standing.project).priced()}: {why_it_lost(round, standing)}"
-    )
+    project = counted_project(state, standing.project)
+    reason = why_ineligible(bar, project, standing) else why_it_lost(round, standing)
+    lines.push("{project.priced()}: {reason}")
   }
 
   ok("Round {number} funded {counted_project(state, round.project).priced()}.", lines)
@@ -101,6 +117,25 @@ pub fn explain_share(state: State, confirmed: Ballot?) -> Reply {
 pub fn top_up_choice(minimum: Minimum?) -> Text {
   needed = minimum else return "off"
   "on, for projects with at least {supporters(needed)}"
+}
+
+// What a project had to meet to be eligible after these rounds, or none with top-ups off.
+fn bar_after(state: State, outcome: Outcome, rounds: [Round]) -> Bar? {
+  minimum = outcome.minimum else return none
+  spent = rounds.sum(round => counted_project(state, round.project).cost)
+  Bar { minimum, left: outcome.budget - spent }
+}
+
+// Returns none if there was no bar, or the project met it.
+fn why_ineligible(bar: Bar?, project: Project, standing: Standing) -> Text? {
+  to_meet = bar else return none
+  obstacle = to_meet.obstacle(standing.supporters, project.cost) else return none
+  match obstacle {
+    :unapproved => "Nobody approved it."
+    :too_few_supporters =>
+      "It had {supporters(standing.supporters)}, and top-ups need {to_meet.minimum.with_commas()}."
+    :too_costly => "It cost more than the {dollars(to_meet.left)} left in the budget."
+  }
 }
 
 fn why_it_lost(round: Round, standing: Standing) -> Text {

@@ -1,15 +1,18 @@
 // These tests work out every line of RESULTS, ROUND and SHARE from the plain model.
-import ./helpers { approving, costing, FewMarks, numbers_marked, SmallBudget, SmallCost }
+import ./helpers {
+  approving, costing, FewMarks, numbers_marked, SmallBudget, SmallCost, SmallMinimum,
+}
 import ./model { fraction, Fraction }
 import ./roll
 import ./tally { Tally }
 
 // Projects are numbered from 1, and a ballot is a list of those numbers.
-data Vote { budget: Int, costs: List<Int>, ballots: List<List<Int>> }
+data Vote { budget: Int, costs: List<Int>, ballots: List<List<Int>>, minimum: Int? = none }
 
 fn Vote.hold(self) -> State {
   var state = State.new()
   state.set_budget(@budget)
+  if @minimum is some(needed) { state.set_top_ups(Minimum(needed)) }
   for project in costing(@costs.map(cost => cost)) { state.propose(project) }
   state.open()
   for i, numbers in @ballots {
@@ -46,6 +49,20 @@ fn expected_shortfall(purses: [Fraction]) -> Text {
   "Its {plural(purses.size, "supporter")} had {shown(total)} left."
 }
 
+// Why a project wasn't eligible once those were funded, or none if it was or top-ups are off.
+fn Vote.expected_obstacle(self, funded: [(Int, Fraction)], number: Int) -> Text? {
+  needed = @minimum else return none
+  approvals = @ballots.count(ballot => ballot.has(number))
+  rest = @budget - funded.sum(((done, _)) => @costs[done - 1])
+  if approvals == 0 { return "Nobody approved it." }
+  if approvals < needed {
+    return "It had {plural(approvals, "supporter")}, and top-ups need {needed}."
+  }
+
+  if @costs[number - 1] <= rest { return none }
+  "It cost more than the NT${rest} left in the budget."
+}
+
 fn Vote.expected_summary(self, counted: model.Result) -> Reply {
   var lines: List<Text> = ["Nobody voted."]
   if not @ballots.is_empty() {
@@ -54,12 +71,17 @@ fn Vote.expected_summary(self, counted: model.Result) -> Reply {
   }
 
   for at, (number, charge) in counted.funded {
+    if counted.top_ups[at] > 0 {
+      lines.push("Top-up: NT${counted.top_ups[at]} for every share.")
+    }
+
     lines.push("Round {at + 1}: {@label(number)}, at up to {shown(charge)} a supporter.")
   }
 
   for number in @waiting(counted.funded) {
     purses = model.supporting(number, @ballots, counted.left)
-    lines.push("Not funded: {@label(number)}. {expected_shortfall(purses)}")
+    reason = @expected_obstacle(counted.funded, number) else expected_shortfall(purses)
+    lines.push("Not funded: {@label(number)}. {reason}")
   }
 
   spent = counted.funded.sum(((number, _)) => @costs[number - 1])
@@ -77,11 +99,24 @@ fn Vote.expected_round(self, counted: model.Result, at: Int) -> Reply {
     "Its maximum charge, {shown(lowest)}, was the lowest of any affordable project.",
     "{plural(payers.size - poor, "supporter")} paid that much.",
   ]
+  if counted.top_ups[at] > 0 {
+    lines.insert(
+      0,
+      "First, every share was topped up by NT${counted.top_ups[at]}, the least that made an eligible project affordable.",
+    )
+  }
+
   if poor > 0 {
     lines.push("{plural(poor, "supporter")} had less, and paid whatever was left.")
   }
 
   for number in @waiting(counted.funded[..at + 1]) {
+    if counted.top_ups[..at + 1].sum(top_up => top_up) > 0
+        and @expected_obstacle(counted.funded[..at], number) is some(obstacle) {
+      lines.push("{@label(number)}: {obstacle}")
+      continue
+    }
+
     purses = model.supporting(number, @ballots, counted.had[at])
     reason: Text = match model.charge_for(fraction(@costs[number - 1], 1), purses) {
       none => "Out of reach. {expected_shortfall(purses)}"
@@ -117,13 +152,14 @@ fn Vote.expected_share(self, counted: model.Result, voter: Int) -> Reply {
 
 fn expect_explained(vote: Vote) {
   state = vote.hold()
-  counted = model.equal_shares(vote.budget, vote.costs, vote.ballots, none)
+  counted = model.equal_shares(vote.budget, vote.costs, vote.ballots, vote.minimum)
   expect summary(state).text() == vote.expected_summary(counted).text()
   for at in 0..counted.funded.size {
     expect explain_round(state, at + 1).text() == vote.expected_round(counted, at).text()
   }
 
   expect explain_round(state, counted.funded.size + 1) fails :no_round
+  if vote.minimum is not none { return }  // SHARE doesn't show top-ups yet.
   for voter in 0..vote.ballots.size {
     confirmed = state.ballot_of(roll.hash_of("{voter}"))
     expect explain_share(state, confirmed).text() == vote.expected_share(counted, voter).text()
@@ -134,11 +170,13 @@ test "every line of the results agrees with a plain model" (
   budget: SmallBudget,
   costs: [SmallCost; 5],
   marks: FewMarks,
+  top_ups: SmallMinimum,
 ) {
   expect_explained(Vote {
     budget,
     costs: costs.map(cost => Int(cost)),
     ballots: marks.map(numbers_marked),
+    minimum: each(none, top_ups),
   })
 }
 

@@ -169,14 +169,15 @@ pub fn State.papers(self) -> Papers {
   // Each voter's saved ballot is counted once, and there are no others.
   claim result.ballots == @ballots.entries().map(((_, ballot)) => ballot)
 
-  // They're counted with the saved budget and projects.
-  claim @budget == result.budget
+  // They're counted with the saved budget, projects and choice of top-ups.
+  claim @budget == result.budget and @top_up_minimum == result.minimum
   claim result.projects == @projects.entries().map(((_, project)) => project)
 
   Papers {
     budget: @budget else panic("voting doesn't open without a budget"),
     projects: @all_projects(),
     ballots: @ballots.all().values(),
+    minimum: @top_up_minimum,
   }
 }
 

@@ -116,13 +116,14 @@ test "an outcome can be published again, in case the first try seemed to fail" {
   }
 }
 
-test "an outcome isn't published if it's of another budget, other projects or other ballots" {
+test "an outcome isn't published if it's of another budget, or other projects, ballots or top-ups" {
   sim.allow_panics(1)
   saved = closed_vote().papers()
   other = each(
     Papers { ..saved, budget: 101 },
     Papers { ..saved, projects: costing([61]) },
     Papers { ..saved, ballots: [approving([])] },
+    Papers { ..saved, minimum: 1 },
   )
   tally = Tally.of(Frozen.of(other))
   expect tasks.isolated(() => {

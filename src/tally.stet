@@ -1,12 +1,17 @@
 // An outcome, kept with the papers that it was counted from, so that it can't be published for any
 // others.
 import ./ballot { Ballot }
-import ./count { count, Outcome }
+import ./count { count, Minimum, Outcome }
 import ./method
 import ./project { Dollars, Project }
 
 // All that the count needs. The ballots have no names on them.
-pub data Papers { budget: Dollars, projects: List<Project>, ballots: List<Ballot> }
+pub data Papers {
+  budget: Dollars,
+  projects: List<Project>,
+  ballots: List<Ballot>,
+  minimum: Minimum?,
+}
 
 pub type Tally { pub readonly papers: Frozen<Papers>, pub readonly outcome: Frozen<Outcome> }
   claim method.is_true_outcome(@papers.budget, @papers.projects, @papers.ballots, @outcome)
@@ -14,5 +19,6 @@ pub type Tally { pub readonly papers: Frozen<Papers>, pub readonly outcome: Froz
 pub fn Tally.of(papers: Frozen<Papers>) -> Tally {
   claim result.papers == papers
 
-  Tally { papers, outcome: Frozen.of(count(papers.budget, papers.projects, papers.ballots, none)) }
+  outcome = count(papers.budget, papers.projects, papers.ballots, papers.minimum)
+  Tally { papers, outcome: Frozen.of(outcome) }
 }

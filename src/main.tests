@@ -972,6 +972,45 @@ test "top-ups spend what the count leaves, and the results explain each one" {
   })
 }
 
+const imaginary =
+  "Top-ups are imaginary, so unspent shares add up to more than is left of the budget."
+
+test "a resident's share totals the top-ups before each of her rounds, and after the last" {
+  with_server(() => {
+    prepare_trees(300, [60, 110, 130, 10], ["TOPUP 1"])
+    count_ballots(["1", "2", "3"])
+    expect send("ann", "SHARE") == """
+      OK Your share was NT$100.
+        Round 1: #1 Tree, NT$60. You paid NT$60, which left NT$40.
+        Topped up by NT$30, to NT$70.
+        Unspent: NT$70.
+        {imaginary}
+      """
+    expect send("bo", "SHARE") == """
+      OK Your share was NT$100.
+        Topped up by NT$10, to NT$110.
+        Round 2: #2 Tree, NT$110. You paid NT$110, which left NT$0.
+        Topped up by NT$20, to NT$20.
+        Unspent: NT$20.
+        {imaginary}
+      """
+  })
+}
+
+test "a blank ballot is topped up like any other" {
+  minimum = each("TOPUP 1", "TOPUP 2")
+  with_server(() => {
+    prepare_trees(400, [110, 250], [minimum])
+    count_ballots(["1", "2", "2", ""])
+    expect send("di", "SHARE") == """
+      OK Your share was NT$100.
+        Topped up by NT$25, to NT$125.
+        Unspent: NT$125.
+        {imaginary}
+      """
+  })
+}
+
 test "nothing is topped up once top-ups are turned off again" {
   with_server(() => {
     prepare_trees(300, [60, 110, 130, 10], ["TOPUP 1", "TOPUP OFF"])
@@ -1023,6 +1062,11 @@ test "when a top-up makes two projects affordable, the lower charge may leave no
         Unspent: NT$33.
       """)
     expect send("guest", "ROUND 1").ends_with("\n  #1 Tree, NT$34: Would have charged up to NT$34.")
+    expect send("bo", "SHARE").ends_with("\n  Unspent: about NT$0.83.\n  {imaginary}")
+    expect send("ann", "SHARE").contains("""
+      Topped up by NT$1, to about NT$34.33.
+        Not funded: #1 Tree, NT$34. You paid nothing.
+      """)
   })
 }
 
@@ -1072,6 +1116,7 @@ test "the minimum doesn't apply before a top-up" {
         Not funded: #2 Tree, NT$250. It had 2 supporters, and top-ups need 3.
         Unspent: NT$350.
       """)
+    for name in voter_names { expect not send(name, "SHARE").contains("Top") }
   })
 }
 

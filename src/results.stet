@@ -77,7 +77,7 @@ pub fn explain_round(state: State, number: Int) -> Reply {
   }
 
   // Until the first top-up, every project was in the running.
-  is_topped_up = outcome.rounds[..number].any(held => held.top_up > 0)
+  is_topped_up = has_top_up(outcome.rounds[..number])
   bar = if is_topped_up { bar_after(state, outcome, outcome.rounds[..number - 1]) } else { none }
   for standing in round.standings {
     if standing.project == round.project { continue }
@@ -94,22 +94,33 @@ pub fn explain_share(state: State, confirmed: Ballot?) -> Reply {
   outcome = state.outcome()
   ballot = confirmed else return ok("You didn't confirm a ballot, so you had no share.")
   entries = statement.entries(outcome, ballot)
+  unspent = if entries.last() is some(last) { last.left.text() } else { first_share(outcome) }
 
-  var lines = List<Text>()
+  // Each line about top-ups totals those since her last listed round.
+  var lines = List<Text>(), added = 0
   for at, entry in entries {
+    added += outcome.rounds[at].top_up
     if not ballot.approves(entry.project) { continue }
+    if added > 0 { lines.push(topped_up(added, entry.had.text())) }
+    added = 0
     lines.push(
       "Round {at + 1}: {counted_project(state, entry.project).priced()}. You paid {entry.paid.text()}, which left {entry.left.text()}."
     )
   }
 
+  if added > 0 { lines.push(topped_up(added, unspent)) }
   for standing in outcome.unfunded {
     if not ballot.approves(standing.project) { continue }
     lines.push("Not funded: {counted_project(state, standing.project).priced()}. You paid nothing.")
   }
 
-  unspent = if entries.last() is some(last) { last.left.text() } else { first_share(outcome) }
   lines.push("Unspent: {unspent}.")
+  if has_top_up(outcome.rounds) {
+    lines.push(
+      "Top-ups are imaginary, so unspent shares add up to more than is left of the budget."
+    )
+  }
+
   ok("Your share was {first_share(outcome)}.", lines)
 }
 
@@ -118,6 +129,10 @@ pub fn top_up_choice(minimum: Minimum?) -> Text {
   needed = minimum else return "off"
   "on, for projects with at least {supporters(needed)}"
 }
+
+fn has_top_up(rounds: [Round]) -> Bool { rounds.any(round => round.top_up > 0) }
+
+fn topped_up(added: Int, purse: Str) -> Text { "Topped up by {dollars(added)}, to {purse}." }
 
 // What a project had to meet to be eligible after these rounds, or none with top-ups off.
 fn bar_after(state: State, outcome: Outcome, rounds: [Round]) -> Bar? {

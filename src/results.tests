@@ -131,15 +131,30 @@ fn Vote.expected_round(self, counted: model.Result, at: Int) -> Reply {
   ok("Round {at + 1} funded {@label(winner)}.", lines)
 }
 
+// Between her listed rounds, only top-ups change her share.
+fn expected_top_up(before: Fraction, after: Fraction) -> List<Text> {
+  if after == before {
+    []
+  } else {
+    ["Topped up by {shown(after.minus(before))}, to {shown(after)}."]
+  }
+}
+
 fn Vote.expected_share(self, counted: model.Result, voter: Int) -> Reply {
-  her_purse = (counted.had + [counted.left]).map(purses => purses[voter])
-  var lines = List<Text>()
-  for at, (number, _) in counted.funded {
+  share = fraction(@budget, @ballots.size)
+  var lines = List<Text>(), last_shown = share
+  for at, (number, charge) in counted.funded {
     if not @ballots[voter].has(number) { continue }
-    (paid, left) = (shown(her_purse[at].minus(her_purse[at + 1])), shown(her_purse[at + 1]))
-    lines.push("Round {at + 1}: {@label(number)}. You paid {paid}, which left {left}.")
+    had = counted.had[at][voter]
+    lines += expected_top_up(last_shown, had)
+    paid = if had.is_below(charge) { had } else { charge }
+    last_shown = had.minus(paid)
+    lines.push(
+      "Round {at + 1}: {@label(number)}. You paid {shown(paid)}, which left {shown(last_shown)}."
+    )
   }
 
+  lines += expected_top_up(last_shown, counted.left[voter])
   for number in @waiting(counted.funded) {
     if @ballots[voter].has(number) {
       lines.push("Not funded: {@label(number)}. You paid nothing.")
@@ -147,7 +162,13 @@ fn Vote.expected_share(self, counted: model.Result, voter: Int) -> Reply {
   }
 
   lines.push("Unspent: {shown(counted.left[voter])}.")
-  ok("Your share was {shown(her_purse[0])}.", lines)
+  if counted.top_ups.sum(top_up => top_up) > 0 {
+    lines.push(
+      "Top-ups are imaginary, so unspent shares add up to more than is left of the budget."
+    )
+  }
+
+  ok("Your share was {shown(share)}.", lines)
 }
 
 fn expect_explained(vote: Vote) {
@@ -159,7 +180,6 @@ fn expect_explained(vote: Vote) {
   }
 
   expect explain_round(state, counted.funded.size + 1) fails :no_round
-  if vote.minimum is not none { return }  // SHARE doesn't show top-ups yet.
   for voter in 0..vote.ballots.size {
     confirmed = state.ballot_of(roll.hash_of("{voter}"))
     expect explain_share(state, confirmed).text() == vote.expected_share(counted, voter).text()

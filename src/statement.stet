@@ -8,7 +8,12 @@ import ./count { Outcome }
 import ./method
 import ./project { ProjectNumber }
 
-pub data Entry { project: ProjectNumber, paid: Amount, left: Amount }
+pub data Entry {
+  project: ProjectNumber,
+  had: Amount,  // after the round's top-up, if it had one
+  paid: Amount,
+  left: Amount,
+}
 
 // Returns an entry for each round.
 pub fn entries(outcome: Outcome, ballot: Ballot) -> List<Entry> {
@@ -31,10 +36,12 @@ pub fn entries(outcome: Outcome, ballot: Ballot) -> List<Entry> {
     invariant voter.purse.value() == method.purse(outcome.budget, ballot, outcome.rounds[..at])
 
     voter.receive(times(round.units_per_dollar, round.top_up))
+    had = Amount { units: voter.purse, units_per_dollar: round.units_per_dollar }
     paid = voter.pay(round.project, round.charge)
     units_per_dollar = times(round.units_per_dollar, round.charge.payers)
     found.push(Entry {
       project: round.project,
+      had,
       paid: Amount { units: paid, units_per_dollar },
       left: Amount { units: voter.purse, units_per_dollar },
     })

@@ -134,7 +134,7 @@ package.stet limits which modules may call the functions that read a ballot or c
 - That replies list the right draft, and that `QUIT` warns of one just when it differs from her confirmed ballot, or from a blank one if she has none.
 - Which names match: that case, width, spaces, dots and invisible characters don't matter, that any other character does, and that a name with no other is refused.
 - That an invisible title is refused.
-- That a vote which an earlier version saved opens with its projects, residents, codes, ballots and results. test/old_votes has three such folders.
+- That a vote which an earlier version saved opens with its projects, residents, codes, ballots and results. test/old_votes has six such folders.
 - Who makes way when the server is full.
 - The wording and rounding of results. Every line is compared with a plain model on small votes. On the largest, the rounds, the unfunded projects and the unspent shares are compared with Python's fractions.
 - That confirmed ballots and new codes survive crashes and disk faults, that a ballot which races the closing counts exactly when it was confirmed, and that a closed vote always gets counted.

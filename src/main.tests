@@ -1134,6 +1134,48 @@ test "with no ballots, nothing is funded or topped up" {
   })
 }
 
+// The program of commit 4d5dfb7, which had no top-ups, wrote these folders at three stages of the
+// vote above whose budget is 300. Ann, Bo and Cy are enrolled in all three.
+const old_trees_preparing = embed "../test/old_votes/trees_preparing/"
+const old_trees_open = embed "../test/old_votes/trees_open/"
+const old_trees_counted = embed "../test/old_votes/trees_counted/"
+
+const old_trees_codes: [Str; 3] = [
+  "7d28-7b93-4d66-98cf-6a6c-9dba-e977-9dec", "3f71-ad9c-59c6-68dd-6da1-199d-f462-9494",
+  "9037-32d8-7108-4121-368b-3a46-7fa6-0781",
+]
+
+test "an old vote that's being prepared has top-ups off, and can turn them on" {
+  with_server_on(old_trees_preparing, () => {
+    expect send("guest", "STATUS").ends_with("\n  Top-ups: off")
+    for line in ["ORGANIZER {token}", "TOPUP 1", "OPEN"] { run("organizer", line) }
+    for at, code in old_trees_codes {
+      run("phone", "LOGIN {code}")
+      vote("phone", "{at + 1}")
+    }
+
+    close_and_count()
+    expect send("guest", "RESULTS") == topped_up_results
+  })
+}
+
+test "an old vote that's open or counted has top-ups off, and the results that it always had" {
+  was_counted = each(true, false)
+  with_server_on(if was_counted { old_trees_counted } else { old_trees_open }, () => {
+    expect send("guest", "STATUS").ends_with("\n  Top-ups: off")
+    run("organizer", "ORGANIZER {token}")
+    if not was_counted { close_and_count() }
+    expect send("guest", "RESULTS") == plain_results
+    expect send("guest", "ROUND 1") == plain_first_round
+    run("ann", "LOGIN {old_trees_codes[0]}")
+    expect send("ann", "SHARE") == """
+      OK Your share was NT$100.
+        Round 1: #1 Tree, NT$60. You paid NT$60, which left NT$40.
+        Unspent: NT$40.
+      """
+  })
+}
+
 // ## The dialogue beside a plain model
 //
 // Two residents share three terminals. Each project costs NT$10, so any that's approved is funded.

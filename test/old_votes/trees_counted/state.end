@@ -1,0 +1,4 @@
+
+343387728 2821 6 4 2639
+
+

@@ -1,0 +1,3 @@
+
+4227967978 2748 8 3 2300
+

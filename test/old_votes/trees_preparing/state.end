@@ -1,0 +1,2 @@
+
+1228637009 2538 12 2 2010

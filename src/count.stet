@@ -17,7 +17,7 @@ import ./charge {
 }
 import ./method
 import ./project { Dollars, Project, ProjectNumber }
-import ./top_up { Bar, least_top_up }
+import ./top_up { Bar, held_with, is_least_top_up, least_top_up }
 
 // How many supporters a project needs to be eligible for top-ups.
 pub type Minimum = Int where 1 <= it <= 50_000
@@ -49,20 +49,25 @@ pub fn count(
   minimum: Minimum?,
 ) -> Outcome {
   require every i in 1..projects.size { projects[i - 1].number < projects[i].number }
-  claim result.budget == budget and result.voter_count == ballots.size
+  claim result.budget == budget and result.voter_count == ballots.size and result.minimum == minimum
   claim every i, round in result.rounds {
-    method.is_fair(budget, projects, ballots, result.rounds[..i], round)
+    method.is_fair(budget, projects, ballots, minimum, result.rounds[..i], round)
+      and method.is_needed(budget, projects, ballots, minimum, result.rounds[..i], round.top_up)
   }
 
-  claim method.is_finished(budget, projects, ballots, result.rounds)
+  claim method.is_finished(budget, projects, ballots, minimum, result.rounds)
+  claim if minimum is none { not method.has_top_up(result.rounds) }
 
   // What it reports is true too, of the projects that lost as well as of those that won.
   claim every i, round in result.rounds {
     method.is_truly_reported(budget, projects, ballots, result.rounds[..i], round)
   }
 
-  claim method.are_true_standings(budget, projects, ballots, result.rounds, result.unfunded)
-  claim every standing in result.unfunded { standing.offer is :short(_) }
+  claim method.are_true_standings(budget, projects, ballots, result.rounds, 0, result.unfunded)
+  claim if not method.has_top_up(result.rounds) {
+    every standing in result.unfunded { standing.offer is :short(_) }
+  }
+
   claim result.rounds.size + result.unfunded.size == projects.size
   claim result.units_per_dollar.value() == method.dollar(ballots.size, result.rounds)
 
@@ -75,8 +80,17 @@ pub fn count(
   var minimum_in_force: Minimum? = none
   loop {
     // The purses and the unit are what the rounds so far have made them.
-    invariant have_paid(voters, budget, ballots, rounds)
+    invariant have_paid(voters, budget, ballots, rounds, 0)
     invariant units_per_dollar.value() == method.dollar(ballots.size, rounds)
+    invariant left == budget - method.spent(projects, rounds)
+
+    // The minimum comes into force once nothing is affordable, and top-ups come after that.
+    invariant if minimum_in_force is none {
+      not method.has_top_up(rounds)
+    } else {
+      minimum_in_force == minimum
+        and (method.has_top_up(rounds) or method.is_stalled(budget, projects, ballots, rounds))
+    }
 
     // No project drops out of the running until it's funded.
     invariant every project in projects {
@@ -85,28 +99,36 @@ pub fn count(
 
     // The claims about the rounds are built up one round at a time.
     invariant every i, round in rounds {
-      method.is_fair(budget, projects, ballots, rounds[..i], round)
+      method.is_fair(budget, projects, ballots, minimum, rounds[..i], round)
+        and method.is_needed(budget, projects, ballots, minimum, rounds[..i], round.top_up)
         and method.is_truly_reported(budget, projects, ballots, rounds[..i], round)
     }
 
     bar = minimum_in_force.map(needed => Bar { minimum: needed, left })
-    top_up = if bar is some(to_meet) {
-      least_top_up(waiting, voters, units_per_dollar, to_meet) else 0
+    least = if bar is some(to_meet) {
+      least_top_up(waiting, voters, units_per_dollar, to_meet)
     } else {
-      0
+      none
     }
 
+    top_up = least else 0
+    proof top_up_is_least(budget, projects, ballots, minimum, rounds, voters, waiting, bar, least)
     if top_up > 0 { give_everyone(edit voters, times(units_per_dollar, top_up)) }
+    spec added = top_up * units_per_dollar.value()
+    prove have_paid(voters, budget, ballots, rounds, added)
 
     standings = standings_of(waiting, voters, units_per_dollar)
-    proof standings_are_true(budget, projects, ballots, rounds, voters, waiting, standings)
+    proof standings_are_true(budget, projects, ballots, rounds, added, voters, waiting, standings)
     (at, charge) = cheapest(standings, waiting, bar) else {
+      proof count_may_end(
+        budget, projects, ballots, minimum, rounds, voters, waiting, bar, least, standings,
+      )
       if minimum_in_force != minimum {
         minimum_in_force = minimum
         continue
       }
 
-      proof stays_within_budget(budget, projects, ballots, rounds)
+      proof stays_within_budget(budget, projects, ballots, minimum, rounds)
       return Outcome {
         budget,
         voter_count: ballots.size,
@@ -118,8 +140,12 @@ pub fn count(
     }
 
     round = Round { project: waiting[at].number, charge, units_per_dollar, standings, top_up }
-    proof cheapest_is_fair(budget, projects, ballots, rounds, voters, waiting, at, round)
+    proof cheapest_is_fair(
+      budget, projects, ballots, minimum, rounds, voters, waiting, bar, at, round,
+    )
     proof winner_is_reported(budget, projects, ballots, rounds, at, round)
+    proof spent_grows(projects, rounds, round, waiting[at])
+    prove if bar is not none { method.has_top_up(rounds + [round]) }
     left -= waiting[at].cost
     waiting.remove(at)
     collect(edit voters, round.project, charge)
@@ -129,6 +155,11 @@ pub fn count(
 }
 
 fn give_everyone(edit voters: [Voter], units: Nat) {
+  claim every i, voter in voters {
+    voter.ballot == (old voters)[i].ballot
+      and voter.purse.value() == (old voters)[i].purse.value() + units.value()
+  }
+
   for edit voter in voters { voter.receive(units) }
 }
 
@@ -167,19 +198,16 @@ fn standings_of(projects: [Project], voters: [Voter], units_per_dollar: Nat) -> 
 // Returns the position and the charge of the first affordable project whose charge is the lowest.
 // With a bar, only eligible projects count.
 fn cheapest(standings: [Standing], projects: [Project], bar: Bar?) -> (Size, Charge)? {
-  claim if result is none {
-    every standing in standings { standing.offer is :short(_) }
-  }
-
-  claim if result is some((at, lowest)) { is_first_cheapest(standings, at, lowest) }
+  proved require standings.size == projects.size
+  claim if result is none { is_none_affordable(standings, projects, bar) }
+  claim if result is some((at, lowest)) { is_first_cheapest(standings, projects, bar, at, lowest) }
 
   var best: (Size, Charge)? = none
   for at, standing in standings {
-    invariant if best is none {
-      every earlier in standings[..at] { earlier.offer is :short(_) }
+    invariant if best is none { is_none_affordable(standings[..at], projects, bar) }
+    invariant if best is some((first, lowest)) {
+      is_first_cheapest(standings[..at], projects, bar, first, lowest)
     }
-
-    invariant if best is some((first, lowest)) { is_first_cheapest(standings[..at], first, lowest) }
 
     :affordable(charge) = standing.offer else continue
     if bar?.obstacle(standing.supporters, projects[at].cost) is not none { continue }
@@ -190,11 +218,29 @@ fn cheapest(standings: [Standing], projects: [Project], bar: Bar?) -> (Size, Cha
   best
 }
 
-spec fn is_first_cheapest(standings: [Standing], at: Int, lowest: Charge) -> Bool {
-  0 <= at < standings.size
+spec fn clears(bar: Bar?, supporters: Int, cost: Int) -> Bool {
+  if bar is some(to_meet) { to_meet.is_met(supporters, cost) }
+}
+
+spec fn is_none_affordable(standings: [Standing], projects: [Project], bar: Bar?) -> Bool {
+  standings.size <= projects.size and every i, standing in standings {
+    standing.offer is :short(_) or not clears(bar, standing.supporters, projects[i].cost)
+  }
+}
+
+spec fn is_first_cheapest(
+  standings: [Standing],
+  projects: [Project],
+  bar: Bar?,
+  at: Int,
+  lowest: Charge,
+) -> Bool {
+  0 <= at < standings.size <= projects.size
     and standings[at].offer == :affordable(lowest)
+    and clears(bar, standings[at].supporters, projects[at].cost)
     and every i, standing in standings {
-      if standing.offer is :affordable(charge) {
+      if standing.offer is :affordable(charge)
+          and clears(bar, standing.supporters, projects[i].cost) {
         if i < at { is_lower(lowest, charge) } else { not is_lower(charge, lowest) }
       }
     }

@@ -9,7 +9,8 @@ import server/config
 import server/listener
 import server/saved_state
 import ./counter
-import ./secrecy  // so that its claims are proved
+import ./places   // so that its claims are proved
+import ./secrecy  // likewise
 import ./state { database }
 import ./talk
 

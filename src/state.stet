@@ -192,13 +192,14 @@ pub fn State.publish(edit self, tally: Tally) {
   @phase = :counted(tally.outcome)
 }
 
-// Whether the saved outcome is what the method gives for the saved budget, projects and ballots.
+// Whether the saved outcome is what the method gives for the saved budget, projects, ballots and
+// choice of top-ups.
 spec fn State.is_truly_counted(self) -> Bool {
   :counted(outcome) = @phase else return false
   budget = @budget else return false
   projects = @projects.entries().map(((_, project)) => project)
   ballots = @ballots.entries().map(((_, ballot)) => ballot)
-  method.is_true_outcome(budget, projects, ballots, outcome)
+  method.is_true_outcome(budget, projects, ballots, @top_up_minimum, outcome)
 }
 
 pub fn State.outcome(self) -> Frozen<Outcome> {

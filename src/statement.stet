@@ -27,7 +27,7 @@ pub fn entries(outcome: Outcome, ballot: Ballot) -> List<Entry> {
 
   claim every i, entry in result {
     entry.paid.units.value() + entry.left.units.value()
-      == method.purse(outcome.budget, ballot, outcome.rounds[..i]) * outcome.rounds[i].charge.payers
+      == entry.had.units.value() * outcome.rounds[i].charge.payers
   }
 
   var voter = Voter { ballot, purse: Nat.from_u64(u64(outcome.budget)) }, found = List<Entry>()
@@ -52,10 +52,12 @@ pub fn entries(outcome: Outcome, ballot: Ballot) -> List<Entry> {
 
 spec fn is_what_was_counted(entry: Entry, outcome: Outcome, ballot: Ballot, at: Int) -> Bool {
   round = outcome.rounds.get(at) else return false
-  before = method.purse(outcome.budget, ballot, outcome.rounds[..at])
+  before = method.purse(outcome.budget, ballot, outcome.rounds[..at]) + method.added_in(round)
   dollar = round.units_per_dollar.value() * round.charge.payers
 
   entry.project == round.project
+    and entry.had.units.value() == before
+    and entry.had.units_per_dollar.value() == round.units_per_dollar.value()
     and entry.paid.units.value() == method.payment(before, ballot, round.project, round.charge)
     and entry.left.units.value() == method.purse(outcome.budget, ballot, outcome.rounds[..at + 1])
     and entry.paid.units_per_dollar.value() == dollar

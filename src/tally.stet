@@ -14,7 +14,9 @@ pub data Papers {
 }
 
 pub type Tally { pub readonly papers: Frozen<Papers>, pub readonly outcome: Frozen<Outcome> }
-  claim method.is_true_outcome(@papers.budget, @papers.projects, @papers.ballots, @outcome)
+  claim method.is_true_outcome(
+    @papers.budget, @papers.projects, @papers.ballots, @papers.minimum, @outcome,
+  )
 
 pub fn Tally.of(papers: Frozen<Papers>) -> Tally {
   claim result.papers == papers

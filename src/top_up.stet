@@ -12,8 +12,14 @@ pub data Bar {
 
 pub type Obstacle = unapproved | too_few_supporters | too_costly
 
+pub spec fn Bar.is_met(self, supporters: Int, cost: Int) -> Bool {
+  supporters >= @minimum and cost <= @left
+}
+
 // Returns the first reason that a project isn't eligible, or none if it is.
 pub fn Bar.obstacle(self, supporters: Size, cost: Dollars) -> Obstacle? {
+  claim (result is none) == @is_met(supporters, cost)
+
   if supporters == 0 { return :unapproved }
   if supporters < @minimum { return :too_few_supporters }
   if cost > @left { :too_costly } else { none }
@@ -27,8 +33,12 @@ pub fn least_top_up(
   units_per_dollar: Nat,
   bar: Bar,
 ) -> Size? {
+  claim is_least_top_up(result, projects, voters, units_per_dollar.value(), bar)
+
   var least: Size? = none
-  for project in projects {
+  for at, project in projects {
+    invariant is_least_top_up(least, projects[..at], voters, units_per_dollar.value(), bar)
+
     supporters = supporter_count(voters, project.number)
     if bar.obstacle(supporters, project.cost) is not none { continue }
     cost = times(units_per_dollar, project.cost)
@@ -38,6 +48,38 @@ pub fn least_top_up(
   }
 
   least
+}
+
+pub spec fn is_least_top_up(
+  least: Size?,
+  projects: [Project],
+  voters: [Voter],
+  dollar: Int,
+  bar: Bar,
+) -> Bool {
+  top_up = least else return every project in projects {
+    not bar.is_met(voters.count(voter => voter.ballot.approves(project.number)), project.cost)
+  }
+
+  is_enough = any project in projects {
+    bar.is_met(voters.count(voter => voter.ballot.approves(project.number)), project.cost)
+      and held_with(voters, project.number, top_up * dollar) >= project.cost * dollar
+  }
+
+  less_is_too_little = every project in projects {
+    if bar.is_met(voters.count(voter => voter.ballot.approves(project.number)), project.cost) {
+      every less in 0..top_up {
+        held_with(voters, project.number, less * dollar) < project.cost * dollar
+      }
+    }
+  }
+
+  is_enough and less_is_too_little
+}
+
+// What a project's supporters would have between them, with this many more units each.
+pub spec fn held_with(voters: [Voter], project: ProjectNumber, added: Int) -> Int {
+  held(voters, project) + voters.count(voter => voter.ballot.approves(project)) * added
 }
 
 fn total_held(voters: [Voter], project: ProjectNumber) -> Nat {
@@ -53,6 +95,8 @@ fn total_held(voters: [Voter], project: ProjectNumber) -> Nat {
 
 // Each dollar of a top-up brings a project `per_dollar` units closer.
 fn dollars_to_raise(missing: Nat, per_dollar: Nat) -> Size {
+  claim (result - 1) * per_dollar.value() < missing.value() <= result * per_dollar.value()
+
   division = missing.div_rem(per_dollar) else panic("an eligible project has a supporter")
   whole = division.quotient.to_u64() else panic("no project needs more than its cost")
   Int(whole) + if division.remainder.is_zero() { 0 } else { 1 }

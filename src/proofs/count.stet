@@ -1,10 +1,17 @@
 // Why the count's working values say what method.stet demands.
 part of count
 
-// Each voter's purse is what her ballot and these rounds leave her.
-spec fn have_paid(voters: [Voter], budget: Dollars, ballots: [Ballot], rounds: [Round]) -> Bool {
-  voters.size == ballots.size and every i, voter in voters {
-    voter.ballot == ballots[i] and voter.purse.value() == method.purse(budget, ballots[i], rounds)
+// Each voter's purse is what her ballot and these rounds leave her, and `added` more.
+spec fn have_paid(
+  voters: [Voter],
+  budget: Dollars,
+  ballots: [Ballot],
+  rounds: [Round],
+  added: Int,
+) -> Bool {
+  added >= 0 and voters.size == ballots.size and every i, voter in voters {
+    voter.ballot == ballots[i]
+      and voter.purse.value() == method.purse(budget, ballots[i], rounds) + added
   }
 }
 
@@ -30,12 +37,13 @@ proof fn surplus_is_raised(
   budget: Dollars,
   ballots: [Ballot],
   rounds: [Round],
+  added: Int,
   voters: [Voter],
   project: Project,
   charge: Charge,
 ) {
-  require have_paid(voters, budget, ballots, rounds)
-  claim method.surplus(budget, ballots, rounds, project, charge)
+  require have_paid(voters, budget, ballots, rounds, added)
+  claim method.surplus(budget, ballots, rounds, added, project, charge)
     == raised(voters, project.number, charge)
       - method.dollar(ballots.size, rounds) * project.cost * charge.payers
 }
@@ -66,40 +74,226 @@ proof fn rival_is_too_low(
   raised_is_at_most_held(voters, project, rival)
 }
 
+// The waiting projects are just those that these rounds didn't fund.
+spec fn are_waiting(waiting: [Project], projects: [Project], rounds: [Round]) -> Bool {
+  are_unfunded = every project in waiting {
+    projects.has(project) and not method.is_funded(rounds, project.number)
+  }
+
+  are_unfunded and numbers_rise(waiting) and every project in projects {
+    waiting.has(project) or method.is_funded(rounds, project.number)
+  }
+}
+
+// There's a bar once the count has stalled with top-ups on, and it's what makes a project eligible.
+spec fn is_true_bar(
+  budget: Dollars,
+  projects: [Project],
+  ballots: [Ballot],
+  minimum: Minimum?,
+  rounds: [Round],
+  bar: Bar?,
+) -> Bool {
+  to_meet = bar else return not method.has_top_up(rounds)
+  minimum == to_meet.minimum
+    and to_meet.left == budget - method.spent(projects, rounds)
+    and (method.has_top_up(rounds) or method.is_stalled(budget, projects, ballots, rounds))
+}
+
+proof fn holding_is_held(
+  budget: Dollars,
+  ballots: [Ballot],
+  rounds: [Round],
+  added: Int,
+  voters: [Voter],
+  project: ProjectNumber,
+  more: Int,
+) {
+  require have_paid(voters, budget, ballots, rounds, added)
+  claim method.holding(budget, ballots, rounds, added + more, project)
+    == held_with(voters, project, more)
+  claim voters.count(voter => voter.ballot.approves(project))
+    == ballots.count(ballot => ballot.approves(project))
+
+  if voters.size > 0 {
+    holding_is_held(
+      budget,
+      ballots[..ballots.size - 1],
+      rounds,
+      added,
+      voters[..voters.size - 1],
+      project,
+      more,
+    )
+  }
+}
+
+// With a top-up, some eligible project is affordable. With none, no project is eligible.
+spec fn is_enough(
+  budget: Dollars,
+  projects: [Project],
+  ballots: [Ballot],
+  minimum: Minimum?,
+  rounds: [Round],
+  waiting: [Project],
+  least: Size?,
+) -> Bool {
+  top_up = least else return every project in waiting {
+    not method.is_eligible(budget, projects, ballots, minimum, rounds, project)
+  }
+
+  dollar = method.dollar(ballots.size, rounds)
+  any project in waiting {
+    method.is_eligible(budget, projects, ballots, minimum, rounds, project)
+      and method.holding(budget, ballots, rounds, top_up * dollar, project.number)
+        >= project.cost * dollar
+  }
+}
+
+proof fn top_up_is_least(
+  budget: Dollars,
+  projects: [Project],
+  ballots: [Ballot],
+  minimum: Minimum?,
+  rounds: [Round],
+  voters: [Voter],
+  waiting: [Project],
+  bar: Bar?,
+  least: Size?,
+) {
+  spec dollar = method.dollar(ballots.size, rounds)
+  spec top_up = least else 0
+
+  require have_paid(voters, budget, ballots, rounds, 0), are_waiting(waiting, projects, rounds)
+  require is_true_bar(budget, projects, ballots, minimum, rounds, bar)
+  require if bar is some(to_meet) {
+    is_least_top_up(least, waiting, voters, dollar, to_meet)
+  } else {
+    least is none
+  }
+
+  claim method.is_needed(budget, projects, ballots, minimum, rounds, top_up)
+  claim bar is none or is_enough(budget, projects, ballots, minimum, rounds, waiting, least)
+
+  prove every project in waiting {
+    method.holding(budget, ballots, rounds, top_up * dollar, project.number)
+        == held_with(voters, project.number, top_up * dollar)
+      and method.holding(budget, ballots, rounds, (top_up - 1) * dollar, project.number)
+        == held_with(voters, project.number, (top_up - 1) * dollar)
+      and voters.count(voter => voter.ballot.approves(project.number))
+        == ballots.count(ballot => ballot.approves(project.number))
+  } by {
+    holding_is_held(budget, ballots, rounds, 0, voters, project.number, top_up * dollar)
+    holding_is_held(budget, ballots, rounds, 0, voters, project.number, (top_up - 1) * dollar)
+  }
+}
+
+proof fn count_may_end(
+  budget: Dollars,
+  projects: [Project],
+  ballots: [Ballot],
+  minimum: Minimum?,
+  rounds: [Round],
+  voters: [Voter],
+  waiting: [Project],
+  bar: Bar?,
+  least: Size?,
+  standings: [Standing],
+) {
+  spec dollar = method.dollar(ballots.size, rounds)
+  spec added = (least else 0) * dollar
+
+  require have_paid(voters, budget, ballots, rounds, added), are_waiting(waiting, projects, rounds)
+  require is_true_bar(budget, projects, ballots, minimum, rounds, bar)
+  require if bar is none {
+    least is none
+  } else {
+    is_enough(budget, projects, ballots, minimum, rounds, waiting, least)
+  }
+
+  require are_standings(standings, waiting, voters, dollar),
+    is_none_affordable(standings, waiting, bar)
+
+  claim least is none
+  claim if bar is none { method.is_stalled(budget, projects, ballots, rounds) }
+  claim if bar is not none or minimum is none {
+    method.is_finished(budget, projects, ballots, minimum, rounds)
+  }
+
+  claim if not method.has_top_up(rounds) {
+    every standing in standings { standing.offer is :short(_) }
+  }
+
+  prove every i, project in waiting {
+    standings[i].supporters == ballots.count(ballot => ballot.approves(project.number))
+      and (standings[i].offer is :short(_))
+        == (ballots.is_empty()
+          or method.holding(budget, ballots, rounds, added, project.number) < project.cost * dollar)
+  } by {
+    holding_is_held(budget, ballots, rounds, added, voters, project.number, 0)
+    if standings[i].offer is :affordable(charge) {
+      raised_is_at_most_held(voters, project.number, charge)
+    }
+  }
+}
+
 proof fn cheapest_is_fair(
   budget: Dollars,
   projects: [Project],
   ballots: [Ballot],
+  minimum: Minimum?,
   rounds: [Round],
   voters: [Voter],
   waiting: [Project],
+  bar: Bar?,
   at: Int,
   round: Round,
 ) {
-  require have_paid(voters, budget, ballots, rounds)
-  require every project in waiting {
-    projects.has(project) and not method.is_funded(rounds, project.number)
-  }
+  spec added = method.added_in(round)
 
-  require every project in projects {
-    waiting.has(project) or method.is_funded(rounds, project.number)
-  }
-
+  require have_paid(voters, budget, ballots, rounds, added), are_waiting(waiting, projects, rounds)
+  require is_true_bar(budget, projects, ballots, minimum, rounds, bar),
+    bar is not none or round.top_up == 0
   require are_standings(round.standings, waiting, voters, method.dollar(ballots.size, rounds))
-  require numbers_rise(waiting),
-    round.units_per_dollar.value() == method.dollar(ballots.size, rounds)
-  require is_first_cheapest(round.standings, at, round.charge), round.project == waiting[at].number
-  claim method.is_fair(budget, projects, ballots, rounds, round)
+  require round.units_per_dollar.value() == method.dollar(ballots.size, rounds)
+  require is_first_cheapest(round.standings, waiting, bar, at, round.charge),
+    round.project == waiting[at].number
 
-  surplus_is_raised(budget, ballots, rounds, voters, waiting[at], round.charge)
+  claim method.is_fair(budget, projects, ballots, minimum, rounds, round)
+  claim (bar is not none) == method.has_top_up(rounds + [round])
+
+  // Once the count has stalled, it takes a top-up to fund anything.
+  prove (bar is not none) == (method.has_top_up(rounds) or round.top_up > 0) by {
+    holding_is_held(budget, ballots, rounds, added, voters, round.project, 0)
+    raised_is_at_most_held(voters, round.project, round.charge)
+    prove projects.has(waiting[at]) and not method.is_funded(rounds, round.project)
+    prove is_best_offer(
+      :affordable(round.charge),
+      voters,
+      round.project,
+      method.dollar(ballots.size, rounds) * waiting[at].cost,
+    )
+    prove method.holding(budget, ballots, rounds, added, round.project)
+      >= waiting[at].cost * method.dollar(ballots.size, rounds)
+  }
+
+  prove every i, project in waiting {
+    method.is_running(budget, projects, ballots, minimum, rounds, round, project)
+      == clears(bar, round.standings[i].supporters, project.cost)
+  } by {
+    holding_is_held(budget, ballots, rounds, added, voters, project.number, 0)
+  }
+
+  surplus_is_raised(budget, ballots, rounds, added, voters, waiting[at], round.charge)
   prove every i, project in waiting {
     every rival: Charge {
-      if method.beats(rival, round.charge, project.number < round.project) {
-        method.surplus(budget, ballots, rounds, project, rival) < 0
+      if method.is_running(budget, projects, ballots, minimum, rounds, round, project)
+          and method.beats(rival, round.charge, project.number < round.project) {
+        method.surplus(budget, ballots, rounds, added, project, rival) < 0
       }
     }
   } by {
-    surplus_is_raised(budget, ballots, rounds, voters, project, rival)
+    surplus_is_raised(budget, ballots, rounds, added, voters, project, rival)
     rival_is_too_low(
       voters,
       project.number,
@@ -116,11 +310,12 @@ proof fn standing_is_true(
   budget: Dollars,
   ballots: [Ballot],
   rounds: [Round],
+  added: Int,
   voters: [Voter],
   project: Project,
   standing: Standing,
 ) {
-  require have_paid(voters, budget, ballots, rounds), standing.project == project.number
+  require have_paid(voters, budget, ballots, rounds, added), standing.project == project.number
   require standing.supporters == voters.count(voter => voter.ballot.approves(project.number))
   require is_best_offer(
     standing.offer,
@@ -128,18 +323,20 @@ proof fn standing_is_true(
     project.number,
     method.dollar(ballots.size, rounds) * project.cost,
   )
-  claim method.is_true_standing(budget, ballots, rounds, project, standing)
+  claim method.is_true_standing(budget, ballots, rounds, added, project, standing)
 
   prove standing.supporters == ballots.count(ballot => ballot.approves(project.number))
 
   if standing.offer is :affordable(charge) {
-    surplus_is_raised(budget, ballots, rounds, voters, project, charge)
+    surplus_is_raised(budget, ballots, rounds, added, voters, project, charge)
     prove able_to_pay(voters, project.number, charge)
-      == method.full_payers(budget, ballots, rounds, project.number, charge)
+      == method.full_payers(budget, ballots, rounds, added, project.number, charge)
     prove every lower: Charge {
-      if is_lower(lower, charge) { method.surplus(budget, ballots, rounds, project, lower) < 0 }
+      if is_lower(lower, charge) {
+        method.surplus(budget, ballots, rounds, added, project, lower) < 0
+      }
     } by {
-      surplus_is_raised(budget, ballots, rounds, voters, project, lower)
+      surplus_is_raised(budget, ballots, rounds, added, voters, project, lower)
     }
   }
 }
@@ -149,26 +346,19 @@ proof fn standings_are_true(
   projects: [Project],
   ballots: [Ballot],
   rounds: [Round],
+  added: Int,
   voters: [Voter],
   waiting: [Project],
   standings: [Standing],
 ) {
-  require have_paid(voters, budget, ballots, rounds), numbers_rise(waiting)
-  require every project in waiting {
-    projects.has(project) and not method.is_funded(rounds, project.number)
-  }
-
-  require every project in projects {
-    waiting.has(project) or method.is_funded(rounds, project.number)
-  }
-
+  require have_paid(voters, budget, ballots, rounds, added), are_waiting(waiting, projects, rounds)
   require are_standings(standings, waiting, voters, method.dollar(ballots.size, rounds))
-  claim method.are_true_standings(budget, projects, ballots, rounds, standings)
+  claim method.are_true_standings(budget, projects, ballots, rounds, added, standings)
 
   prove every i, standing in standings {
-    method.is_true_standing(budget, ballots, rounds, waiting[i], standing)
+    method.is_true_standing(budget, ballots, rounds, added, waiting[i], standing)
   } by {
-    standing_is_true(budget, ballots, rounds, voters, waiting[i], standing)
+    standing_is_true(budget, ballots, rounds, added, voters, waiting[i], standing)
   }
 }
 
@@ -180,8 +370,15 @@ proof fn winner_is_reported(
   at: Int,
   round: Round,
 ) {
-  require method.are_true_standings(budget, projects, ballots, rounds, round.standings)
-  require is_first_cheapest(round.standings, at, round.charge)
+  require method.are_true_standings(
+    budget,
+    projects,
+    ballots,
+    rounds,
+    method.added_in(round),
+    round.standings,
+  )
+  require 0 <= at < round.standings.size, round.standings[at].offer == :affordable(round.charge)
   require round.standings[at].project == round.project
   claim method.is_truly_reported(budget, projects, ballots, rounds, round)
 }
@@ -199,6 +396,7 @@ proof fn spent_grows(projects: [Project], rounds: [Round], round: Round, winner:
 }
 
 proof fn round_keeps_money(budget: Dollars, ballots: [Ballot], earlier: [Round], round: Round) {
+  require round.top_up == 0
   claim ballots.sum(ballot => method.purse(budget, ballot, earlier + [round]))
     == ballots.sum(ballot => method.purse(budget, ballot, earlier)) * round.charge.payers
       - ballots.sum(
@@ -215,16 +413,17 @@ proof fn round_keeps_money(budget: Dollars, ballots: [Ballot], earlier: [Round],
   }
 }
 
-// The purses always hold exactly the part of the budget that hasn't been spent.
+// Until a top-up, the purses hold exactly the part of the budget that hasn't been spent.
 proof fn money_is_conserved(
   budget: Dollars,
   projects: [Project],
   ballots: [Ballot],
+  minimum: Minimum?,
   rounds: [Round],
 ) {
-  require numbers_rise(projects)
+  require numbers_rise(projects), not method.has_top_up(rounds)
   require every i, round in rounds {
-    method.is_fair(budget, projects, ballots, rounds[..i], round)
+    method.is_fair(budget, projects, ballots, minimum, rounds[..i], round)
   }
 
   claim ballots.sum(ballot => method.purse(budget, ballot, rounds))
@@ -233,10 +432,10 @@ proof fn money_is_conserved(
   if rounds.last() is some(round) {
     earlier = rounds[..rounds.size - 1]
     prove rounds == earlier + [round]
-    prove method.is_fair(budget, projects, ballots, earlier, round)
+    prove method.is_fair(budget, projects, ballots, minimum, earlier, round)
     at = projects.find_where(project => project.number == round.project) else 0
-    prove method.surplus(budget, ballots, earlier, projects[at], round.charge) == 0
-    money_is_conserved(budget, projects, ballots, earlier)
+    prove method.surplus(budget, ballots, earlier, 0, projects[at], round.charge) == 0
+    money_is_conserved(budget, projects, ballots, minimum, earlier)
     round_keeps_money(budget, ballots, earlier, round)
     spent_grows(projects, earlier, round, projects[at])
   }
@@ -246,14 +445,25 @@ proof fn stays_within_budget(
   budget: Dollars,
   projects: [Project],
   ballots: [Ballot],
+  minimum: Minimum?,
   rounds: [Round],
 ) {
   require numbers_rise(projects), rounds.is_empty() or method.dollar(ballots.size, rounds) > 0
   require every i, round in rounds {
-    method.is_fair(budget, projects, ballots, rounds[..i], round)
+    method.is_fair(budget, projects, ballots, minimum, rounds[..i], round)
   }
 
   claim method.spent(projects, rounds) <= budget
 
-  money_is_conserved(budget, projects, ballots, rounds)
+  if not method.has_top_up(rounds) {
+    money_is_conserved(budget, projects, ballots, minimum, rounds)
+  } else if rounds.last() is some(round) {
+    // The last project was eligible, so it fitted in what was left.
+    earlier = rounds[..rounds.size - 1]
+    prove rounds == earlier + [round]
+    prove method.is_fair(budget, projects, ballots, minimum, earlier, round)
+    at = projects.find_where(project => project.number == round.project) else 0
+    prove method.is_eligible(budget, projects, ballots, minimum, earlier, projects[at])
+    spent_grows(projects, earlier, round, projects[at])
+  }
 }

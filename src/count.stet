@@ -115,7 +115,6 @@ pub fn count(
     proof top_up_is_least(budget, projects, ballots, minimum, rounds, voters, waiting, bar, least)
     if top_up > 0 { give_everyone(edit voters, times(units_per_dollar, top_up)) }
     spec added = top_up * units_per_dollar.value()
-    prove have_paid(voters, budget, ballots, rounds, added)
 
     standings = standings_of(waiting, voters, units_per_dollar)
     proof standings_are_true(budget, projects, ballots, rounds, added, voters, waiting, standings)
@@ -143,9 +142,7 @@ pub fn count(
     proof cheapest_is_fair(
       budget, projects, ballots, minimum, rounds, voters, waiting, bar, at, round,
     )
-    proof winner_is_reported(budget, projects, ballots, rounds, at, round)
     proof spent_grows(projects, rounds, round, waiting[at])
-    prove if bar is not none { method.has_top_up(rounds + [round]) }
     left -= waiting[at].cost
     waiting.remove(at)
     collect(edit voters, round.project, charge)

@@ -71,26 +71,11 @@ proof fn counts_agree(
   if without.last() is some(last) {
     at = without.size - 1
     counts_agree(budget, projects, ballots, minimum, rounds, without[..at])
-    prove method.is_fair(budget, projects, ballots, none, without[..at], last)
-    prove method.is_truly_reported(budget, projects, ballots, without[..at], last)
+
+    // The count with top-ups can't have stalled here, so it holds a round, with no top-up before
+    // it.
     round_carries_over(budget, projects, ballots, minimum, rounds[..at], without[..at], last)
-    prove rounds.size > at by {
-      prove if rounds.size == at { rounds[..at] == rounds }
-    }
-
-    prove method.is_needed(budget, projects, ballots, minimum, rounds[..at], rounds[at].top_up)
-    prove rounds[at].top_up == 0
     round_is_forced(budget, projects, ballots, minimum, rounds[..at], last, rounds[at])
-  }
-}
-
-// Rounds that agree leave the same purses.
-proof fn purses_agree(budget: Dollars, ballot: Ballot, a: [Round], b: [Round]) {
-  require a.size == b.size, begins_with(a, b)
-  claim method.purse(budget, ballot, a) == method.purse(budget, ballot, b)
-
-  if a.size > 0 {
-    purses_agree(budget, ballot, a[..a.size - 1], b[..b.size - 1])
   }
 }
 
@@ -123,11 +108,8 @@ proof fn round_carries_over(
   dollars_agree(ballots.size, earlier, without)
   prove every ballot in ballots {
     method.purse(budget, ballot, earlier) == method.purse(budget, ballot, without)
-  } by {
-    purses_agree(budget, ballot, earlier, without)
   }
 
-  prove not method.has_top_up(earlier) and not method.has_top_up(without)
   prove every project in projects {
     method.is_funded(earlier, project.number) == method.is_funded(without, project.number)
   }
@@ -183,8 +165,6 @@ proof fn round_is_forced(
   claim a.project == b.project and a.charge.payers == b.charge.payers
   claim a.charge.units.value() == b.charge.units.value()
 
-  prove not method.beats(a.charge, b.charge, a.project < b.project)
-  prove not method.beats(b.charge, a.charge, b.project < a.project)
   prove a.project == b.project
   prove every ballot in ballots {
     (method.payment(method.purse(budget, ballot, earlier), ballot, a.project, a.charge)
@@ -200,8 +180,6 @@ proof fn round_is_forced(
       b.charge,
     )
   }
-
-  prove a.charge.payers == b.charge.payers
 }
 
 proof fn equal_charges_are_paid_alike(

@@ -266,15 +266,12 @@ proof fn cheapest_is_fair(
   prove (bar is not none) == (method.has_top_up(rounds) or round.top_up > 0) by {
     holding_is_held(budget, ballots, rounds, added, voters, round.project, 0)
     raised_is_at_most_held(voters, round.project, round.charge)
-    prove projects.has(waiting[at]) and not method.is_funded(rounds, round.project)
     prove is_best_offer(
       :affordable(round.charge),
       voters,
       round.project,
       method.dollar(ballots.size, rounds) * waiting[at].cost,
     )
-    prove method.holding(budget, ballots, rounds, added, round.project)
-      >= waiting[at].cost * method.dollar(ballots.size, rounds)
   }
 
   prove every i, project in waiting {
@@ -362,27 +359,6 @@ proof fn standings_are_true(
   }
 }
 
-proof fn winner_is_reported(
-  budget: Dollars,
-  projects: [Project],
-  ballots: [Ballot],
-  rounds: [Round],
-  at: Int,
-  round: Round,
-) {
-  require method.are_true_standings(
-    budget,
-    projects,
-    ballots,
-    rounds,
-    method.added_in(round),
-    round.standings,
-  )
-  require 0 <= at < round.standings.size, round.standings[at].offer == :affordable(round.charge)
-  require round.standings[at].project == round.project
-  claim method.is_truly_reported(budget, projects, ballots, rounds, round)
-}
-
 spec fn numbers_rise(projects: [Project]) -> Bool {
   every i in 0..projects.size {
     every j in i + 1..projects.size { projects[i].number < projects[j].number }
@@ -461,9 +437,7 @@ proof fn stays_within_budget(
     // The last project was eligible, so it fitted in what was left.
     earlier = rounds[..rounds.size - 1]
     prove rounds == earlier + [round]
-    prove method.is_fair(budget, projects, ballots, minimum, earlier, round)
     at = projects.find_where(project => project.number == round.project) else 0
-    prove method.is_eligible(budget, projects, ballots, minimum, earlier, projects[at])
     spent_grows(projects, earlier, round, projects[at])
   }
 }

@@ -1,6 +1,6 @@
 # Neighborhood Budget Ballot
 
-A TCP server where residents browse costed projects and confirm ballots, which are then counted by the method of equal shares. Every voter gets the same imaginary purse. Each round funds the affordable project with the lowest maximum charge per supporter, from its supporters' purses. A supporter who can't afford an equal part gives what she has left, and the others make up the difference. The count uses exact fractions.
+A TCP server where residents browse costed projects and confirm ballots, which are then counted by the method of equal shares. Every voter gets the same imaginary purse. Each round funds the affordable project with the lowest maximum charge per supporter, from its supporters' purses. A supporter who can't afford an equal part gives what she has left, and the others make up the difference. The count uses exact fractions. The organizer can also have it spend the leftover, by topping up every purse equally.
 
 ## Running it
 
@@ -60,6 +60,44 @@ Say that the second resident approves 3, and the third approves 2 and 4. Once th
       Round 3: #3 Rooftop garden, NT$140,000. You paid NT$40,000, which left NT$0.
       Unspent: NT$0.
 
+## Top-ups
+The count often stops with much of the budget unspent, since the supporters of each losing project have too little between them. Before `OPEN`, the organizer can send `TOPUP minimum` to have it go on from there. `TOPUP OFF` is the default, and `STATUS` shows the choice.
+
+1. An unfunded project is eligible while it has at least the minimum of supporters, and costs no more than what's left of the real budget. From here on, only eligible projects can be funded, and the count ends when there are none.
+2. If none of them is affordable, every share gets the fewest whole dollars that make one affordable. A blank ballot's share gets them too.
+3. One round is held as usual, and the count goes back to step 1.
+
+The added dollars are imaginary. They only decide which project comes next, and the neighborhood never spends more than its budget.
+
+    BUDGET 400000
+    PROPOSE 1 110000 Mural
+    PROPOSE 2 250000 Playground
+    TOPUP 2
+
+Say that one resident approves 1, two approve 2, and a fourth confirms a blank ballot. Without top-ups, nothing would be funded. With them, the first resident reads:
+
+    RESULTS
+    OK The vote funded 1 of 2 projects, with NT$250,000 of NT$400,000.
+      4 residents voted, so each share was NT$100,000.
+      Top-up: NT$25,000 for every share.
+      Round 1: #2 Playground, NT$250,000, at up to NT$125,000 a supporter.
+      Not funded: #1 Mural, NT$110,000. It had 1 supporter, and top-ups need 2.
+      Unspent: NT$150,000.
+      ROUND explains a round, and SHARE shows where your own share went.
+
+    SHARE
+    OK Your share was NT$100,000.
+      Topped up by NT$25,000, to NT$125,000.
+      Not funded: #1 Mural, NT$110,000. You paid nothing.
+      Unspent: NT$125,000.
+      Top-ups are imaginary, so unspent shares add up to more than is left of the budget.
+
+**To choose a minimum,** ask how few supporters a project could have, for you still to prefer it to keeping the money. Every project that has that many is funded, unless the money runs out first.
+- **A low one spends more.** With `TOPUP 1`, the vote above funds the mural too, and leaves NT$40,000. But a project that only its proposer approved can then take all that's left.
+- **A high one leaves more unspent.** If no losing project reaches it, there are no top-ups at all.
+- **It's a number of supporters, and is fixed before you know the turnout.** So go by how many you expect to vote, and not by how many are enrolled. If you expect 400 and want one in twenty behind a project, send `TOPUP 20`.
+- **It can't keep out a project that wins without top-ups,** however few approved that one.
+
 ## The protocol
 A request is one line of UTF-8. The greeting and each reply are a line that begins with `OK` or `ERR word`, then any indented details, and then an empty line. Those lines end in CR LF. src/refusal.stet lists the words.
 
@@ -67,11 +105,11 @@ A request is one line of UTF-8. The greeting and each reply are a line that begi
 |-|-|
 | Anyone | `HELP`, `STATUS`, `PROJECTS`, `PROJECT number`, `RESULTS`, `ROUND number`, `LOGIN code`, `ORGANIZER token`, `QUIT` |
 | A resident | `APPROVE number …`, `UNAPPROVE number …`, `BALLOT`, `CONFIRM`, `SHARE` |
-| The organizer | `BUDGET dollars`, `PROPOSE number dollars title [\| text]`, `WITHDRAW number`, `ENROLL name`, `REISSUE name`, `OPEN`, `CLOSE` |
+| The organizer | `BUDGET dollars`, `TOPUP minimum`, `TOPUP OFF`, `PROPOSE number dollars title [\| text]`, `WITHDRAW number`, `ENROLL name`, `REISSUE name`, `OPEN`, `CLOSE` |
 
 A write gets `OK` only once it's on disk. After `ERR unsaved` or no reply, it may or may not have been saved.
 
-There's room for 100 projects and 50,000 residents. A vote of that size takes from 5 to 30 seconds to count, and about 200 MB of memory with ordinary names. The worst case that a review found, 50,000 names filled with U+FDFA, took about 520 MB of memory and 460 MB of disk.
+There's room for 100 projects and 50,000 residents. A vote of that size takes from 5 to 30 seconds to count, and about 200 MB of memory with ordinary names. Top-ups can add rounds, and it's still counted within a minute. The worst case that a review found, 50,000 names filled with U+FDFA, took about 520 MB of memory and 460 MB of disk.
 
 ## Names
 For `ENROLL` and `REISSUE`, these don't matter, so `尤瑪·達陸`, `尤瑪‧達陸` and `尤瑪 達陸` are one resident:
@@ -89,18 +127,21 @@ A name of nothing but spaces, those dots and invisible characters is refused. `L
 None of the proofs rules out a panic. Those about the saved vote, secrecy and the dialogue assume that the store and the server library work as documented.
 
 **The count** (src/method.stet has the exact terms):
-- Every voter starts with the same share. It never pays for a project that she didn't approve, and never falls below zero.
-- Each round funds the affordable project with the lowest maximum charge, and a tie goes to the lower number. The count doesn't stop while anything is affordable.
-- A funded project is paid for exactly and only once, and the total is within the budget.
+- Every voter starts with the same share, and gets the same top-ups. Her share never pays for a project that she didn't approve, and never falls below zero.
+- Each round funds the affordable project with the lowest maximum charge, and a tie goes to the lower number. From the first top-up on, that's among the eligible projects.
+- Until there's been a top-up, the count doesn't stop while anything is affordable. With top-ups on, it never ends while an unfunded project has the minimum of supporters and fits in what's left.
+- There's no top-up with them off, and the first one waits until nothing is affordable. Each is followed by a round, and a dollar less would have left every eligible project out of reach.
+- Top-ups never cost a project its place. Whatever would be funded without them is funded in the same round, at the same charge, before any top-up (src/places.stet).
+- A funded project is paid for exactly and only once, and the total is within the real budget.
 - Each round lists just the projects that were still unfunded, each once, and so does the end of the count. Each has its true number of supporters, and either the lowest charge that would pay for it, or exactly what they had left, which was too little.
 - A round's number of payers is the number who paid its charge in full.
-- The exact amounts in a ballot's statement are the ones that the count charged it.
+- The exact amounts in a ballot's statement are the ones that the count gave it and charged it.
 
-These stop at the exact figures. Putting them into the words of `RESULTS`, `ROUND` and `SHARE` is only tested.
+These stop at the exact figures. Putting them into the words of `RESULTS`, `ROUND` and `SHARE` is only tested. So are the reason that they give for a project that wasn't eligible, and `SHARE`'s totals of top-ups.
 
 **Every change to the saved vote,** whichever command makes it (`State.rules` in src/state.stet):
-- An outcome is published only if all of the above is true of it, for the saved budget, the saved projects and each saved ballot once. That rests on a check at run time, that what was counted is what's saved. If it isn't, `publish` panics and saves nothing.
-- Voting opens only with a budget and a project, and those don't change afterward. The vote never goes back, and its outcome is final.
+- An outcome is published only if all of the above is true of it, for the saved budget, projects and choice of top-ups, and each saved ballot once. That rests on a check at run time, that what was counted is what's saved. If it isn't, `publish` panics and saves nothing.
+- Voting opens only with a budget and a project, and neither those nor the choice of top-ups change afterward. The vote never goes back, and its outcome is final.
 - A ballot is saved only for a resident, changes only while voting is open, and is never removed.
 - A resident is never removed or renamed, and a new one's name matches nobody else's. Once voting closes, nobody is enrolled and no code changes.
 
@@ -110,6 +151,7 @@ All but the first are also checked on every write. They say nothing of what an e
 - While voting is open, a resident's code replaces her saved ballot, and changes nothing else. Looking up a ballot takes its owner's code.
 - Until voting closes, and while there's room, a name is enrolled exactly when it matches nobody's. That changes no other resident, and no ballot.
 - Until voting closes, a name gets a new code exactly when it matches just one resident's. That replaces her code and nobody else's, and keeps her name and every ballot. If it's refused, nothing changes.
+- A choice of top-ups is accepted exactly while the vote is being prepared, and changes nothing else.
 - A vote that's being prepared can be opened once it has a budget and a project, and an open one can be closed. Neither changes anything else.
 
 **Secrecy** (src/secrecy.stet): until the outcome is published, what my ballot approves makes no difference to any reply or refusal for a guest, the organizer or another resident. Afterward it makes none except through that outcome.
@@ -134,9 +176,10 @@ package.stet limits which modules may call the functions that read a ballot or c
 - That replies list the right draft, and that `QUIT` warns of one just when it differs from her confirmed ballot, or from a blank one if she has none.
 - Which names match: that case, width, spaces, dots and invisible characters don't matter, that any other character does, and that a name with no other is refused.
 - That an invisible title is refused.
-- That a vote which an earlier version saved opens with its projects, residents, codes, ballots and results. test/old_votes has six such folders.
+- That a vote which an earlier version saved opens with its projects, residents, codes, ballots and results, and with top-ups off. test/old_votes has six such folders.
 - Who makes way when the server is full.
-- The wording and rounding of results. Every line is compared with a plain model on small votes. On the largest, the rounds, the unfunded projects and the unspent shares are compared with Python's fractions.
+- The wording and rounding of results. Every line is compared with a plain model on small votes. On the largest, with top-ups off and on, the rounds, the top-ups, the unfunded projects and the unspent shares are compared with Python's fractions.
+- That the count finishes, and how long it takes.
 - That confirmed ballots and new codes survive crashes and disk faults, that a ballot which races the closing counts exactly when it was confirmed, and that a closed vote always gets counted.
 
 The server is also compared with a plain model, through generated sign-ins, drafts, new codes and power failures.
@@ -145,5 +188,5 @@ The server is also compared with a plain model, through generated sign-ins, draf
 - **main**, **talk**, **protocol**, **reply** and **refusal** run the server and the dialogue.
 - **queries**, **booth** and **organizer** carry out each kind of visitor's commands, and **results** explains the count.
 - **state** has the saved vote and its rules, which are made of **project**, **roll** and **ballot**.
-- **charge** prices one project, **count** runs the rounds, **tally** ties the outcome to what was counted, and **counter** runs that after the closing. **statement** follows one share, and **amount** shows money.
-- **method** and **secrecy** are only for the proofs.
+- **charge** prices one project, **top_up** finds the least top-up, **count** runs the rounds, **tally** ties the outcome to what was counted, and **counter** runs that after the closing. **statement** follows one share, and **amount** shows money.
+- **method**, **places** and **secrecy** are only for the proofs.

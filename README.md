@@ -92,7 +92,7 @@ Say that one resident approves 1, two approve 2, and a fourth confirms a blank b
       Unspent: NT$125,000.
       Top-ups are imaginary, so unspent shares add up to more than is left of the budget.
 
-**To choose a minimum,** ask how few supporters a project could have, for you still to prefer it to keeping the money. Every project that has that many is funded, unless the money runs out first.
+**To choose a minimum,** ask how few supporters a project could have, for you still to prefer it to keeping the money. Every project that has that many is funded, unless it doesn't fit in what's left.
 - **A low one spends more.** With `TOPUP 1`, the vote above funds the mural too, and leaves NT$40,000. But a project that only its proposer approved can then take all that's left.
 - **A high one leaves more unspent.** If no losing project reaches it, there are no top-ups at all.
 - **It's a number of supporters, and is fixed before you know the turnout.** So go by how many you expect to vote, and not by how many are enrolled. If you expect 400 and want one in twenty behind a project, send `TOPUP 20`.

@@ -42,6 +42,12 @@ pub data Outcome {
   minimum: Minimum? = none,  // With none, top-ups were off.
 }
 
+// Every project has a standing in the first round, or at the end if there were no rounds.
+pub fn Outcome.supporters_of(self, project: ProjectNumber) -> Size? {
+  standings = if @rounds.is_empty() { @unfunded[..] } else { @rounds[0].standings[..] }
+  standings.first_where(standing => standing.project == project)?.supporters
+}
+
 pub fn count(
   budget: Dollars,
   projects: [Project],

@@ -1176,6 +1176,159 @@ test "an old vote that's open or counted has top-ups off, and the results that i
   })
 }
 
+// ## How many voters approved each project
+
+// Ann, Bo, Cy and Di are signed in, and voting hasn't opened.
+fn prepare_banyan(budget: Int) {
+  run("organizer", "ORGANIZER {token}")
+  run("organizer", "BUDGET {budget}")
+  for project in ["1 60 Benches | Under the banyan", "2 110 Lights", "3 250 Garden", "4 10 Mural"] {
+    run("organizer", "PROPOSE {project}")
+  }
+
+  for name in voter_names { _ = sign_up(name) }
+}
+
+// Di doesn't vote, and voting stays open.
+fn vote_on_banyan() {
+  prepare_banyan(300)
+  run("organizer", "OPEN")
+  vote("ann", "1 3")
+  vote("bo", "3")
+  vote("cy", "2")
+}
+
+const banyan_projects: [Str; 4] = [
+  "#1 Benches, NT$60", "#2 Lights, NT$110", "#3 Garden, NT$250", "#4 Mural, NT$10",
+]
+
+fn expect_approvals(visitor: Str, figures: [Int; 4], voters: Str) {
+  var listed: Text = "OK 4 projects."
+  for at, project in banyan_projects {
+    approval = "Approved by {figures[at]} of {voters}."
+    description = if at == 0 { "\n  Under the banyan" } else { "" }
+    expect send(visitor, "PROJECT {at + 1}") == "OK {project}{description}\n  {approval}"
+    listed += "\n  {project}. {approval}"
+  }
+
+  expect send(visitor, "PROJECTS") == listed
+  expect refusal(visitor, "PROJECT 9") == "no_project"
+}
+
+fn expect_no_approvals(visitor: Str) {
+  expect send(visitor, "PROJECTS") == "OK 4 projects.\n  {banyan_projects.join("\n  ")}"
+  expect send(visitor, "PROJECT 1") == "OK #1 Benches, NT$60\n  Under the banyan"
+  expect refusal(visitor, "PROJECT 9") == "no_project"
+}
+
+const banyan_listing = """
+  OK 4 projects.
+    #1 Benches, NT$60. Approved by 1 of 3 voters.
+    #2 Lights, NT$110. Approved by 1 of 3 voters.
+    #3 Garden, NT$250. Approved by 2 of 3 voters.
+    #4 Mural, NT$10. Approved by 0 of 3 voters.
+  """
+
+const banyan_results = """
+  OK The vote funded 1 of 4 projects, with NT$60 of NT$300.
+    3 residents voted, so each share was NT$100.
+    Round 1: #1 Benches, NT$60, at up to NT$60 a supporter.
+    Not funded: #2 Lights, NT$110. Its 1 supporter had NT$100 left.
+    Not funded: #3 Garden, NT$250. Its 2 supporters had NT$140 left.
+    Not funded: #4 Mural, NT$10. Nobody approved it.
+    Unspent: NT$240.
+    ROUND explains a round, and SHARE shows where your own share went.
+  """
+
+test "everyone sees how many voters approved each project, whether it won or lost" {
+  with_server(() => {
+    vote_on_banyan()
+    close_and_count()
+    for visitor in ["guest", "di", "organizer"] {
+      expect send(visitor, "PROJECTS") == banyan_listing
+      expect_approvals(visitor, [1, 1, 2, 0], "3 voters")
+    }
+
+    expect send("guest", "RESULTS") == banyan_results
+    expect send("ann", "BALLOT") == "{ballot_heading}\n  #1 Benches, NT$60\n  #3 Garden, NT$250"
+    expect send("ann", "SHARE") == """
+      OK Your share was NT$100.
+        Round 1: #1 Benches, NT$60. You paid NT$60, which left NT$40.
+        Not funded: #3 Garden, NT$250. You paid nothing.
+        Unspent: NT$40.
+      """
+  })
+}
+
+test "a blank ballot makes a voter, who approves nothing" {
+  with_server(() => {
+    vote_on_banyan()
+    run("di", "CONFIRM")
+    close_and_count()
+    expect_approvals("guest", [1, 1, 2, 0], "4 voters")
+  })
+}
+
+test "a voter approves by her last confirmed ballot, whatever her draft or her code" {
+  with_server(() => {
+    vote_on_banyan()
+    run("ann", "UNAPPROVE 1 3")
+    vote("ann", "2")
+    run("bo", "APPROVE 4")
+    run("organizer", "REISSUE cy")
+    close_and_count()
+    expect_approvals("guest", [0, 2, 1, 0], "3 voters")
+  })
+}
+
+test "with top-ups on, a project's approvals are shown though RESULTS leaves them out" {
+  with_server(() => {
+    prepare_trees(100, [34, 67], ["TOPUP 1"])
+    count_ballots(["1", "2", "2"])
+    expect send("guest", "RESULTS")
+      .contains("#1 Tree, NT$34. It cost more than the NT$33 left in the budget.\n")
+    expect send("guest", "PROJECT 1") == "OK #1 Tree, NT$34\n  Approved by 1 of 3 voters."
+    expect send("guest", "PROJECT 2") == "OK #2 Tree, NT$67\n  Approved by 2 of 3 voters."
+  })
+}
+
+test "a single voter's approvals are shown, though the count had no rounds" {
+  with_server(() => {
+    prepare_banyan(5)
+    run("organizer", "OPEN")
+    vote("ann", "1")
+    close_and_count()
+    expect refusal("guest", "ROUND 1") == "no_round"
+    expect_approvals("guest", [1, 0, 0, 0], "1 voter")
+  })
+}
+
+test "a vote with no voters shows no approvals" {
+  with_server(() => {
+    prepare_banyan(300)
+    expect_no_approvals("guest")
+    run("organizer", "OPEN")
+    close_and_count()
+    expect send("guest", "RESULTS").contains("\n  Nobody voted.\n")
+    expect_no_approvals("guest")
+  })
+}
+
+test "nobody sees approvals until the count is saved" {
+  with_server(() => {
+    vote_on_banyan()
+    for visitor in ["guest", "ann", "organizer"] { expect_no_approvals(visitor) }
+
+    // The disk fills while the closing is being synced, so the count can't be saved.
+    set_disk_fault(:slow(2s))
+    _ = write_bytes("organizer", "CLOSE\r\n", 1s)
+    set_disk_fault(:full)
+    run("organizer", "")
+    for visitor in ["guest", "ann", "organizer"] { expect_no_approvals(visitor) }
+    expect refusal("guest", "RESULTS") == "counting"
+  })
+}
+
 // ## The dialogue beside a plain model
 //
 // Two residents share three terminals. Each project costs NT$10, so any that's approved is funded.

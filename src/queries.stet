@@ -1,5 +1,6 @@
 // The commands that anyone may use. They only read.
 import ./amount { dollars }
+import ./project { Project }
 import ./protocol { Query, Verb }
 import ./reply { ok, Reply }
 import ./results
@@ -15,16 +16,24 @@ pub fn run(state: State, query: Query) -> Reply {
       projects = state.all_projects()
       ok(
         "{projects.size.with_noun("project", "projects")}.",
-        projects.map(project => project.priced()),
+        projects.map(project => project_line(state, project)),
       )
     }
     :project(number) => {
       project = state.project(number)
-      ok(project.priced(), if project.description.is_empty() { [] } else { [project.description] })
+      var details = List<Text>()
+      if not project.description.is_empty() { details.push(project.description) }
+      if results.approval(state, number) is some(approval) { details.push(approval) }
+      ok(project.priced(), details)
     }
     :results => results.summary(state)
     :round(number) => results.explain_round(state, number)
   }
+}
+
+fn project_line(state: State, project: Project) -> Text {
+  approval = results.approval(state, project.number) else return project.priced()
+  "{project.priced()}. {approval}"
 }
 
 fn help_lines(verb: Verb) -> List<Text> {

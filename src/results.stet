@@ -124,6 +124,19 @@ pub fn explain_share(state: State, confirmed: Ballot?) -> Reply {
   ok("Your share was {first_share(outcome)}.", lines)
 }
 
+// Such as "Approved by 2 of 3 voters.", or none if nobody voted. It's also none until the outcome
+// is published, since a running figure would give away each ballot as it was confirmed.
+pub fn approval(state: State, number: ProjectNumber) -> Text? {
+  :counted(outcome) = state.phase else return none
+  if outcome.voter_count == 0 { return none }
+  approvals = outcome.supporters_of(number) else panic("the count reports on every project")
+  approved_by(approvals, outcome.voter_count)
+}
+
+fn approved_by(approvals: Size, voters: Size) -> Text {
+  "Approved by {approvals.with_commas()} of {voters.with_noun("voter", "voters")}."
+}
+
 // Such as "off", or "on, for projects with at least 2 supporters".
 pub fn top_up_choice(minimum: Minimum?) -> Text {
   needed = minimum else return "off"

@@ -3,6 +3,7 @@ import ./helpers {
   approving, costing, FewMarks, numbers_marked, SmallBudget, SmallCost, SmallMinimum,
 }
 import ./model { fraction, Fraction }
+import ./queries
 import ./roll
 import ./tally { Tally }
 
@@ -204,4 +205,17 @@ test "a supporter paid in full if she had just enough, and not if she had less o
   // Each share is 10, so the first voter has 7, 6, 5 or nothing when project 3 asks her for 6.
   first_costs: List<Int> = each([1, 2], [2, 2], [2, 3], [5, 5])
   expect_explained(Vote { budget: 30, costs: first_costs + [18], ballots: [[1, 2, 3], [3], [3]] })
+}
+
+test "large numbers of approvals and voters have commas" {
+  ballots = List.filled_by(1_200, i => List.filled(1, if i < 1_000 { 3 } else { 2 }))
+  state = Vote { budget: 300, costs: [60, 110, 250, 10], ballots }.hold()
+  expect state.outcome().rounds.map(round => round.project) == [3]
+  expect queries.run(state, :projects).text()
+    == ok("4 projects.", [
+      "#1 Project 1, NT$60. Approved by 0 of 1,200 voters.",
+      "#2 Project 2, NT$110. Approved by 200 of 1,200 voters.",
+      "#3 Project 3, NT$250. Approved by 1,000 of 1,200 voters.",
+      "#4 Project 4, NT$10. Approved by 0 of 1,200 voters.",
+    ]).text()
 }

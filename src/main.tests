@@ -389,6 +389,11 @@ test "an old vote has the same results, whichever version counts it" {
     run("organizer", "ORGANIZER {token}")
     if not was_counted { close_and_count() }
     expect_kept(old_residents)
+    expect send("guest", "PROJECTS") == """
+      OK 2 projects.
+        #1 Benches, NT$200. Approved by 2 of 3 voters.
+        #2 Lights, NT$150. Approved by 2 of 3 voters.
+      """
     expect send("guest", "RESULTS") == """
       OK The vote funded 1 of 2 projects, with NT$150 of NT$300.
         3 residents voted, so each share was NT$100.
@@ -1326,6 +1331,24 @@ test "nobody sees approvals until the count is saved" {
     run("organizer", "")
     for visitor in ["guest", "ann", "organizer"] { expect_no_approvals(visitor) }
     expect refusal("guest", "RESULTS") == "counting"
+  })
+}
+
+// The program of commit a105c9d, which showed no approvals, held and counted that vote.
+const old_banyan_counted = embed "../test/old_votes/banyan_counted/"
+
+test "an old vote shows its approvals, and the results that it always had" {
+  with_server_on(old_banyan_counted, () => {
+    expect send("guest", "PROJECTS") == banyan_listing
+    expect send("guest", "RESULTS") == banyan_results
+    expect send("guest", "ROUND 1") == """
+      OK Round 1 funded #1 Benches, NT$60.
+        Its maximum charge, NT$60, was the lowest of any affordable project.
+        1 supporter paid that much.
+        #2 Lights, NT$110: Out of reach. Its 1 supporter had NT$100 left.
+        #3 Garden, NT$250: Out of reach. Its 2 supporters had NT$200 left.
+        #4 Mural, NT$10: Out of reach. Nobody approved it.
+      """
   })
 }
 

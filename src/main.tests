@@ -1490,6 +1490,8 @@ fn Model.expect_counted(self, person: Person) {
   expect statement.ends_with("Unspent: NT${share - paid}.")
   for pick in 1..=3 {
     expect statement.contains("#{pick} Tree, NT$10. You paid NT$") == picks.has(pick)
+    approvals = ballots.count(ballot => ballot.has(pick))
+    expect send("phone", "PROJECT {pick}").contains("Approved by {approvals} of {ballots.size} ")
   }
 }
 

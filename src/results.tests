@@ -1,4 +1,4 @@
-// These tests work out every line of RESULTS, ROUND and SHARE from the plain model.
+// These tests work out every line of RESULTS, ROUND, SHARE and PROJECTS from the plain model.
 import ./helpers {
   approving, costing, FewMarks, numbers_marked, SmallBudget, SmallCost, SmallMinimum,
 }
@@ -172,8 +172,20 @@ fn Vote.expected_share(self, counted: model.Result, voter: Int) -> Reply {
   ok("Your share was {shown(share)}.", lines)
 }
 
+fn Vote.expected_projects(self) -> Reply {
+  var lines = List<Text>()
+  for number in 1..=@costs.size {
+    approvals = @ballots.count(ballot => ballot.has(number))
+    approval = ". Approved by {approvals} of {plural(@ballots.size, "voter")}."
+    lines.push(if @ballots.is_empty() { @label(number) } else { @label(number) + approval })
+  }
+
+  ok("{plural(@costs.size, "project")}.", lines)
+}
+
 fn expect_explained(vote: Vote) {
   state = vote.hold()
+  expect queries.run(state, :projects).text() == vote.expected_projects().text()
   counted = model.equal_shares(vote.budget, vote.costs, vote.ballots, vote.minimum)
   expect summary(state).text() == vote.expected_summary(counted).text()
   for at in 0..counted.funded.size {

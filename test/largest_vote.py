@@ -21,7 +21,7 @@ from fractions import Fraction
 
 RESIDENTS, PROJECTS, BUDGET, CLIENTS = 50_000, 100, 10**12, 100
 PORT, TOKEN = int(os.environ["PORT"]), os.urandom(16).hex()
-TITLE = "題" * 100
+TITLE, DESCRIPTION = "題" * 100, "述" * 1000
 MINIMUM = int(sys.argv[1]) if sys.argv[1:] else None
 
 rng = random.Random(1)
@@ -182,7 +182,7 @@ def hold_vote():
     organizer.run(f"ORGANIZER {TOKEN}")
     organizer.run(f"BUDGET {BUDGET}")
     for number, cost in costs.items():
-        organizer.run(f"PROPOSE {number} {cost} {TITLE} | {'述' * 1000}")
+        organizer.run(f"PROPOSE {number} {cost} {TITLE} | {DESCRIPTION}")
     if MINIMUM:
         organizer.run(f"TOPUP {MINIMUM}")
     organizer.run("OPEN")
@@ -226,6 +226,11 @@ def check_results(codes):
         f"Not funded: {priced(number)}. {barred.get(number) or shortfall(number, purses)}"
         for number in unfunded
     ]
+
+    approvals = {n: f"Approved by {support(n):,} of {RESIDENTS:,} voters." for n in costs}
+    assert client.run("PROJECTS")[1:] == [f"{priced(n)}. {approvals[n]}" for n in costs]
+    for number in costs:
+        assert client.run(f"PROJECT {number}")[1:] == [DESCRIPTION, approvals[number]]
 
     for ballot, left in purses.items():
         client.run(f"LOGIN {codes[ballots.index(ballot)]}")

@@ -127,6 +127,26 @@ pub fn explain_share(state: State, confirmed: Ballot?) -> Reply {
 // Such as "Approved by 2 of 3 voters.", or none if nobody voted. It's also none until the outcome
 // is published, since a running figure would give away each ballot as it was confirmed.
 pub fn approval(state: State, number: ProjectNumber) -> Text? {
+  claim if state.phase is not :counted(_) { result is none }
+
+  // The figures are those of the saved ballots.
+  claim if state.is_truly_counted() {
+    if state.voter_count() == 0 {
+      result is none
+    } else {
+      result == approved_by(state.approval_count(number), state.voter_count())
+    }
+  }
+
+  // They agree with each of the project's standings, which RESULTS and ROUND put into words.
+  claim if state.is_truly_counted() and state.phase is :counted(saved) and result is some(shown) {
+    every standing: Standing {
+      if standing.project == number and is_reported(saved, standing) {
+        shown == approved_by(standing.supporters, saved.voter_count)
+      }
+    }
+  }
+
   :counted(outcome) = state.phase else return none
   if outcome.voter_count == 0 { return none }
   approvals = outcome.supporters_of(number) else panic("the count reports on every project")
@@ -135,6 +155,10 @@ pub fn approval(state: State, number: ProjectNumber) -> Text? {
 
 fn approved_by(approvals: Size, voters: Size) -> Text {
   "Approved by {approvals.with_commas()} of {voters.with_noun("voter", "voters")}."
+}
+
+spec fn is_reported(outcome: Outcome, standing: Standing) -> Bool {
+  outcome.unfunded.has(standing) or any round in outcome.rounds { round.standings.has(standing) }
 }
 
 // Such as "off", or "on, for projects with at least 2 supporters".

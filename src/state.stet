@@ -194,7 +194,7 @@ pub fn State.publish(edit self, tally: Tally) {
 
 // Whether the saved outcome is what the method gives for the saved budget, projects, ballots and
 // choice of top-ups.
-spec fn State.is_truly_counted(self) -> Bool {
+pub spec fn State.is_truly_counted(self) -> Bool {
   :counted(outcome) = @phase else return false
   budget = @budget else return false
   projects = @projects.entries().map(((_, project)) => project)
@@ -351,6 +351,11 @@ fn State.owner_of(self, code: CodeHash) -> ResidentKey {
 }
 
 pub fn State.voter_count(self) -> Size { @ballots.size() }
+
+// How many residents' last confirmed ballots approve this project.
+pub spec fn State.approval_count(self, number: ProjectNumber) -> Int {
+  @ballots.entries().map(((_, ballot)) => ballot).count(ballot => ballot.approves(number))
+}
 
 pub fn State.ballot_of(self, code: CodeHash) -> Ballot? {
   // A ballot is shown for its owner's code, and for no other.

@@ -17,7 +17,7 @@ Connect with any client that sends lines, such as netcat or telnet, and type `HE
 
 **Limit each client's connections in the tunnel.** The server sees only the tunnel's address, and doesn't limit one person's connections. So a client who keeps sending, or signs in many times with one code, could hold every place. The number of places depends on `ulimit -Hn`, and is about 450 if that's 1,024. When they're all taken, quiet guests and residents who have finished make way for newcomers.
 
-**Turnout is public while voting is open,** since `STATUS` counts the ballots. The results give each project's number of supporters, so a tiny vote's results can reveal ballots.
+**Turnout is public while voting is open,** since `STATUS` counts the ballots. How many voters approved each project is hidden from everyone until the count is published. From then on it's public, so a tiny vote's results can reveal ballots.
 
 **A published outcome is never counted again,** even by a later version.
 
@@ -59,6 +59,20 @@ Say that the second resident approves 3, and the third approves 2 and 4. Once th
       Round 1: #1 榕樹下的長椅, NT$60,000. You paid NT$60,000, which left NT$40,000.
       Round 3: #3 Rooftop garden, NT$140,000. You paid NT$40,000, which left NT$0.
       Unspent: NT$0.
+
+Once the ballots are counted, `PROJECTS` and `PROJECT` also say how many voters approved each project, unless nobody voted. A voter is a resident with a confirmed ballot, even a blank one.
+
+    PROJECTS
+    OK 4 projects.
+      #1 榕樹下的長椅, NT$60,000. Approved by 1 of 3 voters.
+      #2 Alley lights, NT$80,000. Approved by 1 of 3 voters.
+      #3 Rooftop garden, NT$140,000. Approved by 2 of 3 voters.
+      #4 Mural, NT$90,000. Approved by 1 of 3 voters.
+
+    PROJECT 1
+    OK #1 榕樹下的長椅, NT$60,000
+      Benches under the banyan
+      Approved by 1 of 3 voters.
 
 ## Top-ups
 The count often stops with much of the budget unspent, since the supporters of each losing project have too little between them. Before `OPEN`, the organizer can send `TOPUP minimum` to have it go on from there. `TOPUP OFF` is the default, and `STATUS` shows the choice.
@@ -147,6 +161,13 @@ These stop at the exact figures. Putting them into the words of `RESULTS`, `ROUN
 
 All but the first are also checked on every write. They say nothing of what an earlier version saved, and its outcome isn't counted again.
 
+**How many approved a project** (`approval` in src/results.stet):
+- There's no figure until the outcome is published. From then on there is one, unless nobody voted.
+- It's exactly the number of saved ballots that approve the project, out of all the saved ballots.
+- It equals the number of supporters that any round, or the end of the count, records for that project.
+
+Once there's an outcome, these rely on its being true of the saved vote, which isn't proved of one that an earlier version published. The sentence's wording, and that `PROJECTS` and `PROJECT` put it beside the right project, are only tested.
+
 **Each command's change:**
 - While voting is open, a resident's code replaces her saved ballot, and changes nothing else. Looking up a ballot takes its owner's code.
 - Until voting closes, and while there's room, a name is enrolled exactly when it matches nobody's. That changes no other resident, and no ballot.
@@ -176,9 +197,9 @@ package.stet limits which modules may call the functions that read a ballot or c
 - That replies list the right draft, and that `QUIT` warns of one just when it differs from her confirmed ballot, or from a blank one if she has none.
 - Which names match: that case, width, spaces, dots and invisible characters don't matter, that any other character does, and that a name with no other is refused.
 - That an invisible title is refused.
-- That a vote which an earlier version saved opens with its projects, residents, codes, ballots and results, and with top-ups off. test/old_votes has six such folders.
+- That a vote which an earlier version saved opens with its projects, residents, codes, ballots and results, and with top-ups off. Once counted, it shows each project's approvals too. test/old_votes has seven such folders.
 - Who makes way when the server is full.
-- The wording and rounding of results. Every line is compared with a plain model on small votes. On the largest, with top-ups off and on, the rounds, the top-ups, the unfunded projects and the unspent shares are compared with Python's fractions.
+- The wording and rounding of results. Every line is compared with a plain model on small votes. On the largest, with top-ups off and on, the rounds, the top-ups, the unfunded projects, each project's approvals and the unspent shares are compared with Python's fractions.
 - That the count finishes, and how long it takes.
 - That confirmed ballots and new codes survive crashes and disk faults, that a ballot which races the closing counts exactly when it was confirmed, and that a closed vote always gets counted.
 

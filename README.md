@@ -138,7 +138,12 @@ A name of nothing but spaces, those dots and invisible characters is refused. `L
 **A vote that an earlier version saved may have one name more than once,** with different spaces, dots or invisible characters. Those entries all stay, each with its own code and ballot, and each that votes gets a share. `REISSUE` of that name gets `ERR ambiguous` however it's typed, and changes nothing, so those codes can't be replaced. Nor can the code of an entry whose name has nothing else in it.
 
 ## What's proved
-None of the proofs rules out a panic. Those about the saved vote, secrecy and the dialogue assume that the store and the server library work as documented.
+These limits apply to all of it:
+- No proof rules out a panic. Those about the saved vote, secrecy and the dialogue assume that the store and the server library work as documented.
+- The proofs are about the functions that decide. That a connection hands them what was typed, sends their replies, and adds no refusal or change of its own is only tested.
+- They stop at exact figures. Rounding those and putting them into a reply, beside the right project, is only tested.
+- They know a code only by its hash. That the hash tells codes apart is only tested, and that a code can't be guessed rests on its 16 random bytes.
+- They don't cover what an earlier version saved. If it published the outcome, that outcome and its approvals aren't proved right.
 
 **The count** (src/method.stet has the exact terms):
 - Every voter starts with the same share, and gets the same top-ups. Her share never pays for a project that she didn't approve, and never falls below zero.
@@ -147,47 +152,42 @@ None of the proofs rules out a panic. Those about the saved vote, secrecy and th
 - There's no top-up with them off, and the first one waits until nothing is affordable. Each is followed by a round, and a dollar less would have left every eligible project out of reach.
 - Top-ups never cost a project its place. Whatever would be funded without them is funded in the same round, at the same charge, before any top-up (src/places.stet).
 - A funded project is paid for exactly and only once, and the total is within the real budget.
-- Each round lists just the projects that were still unfunded, each once, and so does the end of the count. Each has its true number of supporters, and either the lowest charge that would pay for it, or exactly what they had left, which was too little.
-- A round's number of payers is the number who paid its charge in full.
-- The exact amounts in a ballot's statement are the ones that the count gave it and charged it.
+- Each round, and the end of the count, records every project that was still unfunded, once, with its true number of supporters. It also records the lowest charge that would pay for it, or what its supporters had left if that was too little.
+- Each round records how many supporters paid its charge in full.
+- For any ballot, the amounts that `SHARE` starts from are right: what its share had, paid and kept in each round.
 
-These stop at the exact figures. Putting them into the words of `RESULTS`, `ROUND` and `SHARE` is only tested. So are the reason that they give for a project that wasn't eligible, and `SHARE`'s totals of top-ups.
-
-**Every change to the saved vote,** whichever command makes it (`State.rules` in src/state.stet):
-- An outcome is published only if all of the above is true of it, for the saved budget, projects and choice of top-ups, and each saved ballot once. That rests on a check at run time, that what was counted is what's saved. If it isn't, `publish` panics and saves nothing.
-- Voting opens only with a budget and a project, and neither those nor the choice of top-ups change afterward. The vote never goes back, and its outcome is final.
+**The saved vote,** whichever command changes it (`State.rules` in src/state.stet):
+- An outcome is published only if it's that count of the saved budget, projects and choice of top-ups, with each saved ballot counted once. This rests on a check at run time that what was counted is what's saved. If it isn't, the server panics and saves no outcome.
+- Voting opens only with a budget and a project. After that, the budget, the projects and the choice of top-ups don't change. The vote never goes back a stage, and its outcome is final.
 - A ballot is saved only for a resident, changes only while voting is open, and is never removed.
 - A resident is never removed or renamed, and a new one's name matches nobody else's. Once voting closes, nobody is enrolled and no code changes.
 
-All but the first are also checked on every write. They say nothing of what an earlier version saved, and its outcome isn't counted again.
+All but the first are also checked on every write.
 
 **How many approved a project** (`approval` in src/results.stet):
 - There's no figure until the outcome is published. From then on there is one, unless nobody voted.
 - It's exactly the number of saved ballots that approve the project, out of all the saved ballots.
 - It equals the number of supporters that any round, or the end of the count, records for that project.
 
-Once there's an outcome, these rely on its being true of the saved vote, which isn't proved of one that an earlier version published. The sentence's wording, and that `PROJECTS` and `PROJECT` put it beside the right project, are only tested.
+**The organizer's commands:**
+- They run only on a connection that has given the organizer's token, and where no resident has signed in since.
+- Until voting closes, and while there's room, `ENROLL` is accepted exactly when the name matches nobody's. It changes no other resident, and no ballot.
+- Until voting closes, `REISSUE` is accepted exactly when the name matches just one resident's. It replaces her code and nobody else's, and keeps her name and every ballot. If it's refused, nothing changes.
+- `TOPUP` is accepted exactly while the vote is being prepared. So is `OPEN`, once there's a budget and a project. `CLOSE` is accepted exactly while voting is open. None of them changes anything else.
 
-**Each command's change:**
-- While voting is open, a resident's code replaces her saved ballot, and changes nothing else. Looking up a ballot takes its owner's code.
-- Until voting closes, and while there's room, a name is enrolled exactly when it matches nobody's. That changes no other resident, and no ballot.
-- Until voting closes, a name gets a new code exactly when it matches just one resident's. That replaces her code and nobody else's, and keeps her name and every ballot. If it's refused, nothing changes.
-- A choice of top-ups is accepted exactly while the vote is being prepared, and changes nothing else.
-- A vote that's being prepared can be opened once it has a budget and a project, and an open one can be closed. Neither changes anything else.
+**A resident's commands:**
+- A code signs in exactly when it's a resident's current one. Once it's replaced, her commands are refused. Looking up a ballot takes its owner's code.
+- With her current code, `BALLOT` is never refused. `APPROVE` and `UNAPPROVE` are accepted exactly when voting is open and the projects exist, and `SHARE` exactly when the count is saved. `CONFIRM` is accepted exactly when voting is open, though saving it can still fail.
+- `APPROVE` and `UNAPPROVE` change just the projects that they name, in that connection's draft. Her first edit starts from her confirmed ballot, or from a blank one.
+- A sign-in starts with no edits. Only `APPROVE` and `UNAPPROVE` make any, a `CONFIRM` that gets `OK` clears them, and a refused command leaves them as they were.
+- Only `CONFIRM` casts a ballot. It makes that connection's draft her saved ballot, and changes nothing else. With no edits, it leaves her latest confirmed ballot as it is, or casts a blank one if she has none.
+- `CONFIRM` gets `OK` only once the store reports that her ballot is saved.
 
-**Secrecy** (src/secrecy.stet): until the outcome is published, what my ballot approves makes no difference to any reply or refusal for a guest, the organizer or another resident. Afterward it makes none except through that outcome.
+For both kinds of command, a connection sends all of its earlier replies before it saves another change.
+
+**Secrecy** (src/secrecy.stet): until the outcome is published, what my ballot approves makes no difference to any reply or refusal for a guest, the organizer or another resident. Afterward it shows only through that outcome, which includes how many approved each project.
 - That doesn't hide whether I voted, since `STATUS` counts the ballots. It says nothing of timing.
 - It leaves out anyone who signs in with my code, which the organizer has seen and can replace.
-- It's about the functions that make the replies. That a connection sends just what they return is only tested.
-
-**The dialogue:**
-- The organizer's commands run only on a connection that has given the organizer's token, and where no resident has signed in since.
-- A code signs in exactly when it's a resident's current one, and each of her commands is refused once it no longer is.
-- With her current code, `BALLOT` is never refused, `APPROVE` and `UNAPPROVE` are accepted exactly when voting is open and the projects exist, and `SHARE` exactly when the count is saved. `CONFIRM`'s change is accepted exactly when voting is open, and makes her draft her ballot. These are about the functions that decide, and that the connection adds no refusal or change of its own is only tested.
-- A connection has edits of its own only from an accepted `APPROVE` or `UNAPPROVE` until a `CONFIRM` gets `OK`, and a sign-in starts with none. Those two commands change just the projects that they name, starting from her edits, or else her confirmed ballot, or else a blank one. A command that's refused leaves her edits as they were.
-- With no edits, `CONFIRM` leaves her confirmed ballot as it stands when the change is made, or casts a blank one if she has none.
-- Of a resident's five commands, only `CONFIRM` casts a ballot, and it casts that connection's draft with its code. It gets `OK` only after the ballot was accepted and the store reported a save.
-- A connection holds back no earlier reply while it saves a change.
 
 package.stet limits which modules may call the functions that read a ballot or carry out a command's change. A new function of either kind needs a line there too.
 
@@ -197,6 +197,7 @@ package.stet limits which modules may call the functions that read a ballot or c
 - That replies list the right draft, and that `QUIT` warns of one just when it differs from her confirmed ballot, or from a blank one if she has none.
 - Which names match: that case, width, spaces, dots and invisible characters don't matter, that any other character does, and that a name with no other is refused.
 - That an invisible title is refused.
+- The reason that `RESULTS` and `ROUND` give for a project that wasn't eligible, and `SHARE`'s totals of top-ups.
 - That a vote which an earlier version saved opens with its projects, residents, codes, ballots and results, and with top-ups off. Once counted, it shows each project's approvals too. test/old_votes has seven such folders.
 - Who makes way when the server is full.
 - The wording and rounding of results. Every line is compared with a plain model on small votes. On the largest, with top-ups off and on, the rounds, the top-ups, the unfunded projects, each project's approvals and the unspent shares are compared with Python's fractions.

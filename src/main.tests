@@ -616,6 +616,52 @@ test "confirming again keeps a ballot that's still being saved" {
   })
 }
 
+// ## A shared terminal
+
+// Voting is open, and Ann and Bo are signed in on connections with their names. Returns their
+// codes.
+fn open_for_neighbors() -> List<Text> {
+  run("organizer", "ORGANIZER {token}")
+  for line in ["BUDGET 300", "PROPOSE 1 60 Benches", "PROPOSE 2 110 Lights", "OPEN"] {
+    run("organizer", line)
+  }
+
+  [sign_up("Ann"), sign_up("Bo")]
+}
+
+const unknown_and_closed =
+  "ERR unknown That isn't a command. HELP lists them.\r\n  Connect again to go on.\r\n\r\n"
+
+test "a mistyped sign-in closes the connection, and doesn't cast the last resident's ballot" {
+  line = each("LOGN <code>", "LOGIN<code>", "<code>", "<CODE>", "登入 {"0123abcd".repeat(4)}")
+  terminal = each("Ann", "organizer")
+  with_server(() => {
+    codes = open_for_neighbors()
+    vote("Ann", "1")
+    in_capitals = codes[1].upper_ascii().replace("-", " ")
+    typed = line.replace("<code>", codes[1]).replace("<CODE>", in_capitals)
+    reply = write_bytes(terminal, "{typed}\r\nAPPROVE 2\r\nCONFIRM\r\n", 1s)
+    expect reply.bytes().utf8_lossy() == unknown_and_closed
+    expect reply.is_closed()
+    expect ballot_of("Ann", codes[0]) == "#1 Benches, NT$60"
+    expect ballot_of("Bo", codes[1]) == "OK You have no confirmed ballot."
+  })
+}
+
+test "any other typo keeps the sign-in and the draft" {
+  with_server(() => {
+    codes = open_for_neighbors()
+    run("Ann", "APPROVE 1")
+    expect refusal("Ann", "APROVE 2") == "unknown"
+    expect refusal("Ann", "LOGIN") == "usage"
+    expect refusal("Ann", "LOGN {codes[1][1..]}") == "unknown"
+    expect refusal("Ann", "LOGN {codes[1].replace("-", "_")}") == "unknown"
+    expect refusal("Ann", "BALLOT {codes[1]}") == "usage"
+    expect send("Ann", "CONFIRM") == "{confirmed_heading}\n  #1 Benches, NT$60"
+    expect send("Ann", "LOGIN {codes[1]}") == "OK Hello, Bo."
+  })
+}
+
 // ## A full server
 
 fn with_room_for(connections: Int, scenario: fn()) {

@@ -662,6 +662,53 @@ test "any other typo keeps the sign-in and the draft" {
   })
 }
 
+table Gap        | text: Str {
+  nothing        | ""
+  dash           | "-"
+  space          | " "
+  wide_dash      | "－"
+  wide_space     | "\u{3000}"
+  no_break_space | "\u{a0}"
+}
+
+// How one of a code's digits is typed, and what follows it.
+data Keystroke { is_capital: Bool, is_wide: Bool, gap: Gap }
+
+fn spelled(code: Str, keystrokes: [Keystroke; 32]) -> Text {
+  var typed = ""
+  for at, key in keystrokes {
+    digit = code.replace("-", "")[at]
+    ascii = u32(if key.is_capital { digit.upper_ascii() } else { digit })
+    c = Char.of(if key.is_wide { ascii + 0xfee0 } else { ascii }) else panic("it's a digit")
+    typed.add("{c}{key.gap.text}")
+  }
+
+  typed
+}
+
+type StrayBytes = List<u8> where it.size <= 8
+type Place = Int where 0 <= it <= 6
+
+// Any bytes may take the place of any part of "LOGIN ", and follow the code.
+test "after a try at signing in with a whole code, the last resident's ballot is out of reach" (
+  keystrokes: [Keystroke; 32],
+  slip: (Place, StrayBytes, Place),
+  ending: StrayBytes,
+) {
+  with_server(() => {
+    codes = open_for_neighbors()
+    vote("Ann", "1")
+    code = spelled(codes[1], keystrokes)
+    expect send("laptop", "LOGIN {code}") == "OK Hello, Bo."
+
+    line = concat(["LOGIN "[..slip.0], slip.1, "LOGIN "[slip.2..], code, ending])
+    reply = write_bytes("Ann", concat([line, "\r\nBALLOT\r\nAPPROVE 2\r\nCONFIRM\r\n"]), 1s)
+    expect reply.is_closed() or reply.bytes().contains("OK Hello, Bo.")
+    expect not reply.bytes().contains("Benches")
+    expect ballot_of("Ann", codes[0]) == "#1 Benches, NT$60"
+  })
+}
+
 // ## A full server
 
 fn with_room_for(connections: Int, scenario: fn()) {

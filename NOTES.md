@@ -23,6 +23,7 @@
 17. Top-ups never cost a project its place: whatever would be funded without them is funded in the same round, at the same charges.
 18. The number that's shown as approving my project is exactly the number of residents whose last confirmed ballot approves it.
 19. That number never disagrees with what `RESULTS` or a `ROUND` says of my project's supporters.
+20. Once I've tried to sign in with a whole code, even with `LOGIN` mistyped, nothing that I send shows or changes the previous resident's ballot.
 
 ## Other rules that a user would notice
 - A share goes to each resident who confirmed a ballot, even a blank one. A resident who didn't vote gets none.
@@ -47,5 +48,5 @@
 - If one number in `APPROVE` or `UNAPPROVE` is wrong, none is applied.
 - An amount that isn't a whole number of cents is shown to the nearest one, after "about". So shown amounts may not add up to the cent.
 - Commands, codes and `OFF` may be in any case. They and numbers may be full-width, and a project's number may begin with `#`. Any other kind of digit, such as `①` or `⁶`, is refused in a number. A blank line gets no reply.
-- A wrong code or token closes the connection, as does a line that's too long, or 30 minutes of silence. So does a line that isn't a command, unless the client has signed in.
+- A wrong code or token closes the connection, as does a line that's too long, or 30 minutes of silence. So does a line that isn't a command, if it's a guest's or holds 32 hexadecimal digits in a row. Spaces don't break a row, so a long list of numbers after a mistyped `APPROVE` counts too.
 - When the server is full, a newcomer takes the place of someone who has been silent for 5 seconds, who gets `ERR idle`. The organizer keeps her place. So does a resident, from when she signs in or edits her draft until she confirms or sees her share. If nobody can make way, the newcomer gets `ERR busy`.

@@ -13,6 +13,8 @@ Connect with any client that sends lines, such as netcat or telnet, and type `HE
 
 **Take care with the codes.** The server speaks plain TCP, so put a TLS or SSH tunnel in front of it before you open it to a network.
 
+**Always `QUIT` a shared terminal.** Until you do, whoever types there can see and replace your ballot. As a safeguard, a line that gets `ERR unknown` closes the connection if it holds 32 hexadecimal digits in a row, read as `LOGIN` reads a code, whether or not they're anyone's code. Any other typo keeps the sign-in and the draft. That includes a mistyped `LOGIN` with a digit missing, and a code after another command. So wait to be greeted by your own name before you vote.
+
 **The organizer is trusted,** and so is whoever can read the data folder. She sees each code and can replace it until voting closes. A reissued code shows the resident's ballot, and can replace it while voting is open.
 
 **Limit each client's connections in the tunnel.** The server sees only the tunnel's address, and doesn't limit one person's connections. So a client who keeps sending, or signs in many times with one code, could hold every place. The number of places depends on `ulimit -Hn`, and is about 450 if that's 1,024. When they're all taken, quiet guests and residents who have finished make way for newcomers.
@@ -193,6 +195,7 @@ package.stet limits which modules may call the functions that read a ballot or c
 
 ## What's only tested
 - Parsing a line, and passing its command, its values and the right sign-in to the proved functions.
+- That a mistyped sign-in with a whole code closes the connection, and that other typos keep the sign-in and the draft.
 - That `BUDGET`, `PROPOSE` and `WITHDRAW` save what was typed, that `ENROLL` and `REISSUE` show the code that they saved, and that `BALLOT` and `SHARE` show her confirmed ballot.
 - That replies list the right draft, and that `QUIT` warns of one just when it differs from her confirmed ballot, or from a blank one if she has none.
 - Which names match: that case, width, spaces, dots and invisible characters don't matter, that any other character does, and that a name with no other is refused.

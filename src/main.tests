@@ -648,6 +648,16 @@ test "a mistyped sign-in closes the connection, and doesn't cast the last reside
   })
 }
 
+test "a mistyped sign-in closes the connection, though its line isn't UTF-8" {
+  with_server(() => {
+    codes = open_for_neighbors()
+    login_in_big5: [u8; 4] = [0xb5, 0x6e, 0xa4, 0x4a]
+    reply = write_bytes("Ann", concat([login_in_big5, " {codes[1]}\r\nCONFIRM\r\n"]), 1s)
+    expect reply.bytes().utf8_lossy() == unknown_and_closed
+    expect reply.is_closed()
+  })
+}
+
 test "any other typo keeps the sign-in and the draft" {
   with_server(() => {
     codes = open_for_neighbors()

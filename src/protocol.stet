@@ -66,7 +66,7 @@ pub fn parse(line: [u8]) -> Command? {
     :status => :query(:status)
     :projects => :query(:projects)
     :project => :query(:project(parse_number(rest)))
-    :login => :sign_in(roll.hash_of(narrowed(rest)))
+    :login => :sign_in(roll.hash_of(rest))
     :approve => :vote(:mark(parse_numbers(rest), true))
     :unapprove => :vote(:mark(parse_numbers(rest), false))
     :ballot => :vote(:review)

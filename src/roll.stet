@@ -44,14 +44,27 @@ fn is_ignored(c: Char) -> Bool {
   is_blank(c) or c is '.' | '\u{b7}' | '\u{2d9}' | '\u{2022}' | '\u{2027}' | '\u{30fb}'
 }
 
+const code_bytes = 16
+
 // It's in groups of four, since people copy it from paper.
 pub fn new_code() -> Text {
-  Random.bytes(16).chunks(2).map(pair => codec.hex(pair)).join("-")
+  Random.bytes(code_bytes).chunks(2).map(pair => codec.hex(pair)).join("-")
 }
 
-// Case, dashes and spaces don't matter.
-pub fn hash_of(code: Str) -> CodeHash {
-  sha256.sha256(code.lower_ascii().replace("-", "").replace(" ", ""))
+pub fn hash_of(code: Str) -> CodeHash { sha256.sha256(read_as_code(code)) }
+
+// Whether some part of the text could be a whole code, anybody's or nobody's.
+pub fn holds_code(text: Str) -> Bool {
+  runs = unicode.split_where(read_as_code(text), c => c is not '0'..='9' | 'a'..='f')
+  runs.any(digits => digits.size >= 2 * code_bytes)
+}
+
+// Case, width, dashes and spaces don't matter. Each character is narrowed by itself, so that an
+// accent after a code can't join its last digit.
+fn read_as_code(text: Str) -> Text {
+  var narrowed = ""
+  for c in text.chars { narrowed.add(unicode.nfkc("{c}")) }
+  narrowed.lower_ascii().replace("-", "").replace(" ", "")
 }
 
 expect key_of("Ann  Lin") == key_of("ａｎｎ　ＬＩＮ")

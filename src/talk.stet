@@ -8,6 +8,7 @@ import ./protocol
 import ./queries
 import ./refusal { Refusal }
 import ./reply { ok, refused, Reply }
+import ./roll
 import ./state { change, database }
 
 const max_line_size = 4_096
@@ -53,10 +54,7 @@ pub fn handle_connection(edit connection: listener.Connection, organizer_token: 
     connection.evict_when_full = if visitor.keeps_place() { :unused } else { :any_idle }
     line = connection.read_line(max_line_size)
     reply = respond(edit visitor, line, connection.socket, organizer_token) catch reason {
-      // Someone who has signed in has just made a typo. But a guest may be speaking some other
-      // protocol, whose later lines mustn't run as commands.
-      is_final = reason is :denied or (reason is :unknown and visitor is :guest)
-      if is_final {
+      if is_final(reason, visitor, line) {
         refused(reason, ["Connect again to go on."]).and_hang_up()
       } else {
         refused(reason)
@@ -66,6 +64,17 @@ pub fn handle_connection(edit connection: listener.Connection, organizer_token: 
     answer = reply else continue
     connection.send(answer.text())
     if answer.is_last { return }
+  }
+}
+
+// Whether the connection closes once this line is refused.
+fn is_final(reason: Refusal, visitor: Visitor, line: [u8]) -> Bool {
+  match reason {
+    :denied => true
+    // A guest may be speaking some other protocol, whose later lines mustn't run as commands. And
+    // a code means that someone is trying to sign in, who mustn't go on as the last person here.
+    :unknown => visitor is :guest or roll.holds_code(line.utf8_lossy())
+    else => false
   }
 }
 

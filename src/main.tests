@@ -1455,6 +1455,90 @@ test "an old vote shows its approvals, and the results that it always had" {
   })
 }
 
+// ## One or two supporters
+
+// Half of 400 voters approve the park. Ann also approves the mural, two more of them the stage, and
+// three more the pond. Returns Ann's code, once the vote is counted.
+fn hold_mural_vote(top_ups: Str) -> Text {
+  for line in ["ORGANIZER {token}", "BUDGET 400000", "TOPUP {top_ups}"] { run("organizer", line) }
+  for project in ["1 100000 Park", "2 50000 Mural", "3 50000 Stage", "4 50000 Pond"] {
+    run("organizer", "PROPOSE {project}")
+  }
+
+  run("organizer", "OPEN")
+  anns_code = sign_up("Ann")
+  vote("Ann", "1 2")
+  for voter in 2..=400 {
+    code = last_word(send("organizer", "ENROLL {voter}"))
+    draft_line = match voter {
+      2..=3 => "APPROVE 1 3"
+      4..=6 => "APPROVE 1 4"
+      7..=200 => "APPROVE 1"
+      else => ""
+    }
+
+    run("kiosk", "LOGIN {code}\r\n{draft_line}\r\nCONFIRM")
+  }
+
+  close_and_count()
+  anns_code
+}
+
+const mural_round = """
+  OK Round 1 funded #1 Park, NT$100,000.
+    Its maximum charge, NT$500, was the lowest of any affordable project.
+    200 supporters paid that much.
+    #2 Mural, NT$50,000: Out of reach. Its 1 supporter had too little left.
+    #3 Stage, NT$50,000: Out of reach. Its 2 supporters had too little left.
+    #4 Pond, NT$50,000: Out of reach. Its 3 supporters had NT$3,000 left.
+  """
+
+// The program of commit 18b77e5, which showed those amounts, held and counted that vote.
+const old_mural_counted = embed "../test/old_votes/mural_counted/"
+const old_mural_code = "5cf8-91fe-ecbd-c3f3-4d9c-22a8-928c-d830"
+
+fn expect_mural_results(anns_code: Str) {
+  run("Ann", "LOGIN {anns_code}")
+  run("organizer", "ORGANIZER {token}")
+  for visitor in ["guest", "Ann", "organizer"] {
+    expect send(visitor, "RESULTS") == """
+      OK The vote funded 1 of 4 projects, with NT$100,000 of NT$400,000.
+        400 residents voted, so each share was NT$1,000.
+        Round 1: #1 Park, NT$100,000, at up to NT$500 a supporter.
+        Not funded: #2 Mural, NT$50,000. Its 1 supporter had too little left.
+        Not funded: #3 Stage, NT$50,000. Its 2 supporters had too little left.
+        Not funded: #4 Pond, NT$50,000. Its 3 supporters had NT$1,500 left.
+        Unspent: NT$300,000.
+        ROUND explains a round, and SHARE shows where your own share went.
+      """
+    expect send(visitor, "ROUND 1") == mural_round
+  }
+
+  expect send("Ann", "SHARE") == """
+    OK Your share was NT$1,000.
+      Round 1: #1 Park, NT$100,000. You paid NT$500, which left NT$500.
+      Not funded: #2 Mural, NT$50,000. You paid nothing.
+      Unspent: NT$500.
+    """
+}
+
+test "nobody is told what one or two supporters had left" {
+  with_server(() => expect_mural_results(hold_mural_vote("OFF")))
+}
+
+test "an old vote no longer tells what one or two supporters had left" {
+  with_server_on(old_mural_counted, () => expect_mural_results(old_mural_code))
+}
+
+test "with top-ups on, a round doesn't tell what one or two supporters had left" {
+  with_server(() => {
+    _ = hold_mural_vote("4")
+    expect send("guest", "ROUND 1") == mural_round
+    expect send("guest", "RESULTS")
+      .contains("Not funded: #2 Mural, NT$50,000. It had 1 supporter, and top-ups need 4.\n")
+  })
+}
+
 // ## The dialogue beside a plain model
 //
 // Two residents share three terminals. Each project costs NT$10, so any that's approved is funded.

@@ -1,0 +1,2 @@
+
+4076358727 91120 812 2 2229

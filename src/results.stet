@@ -204,6 +204,13 @@ fn shortfall(standing: Standing, held: Nat, units_per_dollar: Nat) -> Text {
   "Its {supporters(standing.supporters)} had {Amount { units: held, units_per_dollar }.text()} left."
 }
 
+// What one or two supporters had left makes no difference to the words for their shortfall.
+pub proof fn a_small_group_keeps_its_secret(standing: Standing, one: Amount, another: Amount) {
+  require standing.supporters <= 2
+  claim shortfall(standing, one.units, one.units_per_dollar)
+    == shortfall(standing, another.units, another.units_per_dollar)
+}
+
 fn charge_text(round: Round, charge: Charge) -> Text {
   Amount {
     units: charge.units,

@@ -213,6 +213,33 @@ test "every line of the results agrees with a plain model" (
   })
 }
 
+test "of a loser with one or two supporters, the only amounts are its cost, its charge and the budget" (
+  budget: SmallBudget,
+  costs: [SmallCost; 5],
+  marks: FewMarks,
+  top_ups: SmallMinimum,
+) {
+  vote = Vote {
+    budget,
+    costs: costs.map(cost => Int(cost)),
+    ballots: marks.map(numbers_marked),
+    minimum: each(none, top_ups),
+  }
+
+  state = vote.hold()
+  var published = summary(state).text()
+  for number in 1..=state.outcome().rounds.size { published += explain_round(state, number).text() }
+  for number in 1..=costs.size {
+    if vote.ballots.count(ballot => ballot.has(number)) > 2 { continue }
+    for line in published.lines() {
+      reason =
+        line.trim().trim_prefix("Not funded: ").strip_prefix(vote.label(number)) else continue
+      expect reason.count("NT$")
+        == reason.count("Would have charged up to NT$") + reason.count("It cost more than the NT$")
+    }
+  }
+}
+
 test "a supporter paid in full if she had just enough, and not if she had less or nothing" {
   // Each share is 10, so the first voter has 7, 6, 5 or nothing when project 3 asks her for 6.
   first_costs: List<Int> = each([1, 2], [2, 2], [2, 3], [5, 5])

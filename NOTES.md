@@ -24,6 +24,7 @@
 18. The number that's shown as approving my project is exactly the number of residents whose last confirmed ballot approves it.
 19. That number never disagrees with what `RESULTS` or a `ROUND` says of my project's supporters.
 20. Once I've tried to sign in with a whole code, even with `LOGIN` mistyped, nothing that I send shows or changes the previous resident's ballot.
+21. `RESULTS` and `ROUND` never state what a project's one or two supporters had left.
 
 ## Other rules that a user would notice
 - A share goes to each resident who confirmed a ballot, even a blank one. A resident who didn't vote gets none.

@@ -21,6 +21,8 @@ Connect with any client that sends lines, such as netcat or telnet, and type `HE
 
 **Turnout is public while voting is open,** since `STATUS` counts the ballots. How many voters approved each project is hidden from everyone until the count is published. From then on it's public, so a tiny vote's results can reveal ballots.
 
+**The results can hint at a ballot, even in a large vote.** Where a project was out of reach, `RESULTS` and `ROUND` give what its supporters had left only if there were three or more. One or two just had `too little left`, even in a vote that an earlier version counted. But charges, top-ups and the totals of three or more are still shown, and a reader may work out from them what someone paid for.
+
 **A published outcome is never counted again,** even by a later version.
 
 ## A vote
@@ -54,7 +56,7 @@ Say that the second resident approves 3, and the third approves 2 and 4. Once th
       Its maximum charge, NT$100,000, was the lowest of any affordable project.
       1 supporter paid that much.
       1 supporter had less, and paid whatever was left.
-      #4 Mural, NT$90,000: Out of reach. Its 1 supporter had NT$20,000 left.
+      #4 Mural, NT$90,000: Out of reach. Its 1 supporter had too little left.
 
     SHARE
     OK Your share was NT$100,000.
@@ -190,6 +192,7 @@ For both kinds of command, a connection sends all of its earlier replies before 
 **Secrecy** (src/secrecy.stet): until the outcome is published, what my ballot approves makes no difference to any reply or refusal for a guest, the organizer or another resident. Afterward it shows only through that outcome, which includes how many approved each project.
 - That doesn't hide whether I voted, since `STATUS` counts the ballots. It says nothing of timing.
 - It leaves out anyone who signs in with my code, which the organizer has seen and can replace.
+- The sentence that says that one or two supporters fell short is the same whatever they had left (src/results.stet). That no other line of `RESULTS` or `ROUND` states that amount is only tested.
 
 package.stet limits which modules may call the functions that read a ballot or carry out a command's change. A new function of either kind needs a line there too.
 
@@ -201,7 +204,7 @@ package.stet limits which modules may call the functions that read a ballot or c
 - Which names match: that case, width, spaces, dots and invisible characters don't matter, that any other character does, and that a name with no other is refused.
 - That an invisible title is refused.
 - The reason that `RESULTS` and `ROUND` give for a project that wasn't eligible, and `SHARE`'s totals of top-ups.
-- That a vote which an earlier version saved opens with its projects, residents, codes, ballots and results, and with top-ups off. Once counted, it shows each project's approvals too. test/old_votes has seven such folders.
+- That a vote which an earlier version saved opens with its projects, residents, codes, ballots and results, and with top-ups off. Once counted, it shows each project's approvals too. test/old_votes has eight such folders.
 - Who makes way when the server is full.
 - The wording and rounding of results. Every line is compared with a plain model on small votes. On the largest, with top-ups off and on, the rounds, the top-ups, the unfunded projects, each project's approvals and the unspent shares are compared with Python's fractions.
 - That the count finishes, and how long it takes.

@@ -398,7 +398,7 @@ test "an old vote has the same results, whichever version counts it" {
       OK The vote funded 1 of 2 projects, with NT$150 of NT$300.
         3 residents voted, so each share was NT$100.
         Round 1: #2 Lights, NT$150, at up to NT$75 a supporter.
-        Not funded: #1 Benches, NT$200. Its 2 supporters had NT$125 left.
+        Not funded: #1 Benches, NT$200. Its 2 supporters had too little left.
         Unspent: NT$150.
         ROUND explains a round, and SHARE shows where your own share went.
       """
@@ -906,7 +906,7 @@ test "the results explain each round" {
         Round 1: #1 長椅, NT$60, at up to NT$60 a supporter.
         Round 2: #2 Lights, NT$80, at up to NT$80 a supporter.
         Round 3: #3 Garden, NT$140, at up to NT$100 a supporter.
-        Not funded: #7 Mural, NT$90. Its 1 supporter had NT$20 left.
+        Not funded: #7 Mural, NT$90. Its 1 supporter had too little left.
         Unspent: NT$20.
         ROUND explains a round, and SHARE shows where your own share went.
       """
@@ -923,7 +923,7 @@ test "the results explain each round" {
         Its maximum charge, NT$100, was the lowest of any affordable project.
         1 supporter paid that much.
         1 supporter had less, and paid whatever was left.
-        #7 Mural, NT$90: Out of reach. Its 1 supporter had NT$20 left.
+        #7 Mural, NT$90: Out of reach. Its 1 supporter had too little left.
       """
     expect refusal("guest", "ROUND 4") == "no_round"
   })
@@ -1047,8 +1047,8 @@ const plain_results = """
   OK The vote funded 1 of 4 projects, with NT$60 of NT$300.
     3 residents voted, so each share was NT$100.
     Round 1: #1 Tree, NT$60, at up to NT$60 a supporter.
-    Not funded: #2 Tree, NT$110. Its 1 supporter had NT$100 left.
-    Not funded: #3 Tree, NT$130. Its 1 supporter had NT$100 left.
+    Not funded: #2 Tree, NT$110. Its 1 supporter had too little left.
+    Not funded: #3 Tree, NT$130. Its 1 supporter had too little left.
     Not funded: #4 Tree, NT$10. Nobody approved it.
     Unspent: NT$240.
     ROUND explains a round, and SHARE shows where your own share went.
@@ -1058,8 +1058,8 @@ const plain_first_round = """
   OK Round 1 funded #1 Tree, NT$60.
     Its maximum charge, NT$60, was the lowest of any affordable project.
     1 supporter paid that much.
-    #2 Tree, NT$110: Out of reach. Its 1 supporter had NT$100 left.
-    #3 Tree, NT$130: Out of reach. Its 1 supporter had NT$100 left.
+    #2 Tree, NT$110: Out of reach. Its 1 supporter had too little left.
+    #3 Tree, NT$130: Out of reach. Its 1 supporter had too little left.
     #4 Tree, NT$10: Out of reach. Nobody approved it.
   """
 
@@ -1074,7 +1074,7 @@ test "top-ups spend what the count leaves, and the results explain each one" {
         First, every share was topped up by NT$10, the least that made an eligible project affordable.
         Its maximum charge, NT$110, was the lowest of any affordable project.
         1 supporter paid that much.
-        #3 Tree, NT$130: Out of reach. Its 1 supporter had NT$110 left.
+        #3 Tree, NT$130: Out of reach. Its 1 supporter had too little left.
         #4 Tree, NT$10: Nobody approved it.
       """
   })
@@ -1341,8 +1341,8 @@ const banyan_results = """
   OK The vote funded 1 of 4 projects, with NT$60 of NT$300.
     3 residents voted, so each share was NT$100.
     Round 1: #1 Benches, NT$60, at up to NT$60 a supporter.
-    Not funded: #2 Lights, NT$110. Its 1 supporter had NT$100 left.
-    Not funded: #3 Garden, NT$250. Its 2 supporters had NT$140 left.
+    Not funded: #2 Lights, NT$110. Its 1 supporter had too little left.
+    Not funded: #3 Garden, NT$250. Its 2 supporters had too little left.
     Not funded: #4 Mural, NT$10. Nobody approved it.
     Unspent: NT$240.
     ROUND explains a round, and SHARE shows where your own share went.
@@ -1448,8 +1448,8 @@ test "an old vote shows its approvals, and the results that it always had" {
       OK Round 1 funded #1 Benches, NT$60.
         Its maximum charge, NT$60, was the lowest of any affordable project.
         1 supporter paid that much.
-        #2 Lights, NT$110: Out of reach. Its 1 supporter had NT$100 left.
-        #3 Garden, NT$250: Out of reach. Its 2 supporters had NT$200 left.
+        #2 Lights, NT$110: Out of reach. Its 1 supporter had too little left.
+        #3 Garden, NT$250: Out of reach. Its 2 supporters had too little left.
         #4 Mural, NT$10: Out of reach. Nobody approved it.
       """
   })

@@ -201,6 +201,12 @@ fn why_it_lost(round: Round, standing: Standing) -> Text {
 
 fn shortfall(standing: Standing, held: Nat, units_per_dollar: Nat) -> Text {
   if standing.supporters == 0 { return "Nobody approved it." }
+
+  // An amount would show what one supporter had paid for, and tell each of two the other's share.
+  if standing.supporters <= 2 {
+    return "Its {supporters(standing.supporters)} had too little left."
+  }
+
   "Its {supporters(standing.supporters)} had {Amount { units: held, units_per_dollar }.text()} left."
 }
 

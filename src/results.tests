@@ -45,6 +45,8 @@ fn Vote.waiting(self, funded: [(Int, Fraction)]) -> List<Int> {
 
 fn expected_shortfall(purses: [Fraction]) -> Text {
   if purses.is_empty() { return "Nobody approved it." }
+  if purses.size == 1 { return "Its 1 supporter had too little left." }
+  if purses.size == 2 { return "Its 2 supporters had too little left." }
   var total = fraction(0, 1)
   for purse in purses { total = total.plus(purse) }
   "Its {plural(purses.size, "supporter")} had {shown(total)} left."
@@ -213,7 +215,7 @@ test "every line of the results agrees with a plain model" (
   })
 }
 
-test "of a loser with one or two supporters, the only amounts are its cost, its charge and the budget" (
+test "a loser with one or two supporters shows no amount but its cost, its charge or the budget" (
   budget: SmallBudget,
   costs: [SmallCost; 5],
   marks: FewMarks,
@@ -231,7 +233,7 @@ test "of a loser with one or two supporters, the only amounts are its cost, its 
   for number in 1..=state.outcome().rounds.size { published += explain_round(state, number).text() }
   for number in 1..=costs.size {
     if vote.ballots.count(ballot => ballot.has(number)) > 2 { continue }
-    for line in published.lines() {
+    for line in published.replace("about NT$", "NT$").lines() {
       reason =
         line.trim().trim_prefix("Not funded: ").strip_prefix(vote.label(number)) else continue
       expect reason.count("NT$")

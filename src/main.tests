@@ -214,6 +214,52 @@ test "a typo doesn't close the connection of someone who has signed in" {
   })
 }
 
+// ## Opening after a refused line
+
+const setup_warning =
+  "ERR check_setup An earlier line was refused. Check STATUS and PROJECTS, and then OPEN again."
+
+test "a pasted setup doesn't open the vote if one of its lines was refused" {
+  with_server(() => {
+    run("organizer", "ORGANIZER {token}")
+    paste = "BUDGET 300000\nPROPOSE 1 60000 Benches\nPROPOSE 2 80,000 Lights\nTOPUP ON\nOPEN"
+    expect send("organizer", paste).ends_with("\n\n{setup_warning}")
+    expect send("guest", "STATUS").starts_with("OK The vote is being prepared.")
+
+    for line in ["PROPOSE 2 80000 Lights", "TOPUP 2"] { run("organizer", line) }
+    expect send("organizer", "OPEN") == "OK Voting is open."
+    expect send("guest", "PROJECTS")
+      == "OK 2 projects.\n  #1 Benches, NT$60,000\n  #2 Lights, NT$80,000"
+    expect send("guest", "STATUS").ends_with("Top-ups: on, for projects with at least 2 supporters")
+
+    expect refusal("organizer", "TOPUP ON") == "bad_minimum"
+    expect refusal("organizer", "OPEN") == "already_open"
+  })
+}
+
+test "the warning waits for an OPEN that would work, and comes again after another refused line" {
+  with_server(() => {
+    run("organizer", "ORGANIZER {token}")
+    expect refusal("organizer", "BUDGET 3,000") == "bad_dollars"
+    run("organizer", "PROPOSE 1 60 Benches")
+    expect refusal("organizer", "OPEN") == "not_ready"
+    run("organizer", "BUDGET 3000")
+    expect send("organizer", "OPEN") == setup_warning
+    expect refusal("organizer", "PROPSE 2 110 Lights") == "unknown"
+    expect send("organizer", "OPEN") == setup_warning
+    run("organizer", "OPEN")
+  })
+}
+
+test "an early OPEN, or a line that's refused on another connection, brings no warning" {
+  with_server(() => {
+    run("organizer", "ORGANIZER {token}")
+    expect refusal("organizer", "OPEN") == "not_ready"
+    expect refusal("guest", "PROJECT 9") == "no_project"
+    for line in ["BUDGET 3000", "PROPOSE 1 60 Benches", "OPEN"] { run("organizer", line) }
+  })
+}
+
 // ## Residents
 
 test "a resident signs in with her latest code, and with no other" {

@@ -260,6 +260,86 @@ test "an early OPEN, or a line that's refused on another connection, brings no w
   })
 }
 
+table SetupLine  | text: Str {
+  open           | "OPEN"
+  wide_open      | " ｏｐｅｎ "
+  organize       | "ORGANIZER <token>"
+  sign_in        | "LOGIN <code>"
+  blank          | ""
+  status         | "STATUS"
+  budget         | "BUDGET 300"
+  propose        | "PROPOSE 1 60 Benches"
+  withdraw       | "WITHDRAW 1"
+  typo           | "PROPSE 2 110 Lights"
+  run_on         | "OPEN TOPUP 2"
+  bad_number     | "PROJECT 0"
+  bad_dollars    | "BUDGET 3,000"
+  bad_minimum    | "TOPUP ON"
+  bad_text       | "ENROLL ·"
+  enroll_again   | "ENROLL ann"
+  reissue_nobody | "REISSUE bo"
+  approve        | "APPROVE 1"
+  results        | "RESULTS"
+}
+
+// Two connections send these lines, and then the first sends what it takes to open the vote.
+fn expect_warned_before_opening(lines: [(Bool, SetupLine)]) {
+  with_server(() => {
+    run("organizer", "ORGANIZER {token}")
+    code = sign_up("ann")
+    for line in ["ORGANIZER {token}", "BUDGET 300"] { run("desk 0", line) }
+    var is_organizer = [true, false], is_owed_warning = [false, false]
+    var has_project = false, is_open = false
+    ending: List<SetupLine> = [:organize, :propose, :open, :open, :open]
+    for (is_second, line) in lines + ending.map(last => (false, last)) {
+      desk = if is_second { 1 } else { 0 }
+      reply = send("desk {desk}", line.text.replace("<token>", token).replace("<code>", code))
+      if line is not :open | :wide_open {
+        if reply.starts_with("ERR ") { is_owed_warning[desk] = true }
+        if line is :organize | :sign_in { is_organizer[desk] = line is :organize }
+        if line is :propose | :withdraw and reply.starts_with("OK ") {
+          has_project = line is :propose
+        }
+      } else if not is_organizer[desk] {
+        expect reply.starts_with("ERR organizer_only ")
+      } else if is_open {
+        expect reply.starts_with("ERR already_open ")
+      } else if not has_project {
+        expect reply.starts_with("ERR not_ready ")
+      } else {
+        expect reply == if is_owed_warning[desk] { setup_warning } else { "OK Voting is open." }
+        is_open = not is_owed_warning[desk]
+        is_owed_warning[desk] = false
+      }
+
+      expect send("guest", "STATUS").starts_with("OK Voting is open.") == is_open
+
+      // A guest's typo ends her connection.
+      if reply.ends_with("Connect again to go on.") {
+        close("desk {desk}")
+        is_owed_warning[desk] = false
+      }
+    }
+  })
+}
+
+type SetupLines = List<(Bool, SetupLine)> where it.size <= 12
+
+test "voting never opens past a refused line without one warning on that connection" (
+  lines: SetupLines,
+) {
+  expect_warned_before_opening(lines)
+}
+
+test "any refused line but OPEN brings the warning, though it came before the organizer signed in" {
+  expect_warned_before_opening([
+    (true, each(SetupLine.all)),
+    (false, :propose),
+    (true, :organize),
+    (true, :open),
+  ])
+}
+
 // ## Residents
 
 test "a resident signs in with her latest code, and with no other" {

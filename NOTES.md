@@ -25,6 +25,7 @@
 19. That number never disagrees with what `RESULTS` or a `ROUND` says of my project's supporters.
 20. Once I've tried to sign in with a whole code, even with `LOGIN` mistyped, nothing that I send shows or changes the previous resident's ballot.
 21. `RESULTS` and `ROUND` never state what a project's one or two supporters had left.
+22. Voting never opens past a refused line on that connection without warning me first.
 
 ## Other rules that a user would notice
 - A share goes to each resident who confirmed a ballot, even a blank one. A resident who didn't vote gets none.
@@ -41,6 +42,7 @@
 - A title may take 300 bytes, a description 3,000, a name 200 and a line 4,096. Text can't hold control characters, and a title can't hold `|`.
 - A new title needs something other than spaces and invisible characters. One that an earlier version saved stays as it is.
 - Voting opens only with a budget and at least one project. It opens and closes by the organizer's command and not by a clock, and can't be reopened.
+- For `ERR check_setup`, a refused line counts whoever was signed in when it was sent. `OPEN` with anything after it counts too, since it isn't the command `OPEN`.
 - Residents can be enrolled, and codes replaced, until voting closes. A new code shuts out the old one at once, and keeps the resident's ballot.
 - Those limits apply to a name as it's typed. So its spaces, dots and invisible characters count toward its 200 bytes, and a tab, a line break or a mark that changes the direction of text is refused inside it as a control character.
 - In a name, Unicode's other forms of the six dots are ignored too: `﹒` (U+FE52), U+2024, U+0387, and the dot in a character such as `ŀ` or `⒈`.

@@ -39,6 +39,8 @@ The organizer prepares it. Each `ENROLL` replies with a secret code, to pass on 
     ENROLL 王小華
     OPEN
 
+**Read `PROJECTS` before you open the vote,** since opening is for good. A line can be accepted and still not be what you meant: `PROPOSE 4 9 萬 壁畫` costs NT$9. If any line other than `OPEN` has been refused on your connection, the next `OPEN` there that would have worked changes nothing, and gets `ERR check_setup`. The one after that opens the vote, unless another line was refused in between.
+
 Each resident browses and votes, and may come back to change her ballot.
 
     LOGIN <code>

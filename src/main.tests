@@ -580,6 +580,7 @@ test "voting opens once it has a budget and a project, which then can't change" 
     _ = sign_up("ann")
     for line in ["APPROVE 1", "CONFIRM"] { expect refusal("ann", line) == "not_open" }
     expect refusal("organizer", "CLOSE") == "not_open"
+    expect refusal("organizer", "OPEN") == "check_setup"
 
     run("organizer", "OPEN")
     for line in ["BUDGET 1", "PROPOSE 9 1 Statue", "WITHDRAW 1", "OPEN"] {
@@ -626,6 +627,7 @@ test "circled or raised digits aren't run together into another number" {
     prepare()
     expect refusal("organizer", "BUDGET 10⁶") == "bad_dollars"
     expect refusal("organizer", "PROPOSE 4 500¹ Sign") == "bad_dollars"
+    expect refusal("organizer", "OPEN") == "check_setup"
     for line in ["PROPOSE 13 50 Statue", "OPEN"] { run("organizer", line) }
     _ = sign_up("ann")
     expect refusal("ann", "APPROVE ①③") == "bad_number"
@@ -1860,6 +1862,23 @@ test "a choice of top-ups that races the opening holds exactly when it was accep
 
     is_off = send("guest", "STATUS").ends_with("Top-ups: off")
     expect replies[0].starts_with(if is_off { "ERR already_open " } else { "OK Top-ups are on" })
+  })
+}
+
+test "an OPEN that races the last project never gets past its warning" {
+  with_server(() => {
+    for desk in ["desk", "organizer"] { run(desk, "ORGANIZER {token}") }
+    run("organizer", "BUDGET 300")
+    expect refusal("organizer", "TOPUP ON") == "bad_minimum"
+    requests = [("desk", "PROPOSE 1 60 Benches"), ("organizer", "OPEN")]
+    replies = simulate(only: [], () => tasks.map(requests, ((name, line)) => send(name, line)))
+
+    if replies[1] != setup_warning {
+      expect replies[1].starts_with("ERR not_ready ")
+      expect send("organizer", "OPEN") == setup_warning
+    }
+
+    expect send("organizer", "OPEN") == "OK Voting is open."
   })
 }
 

@@ -22,13 +22,19 @@ pub fn check_token(socket: net.Conn, given: Str, expected: config.Tokens) {
 }
 
 // Put any new logic in `carry_out`, which is given the state, so that proofs can cover it.
-pub fn run(command: OrganizerCommand) -> Reply {
+pub fn run(command: OrganizerCommand, owes_warning: Bool) -> Reply {
   code = roll.new_code()
-  change(state => carry_out(edit state, command, code))
+  change(state => carry_out(edit state, command, code, owes_warning))
 }
 
-// `code` is a new one, in case the command needs it.
-pub fn carry_out(edit state: State, command: OrganizerCommand, code: Str) -> Reply {
+// `code` is a new one, in case the command needs it. With `owes_warning`, an OPEN that would work
+// only warns that an earlier line was refused.
+pub fn carry_out(
+  edit state: State,
+  command: OrganizerCommand,
+  code: Str,
+  owes_warning: Bool,
+) -> Reply {
   match command {
     :set_budget(budget) => {
       state.set_budget(budget)
@@ -55,6 +61,8 @@ pub fn carry_out(edit state: State, command: OrganizerCommand, code: Str) -> Rep
       ok("This replaces the code of {name}.", [code])
     }
     :open => {
+      state.check_can_open()
+      if owes_warning { fail Refusal.check_setup }
       state.open()
       ok("Voting is open.")
     }

@@ -87,6 +87,11 @@ pub fn parse(line: [u8]) -> Command? {
   }
 }
 
+// Whether the line is the command OPEN, with nothing after it.
+pub fn is_open(line: [u8]) -> Bool {
+  (parse(line) catch _ { none }) is some(:organize(:open))
+}
+
 fn parse_project(text: Str) -> Project {
   (number, after_number) = first_word(text)
   (cost, words) = first_word(after_number)

@@ -16,6 +16,7 @@ pub table Refusal | explanation: Str {
   ambiguous       | "That name is enrolled more than once, so no code was replaced."
   roll_full       | "There's no room for another resident."
   not_ready       | "A vote needs a budget and at least one project."
+  check_setup     | "An earlier line was refused. Check STATUS and PROJECTS, and then OPEN again."
   not_open        | "Voting hasn't opened yet."
   already_open    | "Voting has already been opened."
   closed          | "Voting has closed."

@@ -47,13 +47,22 @@ pub fn handle_connection(edit connection: listener.Connection, organizer_token: 
   }
 
   var visitor: Visitor = :guest
+  var owes_warning = false  // A line was refused, and no OPEN has warned of it yet.
   connection.send(ok("Welcome to the neighborhood budget ballot. Type HELP to begin.").text())
   loop {
     connection.flush()      // `send` holds a reply back if more lines have already arrived.
     connection.mark_idle()  // A shutdown doesn't wait for a connection that is between requests.
     connection.evict_when_full = if visitor.keeps_place() { :unused } else { :any_idle }
     line = connection.read_line(max_line_size)
-    reply = respond(edit visitor, line, connection.socket, organizer_token) catch reason {
+    reply = respond(
+      edit visitor,
+      line,
+      owes_warning,
+      connection.socket,
+      organizer_token,
+    ) catch reason {
+      if not protocol.is_open(line) { owes_warning = true }
+      if reason is :check_setup { owes_warning = false }
       if is_final(reason, visitor, line) {
         refused(reason, ["Connect again to go on."]).and_hang_up()
       } else {
@@ -82,6 +91,7 @@ fn is_final(reason: Refusal, visitor: Visitor, line: [u8]) -> Bool {
 fn respond(
   edit visitor: Visitor,
   line: [u8],
+  owes_warning: Bool,
   socket: net.Conn,
   organizer_token: config.Tokens,
 ) -> Reply? {
@@ -93,7 +103,7 @@ fn respond(
     }
     :organize(command) => {
       if visitor is not :organizer { fail Refusal.organizer_only }
-      organizer.run(command)
+      organizer.run(command, owes_warning)
     }
     :sign_in(code) => {
       (her_booth, greeting) = booth.enter(database.state(), code)

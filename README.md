@@ -179,7 +179,8 @@ All but the first are also checked on every write.
 - They run only on a connection that has given the organizer's token, and where no resident has signed in since.
 - Until voting closes, and while there's room, `ENROLL` is accepted exactly when the name matches nobody's. It changes no other resident, and no ballot.
 - Until voting closes, `REISSUE` is accepted exactly when the name matches just one resident's. It replaces her code and nobody else's, and keeps her name and every ballot. If it's refused, nothing changes.
-- `TOPUP` is accepted exactly while the vote is being prepared. So is `OPEN`, once there's a budget and a project. `CLOSE` is accepted exactly while voting is open. None of them changes anything else.
+- `TOPUP` is accepted exactly while the vote is being prepared. So is `OPEN`, once there's a budget and a project, unless a warning is owed. `CLOSE` is accepted exactly while voting is open. None of them changes anything else.
+- Once a line other than `OPEN` has been refused on a connection, a warning is owed, and no command there opens the vote until one has got `ERR check_setup`. That it's owed only then, and that only an `OPEN` which would have worked gets it, is only tested.
 
 **A resident's commands:**
 - A code signs in exactly when it's a resident's current one. Once it's replaced, her commands are refused. Looking up a ballot takes its owner's code.

@@ -23,6 +23,8 @@ pub fn check_token(socket: net.Conn, given: Str, expected: config.Tokens) {
 
 // Put any new logic in `carry_out`, which is given the state, so that proofs can cover it.
 pub fn run(command: OrganizerCommand, owes_warning: Bool) -> Reply {
+  claim before carry_out(_, _, _, is_owed) { is_owed == owes_warning }
+
   code = roll.new_code()
   change(state => carry_out(edit state, command, code, owes_warning))
 }
@@ -35,6 +37,14 @@ pub fn carry_out(
   code: Str,
   owes_warning: Bool,
 ) -> Reply {
+  // While a warning is owed, no command opens the vote.
+  claim if owes_warning and (old state).phase is :preparing { state.phase is :preparing }
+
+  // OPEN is accepted exactly when the vote is ready, and no warning is owed.
+  claim if command is :open {
+    succeeds == ((old state).is_ready_to_open() and not owes_warning)
+  }
+
   match command {
     :set_budget(budget) => {
       state.set_budget(budget)

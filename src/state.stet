@@ -146,13 +146,17 @@ pub fn State.check_is_open(self) {
   }
 }
 
+pub spec fn State.is_ready_to_open(self) -> Bool {
+  @phase is :preparing and @budget is not none and @projects.size() > 0
+}
+
 pub fn State.check_can_open(self) {
   @check_is_preparing()
   if @budget is none or @projects.size() == 0 { fail Refusal.not_ready }
 }
 
 pub fn State.open(edit self) {
-  claim succeeds == (old @phase is :preparing and @budget is not none and @projects.size() > 0)
+  claim succeeds == (old self).is_ready_to_open()
   claim identical(self, if succeeds { State { ..old self, phase: :voting } } else { old self })
 
   @check_can_open()

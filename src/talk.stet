@@ -41,6 +41,9 @@ pub fn handle_connection(edit connection: listener.Connection, organizer_token: 
     }
   }
 
+  // A warning is owed from any refused line, other than an OPEN, until it has been given.
+  claim before organizer.run(_, is_owed) { is_owed or has_warned_of_every_refusal() }
+
   // No reply is held back while a later command is saved, where a crash could lose a new code.
   claim before change(_) {
     after listener.Connection.send(_, _) returned _ { listener.Connection.flush returned _ }
@@ -50,6 +53,8 @@ pub fn handle_connection(edit connection: listener.Connection, organizer_token: 
   var owes_warning = false  // A line was refused, and no OPEN has warned of it yet.
   connection.send(ok("Welcome to the neighborhood budget ballot. Type HELP to begin.").text())
   loop {
+    invariant owes_warning or has_warned_of_every_refusal()
+
     connection.flush()      // `send` holds a reply back if more lines have already arrived.
     connection.mark_idle()  // A shutdown doesn't wait for a connection that is between requests.
     connection.evict_when_full = if visitor.keeps_place() { :unused } else { :any_idle }
@@ -73,6 +78,12 @@ pub fn handle_connection(edit connection: listener.Connection, organizer_token: 
     answer = reply else continue
     connection.send(answer.text())
     if answer.is_last { return }
+  }
+}
+
+spec fn has_warned_of_every_refusal() -> Bool {
+  after respond(line: earlier) failed reason {
+    reason is :check_setup or protocol.is_open(earlier) or respond failed :check_setup
   }
 }
 

@@ -847,6 +847,30 @@ test "after a try at signing in with a whole code, the last resident's ballot is
   })
 }
 
+// ## A pasted code
+
+test "a code signs in though invisible characters came with it" {
+  (ahead, inside, behind) = each(
+    ("", "", "\u{200b}"),
+    ("\u{feff}", "", ""),
+    ("\u{200e}", "", ""),
+    ("", "\u{ad}", ""),
+    ("\u{2068}", "", "\u{2069}"),
+  )
+  with_server(() => {
+    code = open_for_neighbors()[0]
+    expect send("phone", "LOGIN {ahead}{code[..7]}{inside}{code[7..]}{behind}") == "OK Hello, Ann."
+  })
+}
+
+test "an invisible character doesn't stand for a digit, and isn't ignored in the organizer's token" {
+  with_server(() => {
+    code = open_for_neighbors()[0]
+    expect refusal("phone", "LOGIN {code[..7]}\u{200b}{code[8..]}") == "denied"
+    expect refusal("desk", "ORGANIZER {token}\u{200b}") == "denied"
+  })
+}
+
 // ## A full server
 
 fn with_room_for(connections: Int, scenario: fn()) {

@@ -807,6 +807,8 @@ table Gap        | text: Str {
   wide_dash      | "－"
   wide_space     | "\u{3000}"
   no_break_space | "\u{a0}"
+  zero_width     | "\u{200b}"
+  direction_mark | "\u{200f}"
 }
 
 // How one of a code's digits is typed, and what follows it.

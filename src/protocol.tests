@@ -82,6 +82,17 @@ test "a title needs more than spaces and invisible characters" {
   }
 }
 
+test "a character changes a code unless it's invisible, or some form of a space or a dash" {
+  (front, back) = ("0123-4567-89ab-cdef", "fedc-ba98-7654-3210")
+  plain = parse("LOGIN {front}{back}")
+  for c in most_chars() {
+    is_ignored = unicode.is_default_ignorable(c) or unicode.nfkc("{c}") is " " | "-"
+    pasted = "{c}{front}{c}{back}{c}"
+    expect (parse("LOGIN {pasted}") == plain) == is_ignored
+    if is_ignored { expect roll.holds_code("LOGN {pasted}") }
+  }
+}
+
 test "no arguments make the parser panic" (verb: Verb, rest: Text) {
   _ = parse("{verb.name} {rest}") catch _ { none }
 }

@@ -49,6 +49,8 @@ Each resident browses and votes, and may come back to change her ballot.
     APPROVE 1 3
     CONFIRM
 
+`LOGIN` ignores case, width, dashes and spaces in a code, and any invisible characters that were pasted with it, including the marks of direction. None of that goes for the organizer's token.
+
 Her draft follows what she last confirmed on any connection, unless she's editing it on this one.
 
 Say that the second resident approves 3, and the third approves 2 and 4. Once the organizer sends `CLOSE`, anyone can read `RESULTS` and each `ROUND`, and a resident can ask for her `SHARE`.
@@ -201,6 +203,7 @@ package.stet limits which modules may call the functions that read a ballot or c
 
 ## What's only tested
 - Parsing a line, and passing its command, its values and the right sign-in to the proved functions.
+- Which characters `LOGIN` ignores in a code.
 - That a mistyped sign-in with a whole code closes the connection, and that other typos keep the sign-in and the draft.
 - That `BUDGET`, `PROPOSE` and `WITHDRAW` save what was typed, that `ENROLL` and `REISSUE` show the code that they saved, and that `BALLOT` and `SHARE` show her confirmed ballot.
 - That replies list the right draft, and that `QUIT` warns of one just when it differs from her confirmed ballot, or from a blank one if she has none.

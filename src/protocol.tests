@@ -93,6 +93,9 @@ test "a character changes a code unless it's invisible, or some form of a space 
   }
 }
 
+// An invisible character doesn't keep the blanks around a code from being trimmed.
+expect parse("LOGIN \u{200e}\tab12\t\u{200b}") == parse("LOGIN ab12")
+
 test "no arguments make the parser panic" (verb: Verb, rest: Text) {
   _ = parse("{verb.name} {rest}") catch _ { none }
 }

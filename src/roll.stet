@@ -59,12 +59,15 @@ pub fn holds_code(text: Str) -> Bool {
   runs.any(digits => digits.size >= 2 * code_bytes)
 }
 
-// Case, width, dashes and spaces don't matter. Each character is narrowed by itself, so that an
-// accent after a code can't join its last digit.
+// Case, width, dashes, spaces and invisible characters don't matter. Each character is narrowed by
+// itself, so that an accent after a code can't join its last digit.
 fn read_as_code(text: Str) -> Text {
   var narrowed = ""
-  for c in text.chars { narrowed.add(unicode.nfkc("{c}")) }
-  narrowed.lower_ascii().replace("-", "").replace(" ", "")
+  for c in text.chars {
+    if not unicode.is_default_ignorable(c) { narrowed.add(unicode.nfkc("{c}")) }
+  }
+
+  unicode.trim(narrowed).lower_ascii().replace("-", "").replace(" ", "")
 }
 
 expect key_of("Ann  Lin") == key_of("ａｎｎ　ＬＩＮ")

@@ -670,6 +670,26 @@ test "a new code shuts out a connection that used the old one, and keeps the bal
   })
 }
 
+test "a connection whose code was replaced can still quit, and is warned of any draft of its own" {
+  with_server(() => {
+    codes = open_for_neighbors()
+    vote("Ann", "1")
+    for connection in ["A", "B", "C"] { run(connection, "LOGIN {codes[0]}") }
+    run("B", "APPROVE 1")
+    new_code = last_word(send("organizer", "REISSUE Ann"))
+
+    warning = " Your draft wasn't confirmed, so it doesn't count."
+    for (connection, ending) in [("A", ""), ("B", warning)] {
+      reply = write_bytes(connection, "QUIT\r\n", 1s)
+      expect reply.bytes().utf8_lossy() == "OK Goodbye.{ending}\r\n\r\n"
+      expect reply.is_closed()
+    }
+
+    expect refusal("C", "BALLOT") == "denied"
+    expect ballot_of("Ann", new_code) == "#1 Benches, NT$60"
+  })
+}
+
 // ## One resident on two connections
 
 const benches = "\n  #1 Benches, NT$200"

@@ -1804,9 +1804,11 @@ fn Model.take_step(edit self, step: Step) {
       @sessions[Int(terminal)] = Session { ..session, own_draft: none }
     }
     :quit(terminal) => {
-      session = @session_for(terminal, "QUIT")
+      session = @sessions[Int(terminal)] else panic("every terminal is signed in")
+      is_current = session.code == @codes[Int(session.person)]
+      is_warned = if is_current { @is_unconfirmed(session) } else { session.own_draft is not none }
       expect send(terminal.name, "QUIT")
-        == if @is_unconfirmed(session) {
+        == if is_warned {
           "OK Goodbye. Your draft wasn't confirmed, so it doesn't count."
         } else {
           "OK Goodbye."

@@ -106,6 +106,9 @@ fn respond(
   socket: net.Conn,
   organizer_token: config.Tokens,
 ) -> Reply? {
+  // Anyone can always leave.
+  claim if protocol.parse returned some(:quit) { succeeds }
+
   match try protocol.parse(line) {
     :query(query) => queries.run(database.state(), query)
     :vote(command) => {

@@ -43,7 +43,7 @@
 - A new title needs something other than spaces and invisible characters. One that an earlier version saved stays as it is.
 - Voting opens only with a budget and at least one project. It opens and closes by the organizer's command and not by a clock, and can't be reopened.
 - For `ERR check_setup`, a refused line counts whoever was signed in when it was sent. `OPEN` with anything after it counts too, since it isn't the command `OPEN`.
-- Residents can be enrolled, and codes replaced, until voting closes. A new code shuts out the old one at once, and keeps the resident's ballot.
+- Residents can be enrolled, and codes replaced, until voting closes. A new code shuts out the old one at once, and keeps the resident's ballot. `QUIT` still works on a connection that used the old one, and warns if it has a draft of its own, whatever her confirmed ballot is.
 - Those limits apply to a name as it's typed. So its spaces, dots and invisible characters count toward its 200 bytes, and a tab, a line break or a mark that changes the direction of text is refused inside it as a control character.
 - In a name, Unicode's other forms of the six dots are ignored too: `﹒` (U+FE52), U+2024, U+0387, and the dot in a character such as `ŀ` or `⒈`.
 - A resident may approve any number of projects, whatever they cost together. A confirmed ballot can be replaced but not taken back.

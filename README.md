@@ -185,7 +185,8 @@ All but the first are also checked on every write.
 - Once a line other than `OPEN` has been refused on a connection, a warning is owed, and no command there opens the vote until one has got `ERR check_setup`. That it's owed only then, and that only an `OPEN` which would have worked gets it, is only tested.
 
 **A resident's commands:**
-- A code signs in exactly when it's a resident's current one. Once it's replaced, her commands are refused. Looking up a ballot takes its owner's code.
+- A code signs in exactly when it's a resident's current one. Once it's replaced, the five commands that are only for residents are refused. Looking up a ballot takes its owner's code.
+- `QUIT` is never refused, whoever sends it.
 - With her current code, `BALLOT` is never refused. `APPROVE` and `UNAPPROVE` are accepted exactly when voting is open and the projects exist, and `SHARE` exactly when the count is saved. `CONFIRM` is accepted exactly when voting is open, though saving it can still fail.
 - `APPROVE` and `UNAPPROVE` change just the projects that they name, in that connection's draft. Her first edit starts from her confirmed ballot, or from a blank one.
 - A sign-in starts with no edits. Only `APPROVE` and `UNAPPROVE` make any, a `CONFIRM` that gets `OK` clears them, and a refused command leaves them as they were.
@@ -206,7 +207,7 @@ package.stet limits which modules may call the functions that read a ballot or c
 - Which characters `LOGIN` ignores in a code.
 - That a mistyped sign-in with a whole code closes the connection, and that other typos keep the sign-in and the draft.
 - That `BUDGET`, `PROPOSE` and `WITHDRAW` save what was typed, that `ENROLL` and `REISSUE` show the code that they saved, and that `BALLOT` and `SHARE` show her confirmed ballot.
-- That replies list the right draft, and that `QUIT` warns of one just when it differs from her confirmed ballot, or from a blank one if she has none.
+- That replies list the right draft, and that `QUIT` warns of one just when it differs from her confirmed ballot, or from a blank one if she has none. Once her code is replaced, it warns of any draft of that connection's own.
 - Which names match: that case, width, spaces, dots and invisible characters don't matter, that any other character does, and that a name with no other is refused.
 - That an invisible title is refused.
 - The reason that `RESULTS` and `ROUND` give for a project that wasn't eligible, and `SHARE`'s totals of top-ups.

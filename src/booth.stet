@@ -124,9 +124,16 @@ spec fn is_redrafted(was: Booth, confirmed: Ballot?, command: ResidentCommand, n
 }
 
 pub fn Booth.goodbye(self, state: State) -> Reply {
-  confirmed = state.ballot_of(@code)
-  if not has_changes(@draft(confirmed), confirmed) { return ok("Goodbye.") }
+  if not @has_unconfirmed_draft(state) { return ok("Goodbye.") }
   ok("Goodbye. Your draft wasn't confirmed, so it doesn't count.")
+}
+
+fn Booth.has_unconfirmed_draft(self, state: State) -> Bool {
+  draft = @own_draft else return false
+
+  // A code that has been replaced mustn't learn whether the draft matches her ballot.
+  confirmed = state.ballot_of(@code) catch _ { return true }
+  has_changes(draft, confirmed)
 }
 
 fn marked(take draft: Ballot, numbers: [ProjectNumber], is_approved: Bool) -> Ballot {

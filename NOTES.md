@@ -1,7 +1,7 @@
 # Notes
 
 ## Open questions about the spec
-- Is it right that `Approved by …` waits for the count? The ticket doesn't say when it appears, and its cases show it only after the count. A running figure would break rule 7: anyone who sent `PROJECTS` before and after my `CONFIRM` could read my ballot. So it waits, for the organizer too.
+None.
 
 ## Rules that must always hold
 1. My share never pays for a project that I didn't approve.
@@ -29,7 +29,7 @@
 
 ## Other rules that a user would notice
 - A share goes to each resident who confirmed a ballot, even a blank one. A resident who didn't vote gets none.
-- `PROJECTS` and `PROJECT` say how many voters approved a project only once the outcome is published, and only if somebody voted. So there's no figure while `RESULTS` gets `ERR not_closed` or `ERR counting`.
+- `PROJECTS` and `PROJECT` say how many voters approved a project only once the outcome is published, and only if somebody voted. So there's no figure, even for the organizer, while `RESULTS` gets `ERR not_closed` or `ERR counting`.
 - What the count leaves of the real budget is reported as unspent.
 - `TOPUP` takes `OFF`, or a minimum from 1 to 50,000, even one that's above the number of residents. Anything else gets `ERR bad_minimum`, and nothing at all gets `ERR usage`.
 - With top-ups on, the `Not funded` lines of `RESULTS`, and each `ROUND` from the first top-up on, give a project that wasn't eligible the first reason that applies: nobody approved it, it had too few supporters, or it cost more than was left. In `ROUND`, that's what was left before the round, and the reason has no `Out of reach.` before it.

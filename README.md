@@ -13,15 +13,21 @@ Connect with any client that sends lines, such as netcat or telnet, and type `HE
 
 **Take care with the codes.** The server speaks plain TCP, so put a TLS or SSH tunnel in front of it before you open it to a network.
 
+**Use a long token,** like the one above. A short one is accepted, and can be guessed.
+
 **Always `QUIT` a shared terminal.** Until you do, whoever types there can see and replace your ballot. As a safeguard, a line that gets `ERR unknown` closes the connection if it holds 32 hexadecimal digits in a row, read as `LOGIN` reads a code, whether or not they're anyone's code. Any other typo keeps the sign-in and the draft. That includes a mistyped `LOGIN` with a digit missing, and a code after another command. So wait to be greeted by your own name before you vote.
 
 **The organizer is trusted,** and so is whoever can read the data folder. She sees each code and can replace it until voting closes. A reissued code shows the resident's ballot, and can replace it while voting is open.
+
+**A code can't be replaced after the closing.** From then on, a resident who loses hers can't see her ballot or her share, and whoever finds it can.
 
 **Limit each client's connections in the tunnel.** The server sees only the tunnel's address, and doesn't limit one person's connections. So a client who keeps sending, or signs in many times with one code, could hold every place. The number of places depends on `ulimit -Hn`, and is about 450 if that's 1,024. When they're all taken, quiet guests and residents who have finished make way for newcomers.
 
 **Turnout is public while voting is open,** since `STATUS` counts the ballots. How many voters approved each project is hidden from everyone until the count is published. From then on it's public, so a tiny vote's results can reveal ballots.
 
 **The results can hint at a ballot, even in a large vote.** Where a project was out of reach, `RESULTS` and `ROUND` give what its supporters had left only if there were three or more. One or two just had `too little left`, even in a vote that an earlier version counted. But charges, top-ups and the totals of three or more are still shown, and a reader may work out from them what someone paid for.
+
+**Leave the data folder alone until the vote is counted.** Moving or editing the folder of an unfinished vote can lose ballots, even confirmed ones.
 
 **A published outcome is never counted again,** even by a later version.
 

@@ -1,5 +1,6 @@
 // These tests run the real main on a simulated network, disk and clock.
 import tasks
+import unicode
 import server/scenarios {
   power_loss, set_disk_fault, start, becomes_true, checkpoint, close, send_sigterm, wait,
   write_bytes, write_file,
@@ -846,6 +847,11 @@ fn spelled(code: Str, keystrokes: [Keystroke; 32]) -> Text {
   typed
 }
 
+fn is_another_command(line: Str) -> Bool {
+  word = unicode.words(line).first() else return false
+  protocol.Verb.from_name(unicode.nfkc(word).lower_ascii()) is some(verb) and verb is not :login
+}
+
 type StrayBytes = List<u8> where it.size <= 8
 type Place = Int where 0 <= it <= 6
 
@@ -861,8 +867,11 @@ test "after a try at signing in with a whole code, the last resident's ballot is
     code = spelled(codes[1], keystrokes)
     expect send("laptop", "LOGIN {code}") == "OK Hello, Bo."
 
-    line = concat(["LOGIN "[..slip.0], slip.1, "LOGIN "[slip.2..], code, ending])
-    reply = write_bytes("Ann", concat([line, "\r\nBALLOT\r\nAPPROVE 2\r\nCONFIRM\r\n"]), 1s)
+    // Another command isn't a try at signing in, even with a code after it.
+    line = concat(["LOGIN "[..slip.0], slip.1, "LOGIN "[slip.2..], code])
+    if line.utf8_lossy().lines().any(is_another_command) { return }
+
+    reply = write_bytes("Ann", concat([line, ending, "\r\nBALLOT\r\nAPPROVE 2\r\nCONFIRM\r\n"]), 1s)
     expect reply.is_closed() or reply.bytes().contains("OK Hello, Bo.")
     expect not reply.bytes().contains("Benches")
     expect ballot_of("Ann", codes[0]) == "#1 Benches, NT$60"

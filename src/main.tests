@@ -2,62 +2,32 @@
 import tasks
 import unicode
 import server/scenarios {
-  power_loss, set_disk_fault, start, becomes_true, checkpoint, close, send_sigterm, wait,
-  write_bytes, write_file,
+  checkpoint, close, power_loss, send_sigterm, set_disk_fault, start, wait, write_bytes,
 }
 import ./protocol
+import ./scenes/client {
+  greeting, last_word, refusal, run, send, server_settings, token, wait_for_count, wait_for_server,
+  with_server, with_server_on,
+}
+import ./scenes/replies {
+  ballot_heading, confirmed_heading, draft_heading, goodbye_with_draft, no_ballot, no_share,
+  redrafted_heading, setup_warning,
+}
+import ./scenes/votes {
+  ballot_of, close_and_count, close_without_saving_count, enroll, reissue, sign_in_organizer,
+  sign_up, vote,
+}
 
 with scenarios
 
-const greeting = "OK Welcome to the neighborhood budget ballot. Type HELP to begin.\r\n\r\n"
-const token = "a-token-that-only-the-organizer-has"
-const token_setting: Text = "ORGANIZER_TOKEN={token}"
-const server_settings: [Str; 3] = ["--listen", "127.0.0.1:8090", token_setting]
-
-fn with_server(scenario: fn()) { with_server_on([], scenario) }
-
-// The server starts with these files in its data folder.
-fn with_server_on(folder: [(Str, [u8])], scenario: fn()) {
-  scenarios.run(main, autostart: false, settings: server_settings, () => {
-    for (name, contents) in folder { write_file("data/{name}", contents) }
-    start([])
-    scenario()
-  })
-}
-
-// Sends a line on the named connection, which stays open. Returns the reply, without the greeting
-// or the empty line at its end, or "" if there was none.
-fn send(connection: Str, line: Str) -> Text {
-  received = write_bytes(connection, "{line}\r\n", 10s).bytes().utf8_lossy()
-  received.trim_prefix(greeting).trim_end().replace("\r\n", "\n")
-}
-
-// Sends a line that has to be accepted.
-fn run(connection: Str, line: Str) { expect send(connection, line).starts_with("OK ") }
-
-// Sends a line, and returns the word after ERR, or the whole reply if it wasn't refused.
-fn refusal(connection: Str, line: Str) -> Text {
-  reply = send(connection, line)
-  (reply.strip_prefix("ERR ") else return reply).cut(' ').0
-}
-
 // Signs in the connection named "organizer", and gives the vote a budget and four projects.
 fn prepare() {
-  run("organizer", "ORGANIZER {token}")
+  sign_in_organizer()
   run("organizer", "BUDGET 300")
   run("organizer", "PROPOSE 1 60 長椅 | Benches under the banyan")
   run("organizer", "PROPOSE 2 80 Lights")
   run("organizer", "PROPOSE 3 140 Garden")
   run("organizer", "PROPOSE 7 90 Mural")
-}
-
-fn last_word(reply: Str) -> Text { reply.words().last() else panic("there was no reply") }
-
-// Enrolls a resident, signs her in on a connection with her name, and returns her code.
-fn sign_up(name: Str) -> Text {
-  code = last_word(send("organizer", "ENROLL {name}"))
-  expect send(name, "LOGIN {code}").starts_with("OK Hello, {name}.")
-  code
 }
 
 // Opens voting, with these residents signed in. Returns their codes.
@@ -66,20 +36,6 @@ fn open_for(names: [Str]) -> List<Text> {
   codes = names.map(sign_up)
   run("organizer", "OPEN")
   codes
-}
-
-fn vote(name: Str, numbers: Str) {
-  run(name, "APPROVE {numbers}")
-  run(name, "CONFIRM")
-}
-
-// Asks on a new connection, in case the server has restarted.
-fn wait_for_count() {
-  expect becomes_true(1m, () => {
-    status = send("watcher", "STATUS")
-    close("watcher")
-    status.starts_with("OK The ballots have been counted.")
-  })
 }
 
 test "a visitor is greeted, lists the projects and leaves" {
@@ -217,12 +173,9 @@ test "a typo doesn't close the connection of someone who has signed in" {
 
 // ## Opening after a refused line
 
-const setup_warning =
-  "ERR check_setup An earlier line was refused. Check STATUS and PROJECTS, and then OPEN again."
-
 test "a pasted setup doesn't open the vote if one of its lines was refused" {
   with_server(() => {
-    run("organizer", "ORGANIZER {token}")
+    sign_in_organizer()
     paste = "BUDGET 300000\nPROPOSE 1 60000 Benches\nPROPOSE 2 80,000 Lights\nTOPUP ON\nOPEN"
     expect send("organizer", paste).ends_with("\n\n{setup_warning}")
     expect send("guest", "STATUS").starts_with("OK The vote is being prepared.")
@@ -240,7 +193,7 @@ test "a pasted setup doesn't open the vote if one of its lines was refused" {
 
 test "the warning waits for an OPEN that would work, and comes again after another refused line" {
   with_server(() => {
-    run("organizer", "ORGANIZER {token}")
+    sign_in_organizer()
     expect refusal("organizer", "BUDGET 3,000") == "bad_dollars"
     run("organizer", "PROPOSE 1 60 Benches")
     expect refusal("organizer", "OPEN") == "not_ready"
@@ -254,7 +207,7 @@ test "the warning waits for an OPEN that would work, and comes again after anoth
 
 test "an early OPEN, or a line that's refused on another connection, brings no warning" {
   with_server(() => {
-    run("organizer", "ORGANIZER {token}")
+    sign_in_organizer()
     expect refusal("organizer", "OPEN") == "not_ready"
     expect refusal("guest", "PROJECT 9") == "no_project"
     for line in ["BUDGET 3000", "PROPOSE 1 60 Benches", "OPEN"] { run("organizer", line) }
@@ -286,7 +239,7 @@ table SetupLine  | text: Str {
 // Two connections send these lines, and then the first sends what it takes to open the vote.
 fn expect_warned_before_opening(lines: [(Bool, SetupLine)]) {
   with_server(() => {
-    run("organizer", "ORGANIZER {token}")
+    sign_in_organizer()
     code = sign_up("ann")
     for line in ["ORGANIZER {token}", "BUDGET 300"] { run("desk 0", line) }
     var is_organizer = [true, false], is_owed_warning = [false, false]
@@ -348,7 +301,7 @@ test "a resident signs in with her latest code, and with no other" {
     prepare()
     (old_code, other_code) = (sign_up("王小明"), sign_up("bo"))
     expect old_code.size == 39 and old_code != other_code
-    new_code = last_word(send("organizer", "REISSUE 王小明"))
+    new_code = reissue("王小明")
 
     for code in [old_code, token, "0"] { expect refusal("with {code}", "LOGIN {code}") == "denied" }
     expect send("phone", "LOGIN {new_code.upper_ascii()}").starts_with("OK Hello, 王小明.")
@@ -368,7 +321,7 @@ test "a resident is enrolled only once, however her name is typed" {
 
 test "a space in a name doesn't give a resident a second share" {
   with_server(() => {
-    run("organizer", "ORGANIZER {token}")
+    sign_in_organizer()
     for line in ["BUDGET 300", "PROPOSE 1 200 Benches", "PROPOSE 2 150 Lights", "OPEN"] {
       run("organizer", line)
     }
@@ -385,12 +338,6 @@ test "a space in a name doesn't give a resident a second share" {
         Round 1: #2 Lights, NT$150, at up to NT$150 a supporter.
       """)
   })
-}
-
-// Signs in with the code, expects to be greeted by that name, and returns the confirmed ballot.
-fn ballot_of(name: Str, code: Str) -> Text {
-  expect send("phone", "LOGIN {code}") == "OK Hello, {name}."
-  send("phone", "BALLOT").trim_prefix("OK This is your confirmed ballot.\n  ")
 }
 
 test "a resident gets a new code however her name is spaced" {
@@ -438,7 +385,7 @@ test "a name is the same with any dot, but a hyphen or an accent makes another" 
       expect refusal("organizer", "ENROLL {name}") == "name_taken"
     }
 
-    code = last_word(send("organizer", "REISSUE 尤瑪・達陸"))
+    code = reissue("尤瑪・達陸")
     expect send("phone", "LOGIN {code}") == "OK Hello, 尤瑪·達陸."
     for name in ["王小明 1-2號", "王小明 12號", "Zofia", "Żofia"] {
       run("organizer", "ENROLL {name}")
@@ -498,12 +445,12 @@ fn expect_kept(residents: [OldResident]) {
 test "an old vote keeps its residents, whose names match however they're spaced" {
   with_server_on(old_open_vote, () => {
     expect_kept(old_residents)
-    run("organizer", "ORGANIZER {token}")
+    sign_in_organizer()
     for name in ["林美玲", "王 明"] { expect refusal("organizer", "ENROLL {name}") == "name_taken" }
     for name in ["王明", "王　明"] { expect refusal("organizer", "REISSUE {name}") == "ambiguous" }
 
     lin = old_residents[2]
-    code = last_word(send("organizer", "REISSUE 林美玲"))
+    code = reissue("林美玲")
     expect ballot_of(lin.name, code) == lin.ballot
     expect refusal("laptop", "LOGIN {lin.code}") == "denied"
     expect_kept(old_residents[..2])
@@ -513,7 +460,7 @@ test "an old vote keeps its residents, whose names match however they're spaced"
 test "an old vote has the same results, whichever version counts it" {
   was_counted = each(true, false)
   with_server_on(if was_counted { old_counted_vote } else { old_open_vote }, () => {
-    run("organizer", "ORGANIZER {token}")
+    sign_in_organizer()
     if not was_counted { close_and_count() }
     expect_kept(old_residents)
     expect send("guest", "PROJECTS") == """
@@ -539,7 +486,7 @@ const old_dotted_vote = embed "../test/old_votes/dotted/"
 test "an old vote keeps an invisible title, and residents whose names differ only by a dot" {
   with_server_on(old_dotted_vote, () => {
     expect send("guest", "PROJECTS") == "OK 3 projects.{benches}{lights}\n  #3 \u{200b}, NT$50"
-    run("organizer", "ORGANIZER {token}")
+    sign_in_organizer()
     expect refusal("organizer", "ENROLL 尤瑪達陸") == "name_taken"
     expect refusal("organizer", "REISSUE 尤瑪·達陸") == "ambiguous"
     expect ballot_of("尤瑪·達陸", "4d70-edd4-c2c4-42d1-d651-2e31-946b-14e6") == "#1 Benches, NT$200"
@@ -557,12 +504,11 @@ test "an old vote keeps an invisible title, and residents whose names differ onl
 
 test "a name can be enrolled beside an old entry that it no longer matches" {
   with_server_on(old_dotted_vote, () => {
-    run("organizer", "ORGANIZER {token}")
+    sign_in_organizer()
     _ = sign_up("Żofia")
     vote("Żofia", "1")
     for name in ["Zofia", "Żofia"] { expect refusal("organizer", "ENROLL {name}") == "name_taken" }
-    expect ballot_of("Z˙ofia", "382f-f485-9239-2a9d-b8ae-4b8a-eec0-19d4")
-      == "OK You have no confirmed ballot."
+    expect ballot_of("Z˙ofia", "382f-f485-9239-2a9d-b8ae-4b8a-eec0-19d4") == no_ballot
   })
 }
 
@@ -596,29 +542,22 @@ test "voting opens once it has a budget and a project, which then can't change" 
 test "a resident drafts a ballot, confirms it and changes her mind" {
   with_server(() => {
     codes = open_for(["ann"])
-    expect send("ann", "BALLOT") == "OK You have no confirmed ballot."
+    expect send("ann", "BALLOT") == no_ballot
     run("ann", "APPROVE 7 1 2 1")
     expect refusal("ann", "APPROVE 3 4") == "no_project"
-    expect send("ann", "UNAPPROVE 2")
-      == "OK This draft won't count until you CONFIRM it.\n  #1 長椅, NT$60\n  #7 Mural, NT$90"
+    expect send("ann", "UNAPPROVE 2") == "{redrafted_heading}\n  #1 長椅, NT$60\n  #7 Mural, NT$90"
     expect send("guest", "STATUS").ends_with("Confirmed ballots: 0\n  Top-ups: off")
 
-    expect send("ann", "CONFIRM").ends_with("another.\n  #1 長椅, NT$60\n  #7 Mural, NT$90")
+    expect send("ann", "CONFIRM") == "{confirmed_heading}\n  #1 長椅, NT$60\n  #7 Mural, NT$90"
     run("ann", "UNAPPROVE 1 7")
-    expect send("ann", "BALLOT") == """
-      OK This is your confirmed ballot.
-        #1 長椅, NT$60
-        #7 Mural, NT$90
-        Your draft, which won't count until you CONFIRM it:
-        (no projects)
-      """
+    expect send("ann", "BALLOT")
+      == "{ballot_heading}\n  #1 長椅, NT$60\n  #7 Mural, NT$90{draft_heading}\n  (no projects)"
 
     // Another connection starts from what she confirmed, and not from that draft.
     run("phone", "LOGIN {codes[0]}")
     run("phone", "UNAPPROVE 7")
     run("phone", "CONFIRM")
-    expect send("ann", "BALLOT")
-      .starts_with("OK This is your confirmed ballot.\n  #1 長椅, NT$60\n  Your")
+    expect send("ann", "BALLOT").starts_with("{ballot_heading}\n  #1 長椅, NT$60{draft_heading}")
     expect send("guest", "STATUS").ends_with("Confirmed ballots: 1\n  Top-ups: off")
   })
 }
@@ -640,7 +579,7 @@ test "a resident who leaves without confirming is told so" {
     _ = open_for(["ann", "bo"])
     run("ann", "APPROVE 1")
     vote("bo", "1")
-    expect send("ann", "QUIT") == "OK Goodbye. Your draft wasn't confirmed, so it doesn't count."
+    expect send("ann", "QUIT") == goodbye_with_draft
     expect send("bo", "QUIT") == "OK Goodbye."
   })
 }
@@ -655,7 +594,7 @@ test "nobody else can cast or see a resident's ballot" {
 
     // The next person at the same terminal doesn't inherit a draft.
     run("ann", "LOGIN {codes[1]}")
-    expect send("ann", "BALLOT") == "OK You have no confirmed ballot."
+    expect send("ann", "BALLOT") == no_ballot
   })
 }
 
@@ -663,11 +602,11 @@ test "a new code shuts out a connection that used the old one, and keeps the bal
   with_server(() => {
     _ = open_for(["ann"])
     vote("ann", "2")
-    code = last_word(send("organizer", "REISSUE ann"))
+    code = reissue("ann")
     expect refusal("ann", each("CONFIRM", "BALLOT", "SHARE")) == "denied"
 
     run("phone", "LOGIN {code}")
-    expect send("phone", "BALLOT") == "OK This is your confirmed ballot.\n  #2 Lights, NT$80"
+    expect send("phone", "BALLOT") == "{ballot_heading}\n  #2 Lights, NT$80"
   })
 }
 
@@ -677,12 +616,11 @@ test "a connection whose code was replaced can still quit, and is warned of any 
     vote("Ann", "1")
     for connection in ["A", "B", "C"] { run(connection, "LOGIN {codes[0]}") }
     run("B", "APPROVE 1")
-    new_code = last_word(send("organizer", "REISSUE Ann"))
+    new_code = reissue("Ann")
 
-    warning = " Your draft wasn't confirmed, so it doesn't count."
-    for (connection, ending) in [("A", ""), ("B", warning)] {
+    for (connection, goodbye) in [("A", "OK Goodbye."), ("B", goodbye_with_draft)] {
       reply = write_bytes(connection, "QUIT\r\n", 1s)
-      expect reply.bytes().utf8_lossy() == "OK Goodbye.{ending}\r\n\r\n"
+      expect reply.bytes().utf8_lossy() == "{goodbye}\r\n\r\n"
       expect reply.is_closed()
     }
 
@@ -695,13 +633,9 @@ test "a connection whose code was replaced can still quit, and is warned of any 
 
 const benches = "\n  #1 Benches, NT$200"
 const lights = "\n  #2 Lights, NT$100"
-const confirmed_heading = "OK Confirmed. This ballot counts, unless you confirm another."
-const ballot_heading = "OK This is your confirmed ballot."
-const redrafted_heading = "OK This draft won't count until you CONFIRM it."
-const draft_heading = "\n  Your draft, which won't count until you CONFIRM it:"
 
 fn prepare_two_projects() {
-  run("organizer", "ORGANIZER {token}")
+  sign_in_organizer()
   for line in ["BUDGET 300", "PROPOSE 1 200 Benches", "PROPOSE 2 100 Lights"] {
     run("organizer", line)
   }
@@ -711,7 +645,7 @@ fn prepare_two_projects() {
 fn with_two_connections(scenario: fn()) {
   with_server(() => {
     prepare_two_projects()
-    code = last_word(send("organizer", "ENROLL ann"))
+    code = enroll("ann")
     run("organizer", "OPEN")
     for connection in ["laptop", "phone"] { run(connection, "LOGIN {code}") }
     scenario()
@@ -770,7 +704,7 @@ test "confirming again keeps a ballot that's still being saved" {
 // Voting is open, and Ann and Bo are signed in on connections with their names. Returns their
 // codes.
 fn open_for_neighbors() -> List<Text> {
-  run("organizer", "ORGANIZER {token}")
+  sign_in_organizer()
   for line in ["BUDGET 300", "PROPOSE 1 60 Benches", "PROPOSE 2 110 Lights", "OPEN"] {
     run("organizer", line)
   }
@@ -793,7 +727,7 @@ test "a mistyped sign-in closes the connection, and doesn't cast the last reside
     expect reply.bytes().utf8_lossy() == unknown_and_closed
     expect reply.is_closed()
     expect ballot_of("Ann", codes[0]) == "#1 Benches, NT$60"
-    expect ballot_of("Bo", codes[1]) == "OK You have no confirmed ballot."
+    expect ballot_of("Bo", codes[1]) == no_ballot
   })
 }
 
@@ -917,7 +851,7 @@ fn with_room_for(connections: Int, scenario: fn()) {
 test "guests who have gone quiet don't keep a resident from voting" {
   with_room_for(3, () => {
     prepare()
-    code = last_word(send("organizer", "ENROLL ann"))
+    code = enroll("ann")
     run("organizer", "OPEN")
     for guest in ["guest 1", "guest 2"] { run(guest, "PROJECTS") }
     wait(10s)
@@ -945,7 +879,7 @@ type Actions = List<Action> where it.size <= 6
 fn expect_right_one_stays(actions: [Action], is_closed: Bool) {
   with_room_for(1, () => {
     prepare()
-    code = last_word(send("organizer", "ENROLL ann"))
+    code = enroll("ann")
     run("organizer", "OPEN")
     if is_closed { run("organizer", "CLOSE") }
     close("organizer")
@@ -1018,12 +952,7 @@ fn seen_by_others(draft_line: Str) -> List<Text> {
     codes = open_for(["mei", "bo"])
     for line in [draft_line, "CONFIRM"] { run("mei", line) }
     seen.append(pry(codes[1]))
-
-    // The disk fills while the closing is being synced, so the count can't be saved.
-    set_disk_fault(:slow(2s))
-    _ = write_bytes("organizer", "CLOSE\r\n", 1s)
-    set_disk_fault(:full)
-    seen.push(send("organizer", ""))
+    seen.push(close_without_saving_count())
     seen.append(pry(codes[1]))
     expect refusal("guest", "RESULTS") == "counting"
   })
@@ -1059,16 +988,11 @@ test "closing starts the count, and nothing changes after it" {
     }
 
     for line in ["OPEN", "BUDGET 1"] { expect refusal("organizer", line) == "already_open" }
-    expect send("ann", "BALLOT") == "OK This is your confirmed ballot.\n  #2 Lights, NT$80"
+    expect send("ann", "BALLOT") == "{ballot_heading}\n  #2 Lights, NT$80"
   })
 }
 
 // ## Results
-
-fn close_and_count() {
-  run("organizer", "CLOSE")
-  wait_for_count()
-}
 
 // Each of three voters has NT$100. Dee doesn't vote, so she has no share.
 fn hold_vote() {
@@ -1127,7 +1051,7 @@ test "a resident sees where her own share went" {
         Not funded: #7 Mural, NT$90. You paid nothing.
         Unspent: NT$20.
       """
-    expect send("dee", "SHARE") == "OK You didn't confirm a ballot, so you had no share."
+    expect send("dee", "SHARE") == no_share
   })
 }
 
@@ -1195,7 +1119,7 @@ const voter_names: [Str; 4] = ["ann", "bo", "cy", "di"]
 
 // Prepares a vote whose projects are numbered from 1, and then sends those lines.
 fn prepare_trees(budget: Int, costs: [Int], lines: [Str]) {
-  run("organizer", "ORGANIZER {token}")
+  sign_in_organizer()
   run("organizer", "BUDGET {budget}")
   for at, cost in costs { run("organizer", "PROPOSE {at + 1} {cost} Tree") }
   for line in lines { run("organizer", line) }
@@ -1454,7 +1378,7 @@ test "an old vote that's open or counted has top-ups off, and the results that i
   was_counted = each(true, false)
   with_server_on(if was_counted { old_trees_counted } else { old_trees_open }, () => {
     expect send("guest", "STATUS").ends_with("\n  Top-ups: off")
-    run("organizer", "ORGANIZER {token}")
+    sign_in_organizer()
     if not was_counted { close_and_count() }
     expect send("guest", "RESULTS") == plain_results
     expect send("guest", "ROUND 1") == plain_first_round
@@ -1471,7 +1395,7 @@ test "an old vote that's open or counted has top-ups off, and the results that i
 
 // Ann, Bo, Cy and Di are signed in, and voting hasn't opened.
 fn prepare_banyan(budget: Int) {
-  run("organizer", "ORGANIZER {token}")
+  sign_in_organizer()
   run("organizer", "BUDGET {budget}")
   for project in ["1 60 Benches | Under the banyan", "2 110 Lights", "3 250 Garden", "4 10 Mural"] {
     run("organizer", "PROPOSE {project}")
@@ -1609,12 +1533,7 @@ test "nobody sees approvals until the count is saved" {
   with_server(() => {
     vote_on_banyan()
     for visitor in ["guest", "ann", "organizer"] { expect_no_approvals(visitor) }
-
-    // The disk fills while the closing is being synced, so the count can't be saved.
-    set_disk_fault(:slow(2s))
-    _ = write_bytes("organizer", "CLOSE\r\n", 1s)
-    set_disk_fault(:full)
-    run("organizer", "")
+    _ = close_without_saving_count()
     for visitor in ["guest", "ann", "organizer"] { expect_no_approvals(visitor) }
     expect refusal("guest", "RESULTS") == "counting"
   })
@@ -1652,7 +1571,7 @@ fn hold_mural_vote(top_ups: Str) -> Text {
   anns_code = sign_up("Ann")
   vote("Ann", "1 2")
   for voter in 2..=400 {
-    code = last_word(send("organizer", "ENROLL {voter}"))
+    code = enroll("{voter}")
     draft_line = match voter {
       2..=3 => "APPROVE 1 3"
       4..=6 => "APPROVE 1 4"
@@ -1682,7 +1601,7 @@ const old_mural_code = "5cf8-91fe-ecbd-c3f3-4d9c-22a8-928c-d830"
 
 fn expect_mural_results(anns_code: Str) {
   run("Ann", "LOGIN {anns_code}")
-  run("organizer", "ORGANIZER {token}")
+  sign_in_organizer()
   for visitor in ["guest", "Ann", "organizer"] {
     expect send(visitor, "RESULTS") == """
       OK The vote funded 1 of 4 projects, with NT$100,000 of NT$400,000.
@@ -1761,7 +1680,7 @@ fn Model.sign_in(edit self, terminal: Terminal, person: Person) {
 }
 
 fn Model.connect(edit self) {
-  run("organizer", "ORGANIZER {token}")
+  sign_in_organizer()
   @sign_in(:library, :ann)
   @sign_in(:temple, :bo)
   @sign_in(:school, :ann)
@@ -1817,16 +1736,12 @@ fn Model.take_step(edit self, step: Step) {
       is_current = session.code == @codes[Int(session.person)]
       is_warned = if is_current { @is_unconfirmed(session) } else { session.own_draft is not none }
       expect send(terminal.name, "QUIT")
-        == if is_warned {
-          "OK Goodbye. Your draft wasn't confirmed, so it doesn't count."
-        } else {
-          "OK Goodbye."
-        }
+        == if is_warned { goodbye_with_draft } else { "OK Goodbye." }
 
       close(terminal.name)
       @sign_in(terminal, session.person)
     }
-    :reissue(person) => @codes[Int(person)] = last_word(send("organizer", "REISSUE {person.name}"))
+    :reissue(person) => @codes[Int(person)] = reissue(person.name)
     :lose_power => {
       power_loss()
       for name in ["organizer", "library", "temple", "school"] { close(name) }
@@ -1840,7 +1755,7 @@ fn Model.take_step(edit self, step: Step) {
 fn Model.expect_reviewed(self, terminal: Terminal) {
   session = @sessions[Int(terminal)] else panic("every terminal is signed in")
   if session.code != @codes[Int(session.person)] { return }
-  var expected: Text = "OK You have no confirmed ballot."
+  var expected: Text = no_ballot
   if @confirmed[Int(session.person)] is some(picks) { expected = ballot_heading + listing(picks) }
   if @is_unconfirmed(session) { expected += draft_heading + listing(@draft_of(session)) }
   expect send(terminal.name, "BALLOT") == expected
@@ -1849,11 +1764,11 @@ fn Model.expect_reviewed(self, terminal: Terminal) {
 fn Model.expect_counted(self, person: Person) {
   run("phone", "LOGIN {@codes[Int(person)]}")
   picks = @confirmed[Int(person)] else {
-    expect send("phone", "SHARE") == "OK You didn't confirm a ballot, so you had no share."
+    expect send("phone", "SHARE") == no_share
     return
   }
 
-  expect send("phone", "BALLOT") == "OK This is your confirmed ballot." + listing(picks)
+  expect send("phone", "BALLOT") == ballot_heading + listing(picks)
   ballots = @confirmed.filter_map(ballot => ballot)
   share = 300 / ballots.size
   paid = picks.sum(pick => 10 / ballots.count(ballot => ballot.has(pick)))
@@ -1913,7 +1828,7 @@ test "a ballot that races the closing is counted exactly when it was confirmed" 
 test "a choice of top-ups that races the opening holds exactly when it was accepted" {
   with_server(() => {
     prepare()
-    run("desk", "ORGANIZER {token}")
+    sign_in_organizer("desk")
     requests = [("desk", "TOPUP 2"), ("organizer", "OPEN")]
     replies = simulate(only: [], () => tasks.map(requests, ((name, line)) => send(name, line)))
 
@@ -1924,7 +1839,7 @@ test "a choice of top-ups that races the opening holds exactly when it was accep
 
 test "an OPEN that races the last project never gets past its warning" {
   with_server(() => {
-    for desk in ["desk", "organizer"] { run(desk, "ORGANIZER {token}") }
+    for desk in ["desk", "organizer"] { sign_in_organizer(desk) }
     run("organizer", "BUDGET 300")
     expect refusal("organizer", "TOPUP ON") == "bad_minimum"
     requests = [("desk", "PROPOSE 1 60 Benches"), ("organizer", "OPEN")]
@@ -1969,7 +1884,7 @@ test "a CONFIRM with no edits never undoes one that it races" {
 
 test "two organizers can't enroll the same resident at once" {
   with_server(() => {
-    for name in ["desk 1", "desk 2"] { run(name, "ORGANIZER {token}") }
+    for name in ["desk 1", "desk 2"] { sign_in_organizer(name) }
     requests = [("desk 1", "ann"), ("desk 2", each("ann", "a nn"))]
     replies = simulate(
       only: [],
@@ -1987,21 +1902,12 @@ test "two organizers who replace a resident's code at once leave her just one, a
     _ = open_for(["ann"])
     vote("ann", "2")
     requests = [("desk 1", "REISSUE ann"), ("desk 2", "REISSUE a nn")]
-    for (desk, _) in requests { run(desk, "ORGANIZER {token}") }
+    for (desk, _) in requests { sign_in_organizer(desk) }
     replies = simulate(only: [], () => tasks.map(requests, ((desk, line)) => send(desk, line)))
     expect replies.all(reply => reply.starts_with("OK "))
 
     working = replies.map(last_word).filter(code => refusal(code, "LOGIN {code}") != "denied")
     expect working.map(code => ballot_of("ann", code)) == ["#2 Lights, NT$80"]
-  })
-}
-
-// A simulated restart can be a little late, and so end after `simulate` has returned.
-fn wait_for_server() {
-  expect becomes_true(10s, () => {
-    status = send("watcher", "STATUS")
-    close("watcher")
-    status.starts_with("OK ")
   })
 }
 
@@ -2015,7 +1921,7 @@ test "a resident who signs in while her ballot is being saved has it as her draf
     close("ann")
     run("phone", "LOGIN {codes[0]}")
     wait(10s)
-    expect send("phone", "BALLOT") == "OK This is your confirmed ballot.\n  #2 Lights, NT$80"
+    expect send("phone", "BALLOT") == "{ballot_heading}\n  #2 Lights, NT$80"
   })
 }
 
@@ -2027,8 +1933,7 @@ test "whatever fails, a confirmed ballot is kept, and any other is saved whole o
     reply = simulate(() => send("ann", "CONFIRM"))
     wait_for_server()
 
-    run("phone", "LOGIN {codes[0]}")
-    ballot = send("phone", "BALLOT").trim_prefix("OK This is your confirmed ballot.\n  ")
+    ballot = ballot_of("ann", codes[0])
     whole = "#1 長椅, NT$60\n  #2 Lights, NT$80\n  #7 Mural, NT$90"
     expect ballot == whole or (ballot == "#1 長椅, NT$60" and not reply.starts_with("OK"))
   })
@@ -2059,14 +1964,14 @@ test "whatever fails, a code that was shown works, and a code that it replaced d
 
     // It may or may not have been saved, so the organizer tries again.
     if not reply.starts_with("OK") {
-      run("again", "ORGANIZER {token}")
+      sign_in_organizer("again")
       reply = send("again", "{verb} {name}")
       if reply.starts_with("ERR name_taken ") { reply = send("again", "REISSUE {name}") }
     }
 
     code = reply.lines()[1].trim()  // A server that's stopping says so after the reply.
     if verb == "ENROLL" {
-      expect ballot_of("bo", code) == "OK You have no confirmed ballot."
+      expect ballot_of("bo", code) == no_ballot
       expect ballot_of("ann", codes[0]) == "#2 Lights, NT$80"
     } else {
       expect ballot_of("ann", code) == "#2 Lights, NT$80"
@@ -2077,7 +1982,7 @@ test "whatever fails, a code that was shown works, and a code that it replaced d
 
 test "a crash during a pasted roster doesn't lose the codes of those who were enrolled" {
   with_server(() => {
-    run("organizer", "ORGANIZER {token}")
+    sign_in_organizer()
     set_disk_fault(:slow(200ms))
     roster = List.filled_by(40, i => "ENROLL resident {i}\r\n").join("")
     var shown = write_bytes("organizer", roster, 10ms).bytes().utf8_lossy()
@@ -2105,7 +2010,7 @@ test "whatever fails, a vote that has closed gets counted" {
 
     wait_for_server()
     if not reply.starts_with("OK") {
-      run("again", "ORGANIZER {token}")
+      sign_in_organizer("again")
       retry = refusal("again", "CLOSE")
       expect retry == "closed" or retry.starts_with("OK Voting has closed")
     }
@@ -2121,7 +2026,7 @@ test "a ballot that can't be saved isn't reported as confirmed, and its draft is
     run("ann", "APPROVE 1")
     set_disk_fault(:full)
     expect refusal("ann", "CONFIRM") == "unsaved"
-    expect send("ann", "BALLOT").starts_with("OK You have no confirmed ballot.\n  Your draft")
+    expect send("ann", "BALLOT").starts_with(no_ballot + draft_heading)
 
     set_disk_fault(:ok)
     expect send("ann", "CONFIRM").ends_with("#1 長椅, NT$60")

@@ -10,33 +10,16 @@ import ./scenes/client {
   with_server, with_server_on,
 }
 import ./scenes/replies {
-  ballot_heading, confirmed_heading, draft_heading, goodbye_with_draft, no_ballot, no_share,
-  redrafted_heading, setup_warning,
+  ballot_heading, benches, confirmed_heading, draft_heading, goodbye_with_draft, lights, no_ballot,
+  no_share, redrafted_heading, setup_warning,
 }
 import ./scenes/votes {
-  ballot_of, close_and_count, close_without_saving_count, enroll, reissue, sign_in_organizer,
-  sign_up, vote,
+  ballot_of, close_and_count, close_without_saving_count, count_ballots, enroll, four_projects,
+  open_for, prepare, reissue, Setup, sign_in_organizer, sign_up, trees, two_projects, vote,
+  voter_names, with_two_connections,
 }
 
 with scenarios
-
-// Signs in the connection named "organizer", and gives the vote a budget and four projects.
-fn prepare() {
-  sign_in_organizer()
-  run("organizer", "BUDGET 300")
-  run("organizer", "PROPOSE 1 60 長椅 | Benches under the banyan")
-  run("organizer", "PROPOSE 2 80 Lights")
-  run("organizer", "PROPOSE 3 140 Garden")
-  run("organizer", "PROPOSE 7 90 Mural")
-}
-
-// Opens voting, with these residents signed in. Returns their codes.
-fn open_for(names: [Str]) -> List<Text> {
-  prepare()
-  codes = names.map(sign_up)
-  run("organizer", "OPEN")
-  codes
-}
 
 test "a visitor is greeted, lists the projects and leaves" {
   with_server(() => {
@@ -102,7 +85,7 @@ test "anyone can browse what the organizer has prepared" {
 
 test "a project's title has to be visible" {
   with_server(() => {
-    prepare_two_projects()
+    prepare(two_projects)
     for title in ["\u{200b}", "\u{3164}"] {
       expect refusal("organizer", "PROPOSE 3 50 {title}") == "bad_text"
     }
@@ -239,9 +222,9 @@ table SetupLine  | text: Str {
 // Two connections send these lines, and then the first sends what it takes to open the vote.
 fn expect_warned_before_opening(lines: [(Bool, SetupLine)]) {
   with_server(() => {
-    sign_in_organizer()
+    prepare(Setup { budget: 300 })
     code = sign_up("ann")
-    for line in ["ORGANIZER {token}", "BUDGET 300"] { run("desk 0", line) }
+    sign_in_organizer("desk 0")
     var is_organizer = [true, false], is_owed_warning = [false, false]
     var has_project = false, is_open = false
     ending: List<SetupLine> = [:organize, :propose, :open, :open, :open]
@@ -321,12 +304,7 @@ test "a resident is enrolled only once, however her name is typed" {
 
 test "a space in a name doesn't give a resident a second share" {
   with_server(() => {
-    sign_in_organizer()
-    for line in ["BUDGET 300", "PROPOSE 1 200 Benches", "PROPOSE 2 150 Lights", "OPEN"] {
-      run("organizer", line)
-    }
-
-    _ = sign_up("王　明")
+    _ = open_for(["王　明"], Setup { budget: 300, projects: ["1 200 Benches", "2 150 Lights"] })
     expect refusal("organizer", "ENROLL 王明") == "name_taken"
     _ = sign_up("陳志明")
     vote("王　明", "1")
@@ -379,7 +357,7 @@ test "a letter or an address tells residents apart, but spacing, case and width 
 
 test "a name is the same with any dot, but a hyphen or an accent makes another" {
   with_server(() => {
-    prepare_two_projects()
+    prepare(two_projects)
     run("organizer", "ENROLL 尤瑪·達陸")
     for name in ["尤瑪‧達陸", "尤瑪．達陸", "尤瑪˙達陸", "尤瑪 達陸"] {
       expect refusal("organizer", "ENROLL {name}") == "name_taken"
@@ -395,7 +373,7 @@ test "a name is the same with any dot, but a hyphen or an accent makes another" 
 
 test "invisible characters don't make a name, or a different one" {
   with_server(() => {
-    prepare_two_projects()
+    prepare(two_projects)
     run("organizer", "ENROLL 王明")
     for name in ["王\u{2060}明", "王\u{ad}明", "王\u{e0100}明"] {
       expect refusal("organizer", "ENROLL {name}") == "name_taken"
@@ -485,7 +463,8 @@ const old_dotted_vote = embed "../test/old_votes/dotted/"
 
 test "an old vote keeps an invisible title, and residents whose names differ only by a dot" {
   with_server_on(old_dotted_vote, () => {
-    expect send("guest", "PROJECTS") == "OK 3 projects.{benches}{lights}\n  #3 \u{200b}, NT$50"
+    expect send("guest", "PROJECTS")
+      == "OK 3 projects.\n  #1 Benches, NT$200\n  #2 Lights, NT$100\n  #3 \u{200b}, NT$50"
     sign_in_organizer()
     expect refusal("organizer", "ENROLL 尤瑪達陸") == "name_taken"
     expect refusal("organizer", "REISSUE 尤瑪·達陸") == "ambiguous"
@@ -612,7 +591,7 @@ test "a new code shuts out a connection that used the old one, and keeps the bal
 
 test "a connection whose code was replaced can still quit, and is warned of any draft of its own" {
   with_server(() => {
-    codes = open_for_neighbors()
+    codes = open_for(["Ann", "Bo"], two_projects)
     vote("Ann", "1")
     for connection in ["A", "B", "C"] { run(connection, "LOGIN {codes[0]}") }
     run("B", "APPROVE 1")
@@ -630,27 +609,6 @@ test "a connection whose code was replaced can still quit, and is warned of any 
 }
 
 // ## One resident on two connections
-
-const benches = "\n  #1 Benches, NT$200"
-const lights = "\n  #2 Lights, NT$100"
-
-fn prepare_two_projects() {
-  sign_in_organizer()
-  for line in ["BUDGET 300", "PROPOSE 1 200 Benches", "PROPOSE 2 100 Lights"] {
-    run("organizer", line)
-  }
-}
-
-// Voting is open, and the only resident has signed in on "laptop" and "phone".
-fn with_two_connections(scenario: fn()) {
-  with_server(() => {
-    prepare_two_projects()
-    code = enroll("ann")
-    run("organizer", "OPEN")
-    for connection in ["laptop", "phone"] { run(connection, "LOGIN {code}") }
-    scenario()
-  })
-}
 
 test "confirming again on another connection keeps a resident's ballot" {
   with_two_connections(() => {
@@ -701,17 +659,6 @@ test "confirming again keeps a ballot that's still being saved" {
 
 // ## A shared terminal
 
-// Voting is open, and Ann and Bo are signed in on connections with their names. Returns their
-// codes.
-fn open_for_neighbors() -> List<Text> {
-  sign_in_organizer()
-  for line in ["BUDGET 300", "PROPOSE 1 60 Benches", "PROPOSE 2 110 Lights", "OPEN"] {
-    run("organizer", line)
-  }
-
-  [sign_up("Ann"), sign_up("Bo")]
-}
-
 const unknown_and_closed =
   "ERR unknown That isn't a command. HELP lists them.\r\n  Connect again to go on.\r\n\r\n"
 
@@ -719,7 +666,7 @@ test "a mistyped sign-in closes the connection, and doesn't cast the last reside
   line = each("LOGN <code>", "LOGIN<code>", "<code>", "<CODE>", "登入 {"0123abcd".repeat(4)}")
   terminal = each("Ann", "organizer")
   with_server(() => {
-    codes = open_for_neighbors()
+    codes = open_for(["Ann", "Bo"], two_projects)
     vote("Ann", "1")
     in_capitals = codes[1].upper_ascii().replace("-", " ")
     typed = line.replace("<code>", codes[1]).replace("<CODE>", in_capitals)
@@ -733,7 +680,7 @@ test "a mistyped sign-in closes the connection, and doesn't cast the last reside
 
 test "a mistyped sign-in closes the connection, though its line isn't UTF-8" {
   with_server(() => {
-    codes = open_for_neighbors()
+    codes = open_for(["Ann", "Bo"], two_projects)
     login_in_big5: [u8; 4] = [0xb5, 0x6e, 0xa4, 0x4a]
     reply = write_bytes("Ann", concat([login_in_big5, " {codes[1]}\r\nCONFIRM\r\n"]), 1s)
     expect reply.bytes().utf8_lossy() == unknown_and_closed
@@ -743,14 +690,14 @@ test "a mistyped sign-in closes the connection, though its line isn't UTF-8" {
 
 test "any other typo keeps the sign-in and the draft" {
   with_server(() => {
-    codes = open_for_neighbors()
+    codes = open_for(["Ann", "Bo"], two_projects)
     run("Ann", "APPROVE 1")
     expect refusal("Ann", "APROVE 2") == "unknown"
     expect refusal("Ann", "LOGIN") == "usage"
     expect refusal("Ann", "LOGN {codes[1][1..]}") == "unknown"
     expect refusal("Ann", "LOGN {codes[1].replace("-", "_")}") == "unknown"
     expect refusal("Ann", "BALLOT {codes[1]}") == "usage"
-    expect send("Ann", "CONFIRM") == "{confirmed_heading}\n  #1 Benches, NT$60"
+    expect send("Ann", "CONFIRM") == confirmed_heading + benches
     expect send("Ann", "LOGIN {codes[1]}") == "OK Hello, Bo."
   })
 }
@@ -796,7 +743,7 @@ test "after a try at signing in with a whole code, the last resident's ballot is
   ending: StrayBytes,
 ) {
   with_server(() => {
-    codes = open_for_neighbors()
+    codes = open_for(["Ann", "Bo"], two_projects)
     vote("Ann", "1")
     code = spelled(codes[1], keystrokes)
     expect send("laptop", "LOGIN {code}") == "OK Hello, Bo."
@@ -823,14 +770,14 @@ test "a code signs in though invisible characters came with it" {
     ("\u{2068}", "", "\u{2069}"),
   )
   with_server(() => {
-    code = open_for_neighbors()[0]
+    code = open_for(["Ann", "Bo"], two_projects)[0]
     expect send("phone", "LOGIN {ahead}{code[..7]}{inside}{code[7..]}{behind}") == "OK Hello, Ann."
   })
 }
 
 test "an invisible character doesn't stand for a digit, and isn't ignored in the organizer's token" {
   with_server(() => {
-    code = open_for_neighbors()[0]
+    code = open_for(["Ann", "Bo"], two_projects)[0]
     expect refusal("phone", "LOGIN {code[..7]}\u{200b}{code[8..]}") == "denied"
     expect refusal("desk", "ORGANIZER {token}\u{200b}") == "denied"
   })
@@ -1067,10 +1014,8 @@ test "a share is left whole if nothing is funded" {
 
 test "a round says when it was a tie, and when an amount is rounded" {
   with_server(() => {
-    prepare()
-    run("organizer", "PROPOSE 8 80 Tables")
-    for name in ["ann", "bo", "cy"] { _ = sign_up(name) }
-    run("organizer", "OPEN")
+    with_tables = Setup { ..four_projects, projects: four_projects.projects + ["8 80 Tables"] }
+    _ = open_for(["ann", "bo", "cy"], with_tables)
     for name in ["ann", "bo", "cy"] { vote(name, "8 2") }
     close_and_count()
 
@@ -1115,28 +1060,6 @@ test "only the last confirmed ballot counts, and a blank one still has a share" 
 
 // ## Top-ups
 
-const voter_names: [Str; 4] = ["ann", "bo", "cy", "di"]
-
-// Prepares a vote whose projects are numbered from 1, and then sends those lines.
-fn prepare_trees(budget: Int, costs: [Int], lines: [Str]) {
-  sign_in_organizer()
-  run("organizer", "BUDGET {budget}")
-  for at, cost in costs { run("organizer", "PROPOSE {at + 1} {cost} Tree") }
-  for line in lines { run("organizer", line) }
-}
-
-// Ann, Bo, Cy and Di confirm those ballots in turn, and then the vote is counted.
-fn count_ballots(ballots: [Str]) {
-  run("organizer", "OPEN")
-  for at, numbers in ballots {
-    _ = sign_up(voter_names[at])
-    if not numbers.is_empty() { run(voter_names[at], "APPROVE {numbers}") }
-    run(voter_names[at], "CONFIRM")
-  }
-
-  close_and_count()
-}
-
 const topped_up_results = """
   OK The vote funded 3 of 4 projects, with NT$300 of NT$300.
     3 residents voted, so each share was NT$100.
@@ -1172,7 +1095,7 @@ const plain_first_round = """
 
 test "top-ups spend what the count leaves, and the results explain each one" {
   with_server(() => {
-    prepare_trees(300, [60, 110, 130, 10], ["TOPUP 1"])
+    prepare(trees(300, [60, 110, 130, 10], minimum: 1))
     count_ballots(["1", "2", "3"])
     expect send("guest", "RESULTS") == topped_up_results
     expect send("guest", "ROUND 1") == plain_first_round
@@ -1192,7 +1115,7 @@ const imaginary =
 
 test "a resident's share totals the top-ups before each of her rounds, and after the last" {
   with_server(() => {
-    prepare_trees(300, [60, 110, 130, 10], ["TOPUP 1"])
+    prepare(trees(300, [60, 110, 130, 10], minimum: 1))
     count_ballots(["1", "2", "3"])
     expect send("ann", "SHARE") == """
       OK Your share was NT$100.
@@ -1213,9 +1136,9 @@ test "a resident's share totals the top-ups before each of her rounds, and after
 }
 
 test "a blank ballot is topped up like any other" {
-  minimum = each("TOPUP 1", "TOPUP 2")
+  minimum = each(1, 2)
   with_server(() => {
-    prepare_trees(400, [110, 250], [minimum])
+    prepare(trees(400, [110, 250], minimum))
     count_ballots(["1", "2", "2", ""])
     expect send("di", "SHARE") == """
       OK Your share was NT$100.
@@ -1228,7 +1151,8 @@ test "a blank ballot is topped up like any other" {
 
 test "nothing is topped up once top-ups are turned off again" {
   with_server(() => {
-    prepare_trees(300, [60, 110, 130, 10], ["TOPUP 1", "TOPUP OFF"])
+    prepare(trees(300, [60, 110, 130, 10], minimum: 1))
+    run("organizer", "TOPUP OFF")
     count_ballots(["1", "2", "3"])
     expect send("guest", "RESULTS") == plain_results
   })
@@ -1236,7 +1160,7 @@ test "nothing is topped up once top-ups are turned off again" {
 
 test "with a minimum of 1, one supporter is enough for a top-up" {
   with_server(() => {
-    prepare_trees(400, [110, 250], ["TOPUP 1"])
+    prepare(trees(400, [110, 250], minimum: 1))
     count_ballots(["1", "2", "2", ""])
     expect send("guest", "RESULTS").contains("""
       so each share was NT$100.
@@ -1251,7 +1175,7 @@ test "with a minimum of 1, one supporter is enough for a top-up" {
 
 test "a project with too few supporters isn't funded, though a top-up gives them enough" {
   with_server(() => {
-    prepare_trees(400, [110, 250], ["TOPUP 2"])
+    prepare(trees(400, [110, 250], minimum: 2))
     count_ballots(["1", "2", "2", ""])
     expect send("guest", "RESULTS").contains("""
       so each share was NT$100.
@@ -1267,7 +1191,7 @@ test "a project with too few supporters isn't funded, though a top-up gives them
 
 test "when a top-up makes two projects affordable, the lower charge may leave no room for the other" {
   with_server(() => {
-    prepare_trees(100, [34, 67], ["TOPUP 1"])
+    prepare(trees(100, [34, 67], minimum: 1))
     count_ballots(["1", "2", "2"])
     expect send("guest", "RESULTS").contains("""
       so each share was about NT$33.33.
@@ -1287,7 +1211,7 @@ test "when a top-up makes two projects affordable, the lower charge may leave no
 
 test "a round that needs no top-up shows none" {
   with_server(() => {
-    prepare_trees(400, [150, 150], ["TOPUP 1"])
+    prepare(trees(400, [150, 150], minimum: 1))
     count_ballots(["1", "2", "", ""])
     expect send("guest", "RESULTS").contains("""
       so each share was NT$100.
@@ -1307,7 +1231,7 @@ test "a round that needs no top-up shows none" {
 
 test "a project that costs more than is left isn't funded, however much its supporters hold" {
   with_server(() => {
-    prepare_trees(300, [301, 250], ["TOPUP 1"])
+    prepare(trees(300, [301, 250], minimum: 1))
     count_ballots(["1", "1", "1 2"])
     expect send("guest", "RESULTS").contains("""
       so each share was NT$100.
@@ -1323,7 +1247,7 @@ test "a project that costs more than is left isn't funded, however much its supp
 
 test "the minimum doesn't apply before a top-up" {
   with_server(() => {
-    prepare_trees(400, [50, 250], ["TOPUP 3"])
+    prepare(trees(400, [50, 250], minimum: 3))
     count_ballots(["1", "2", "2", ""])
     expect send("guest", "RESULTS").contains("""
       so each share was NT$100.
@@ -1337,7 +1261,7 @@ test "the minimum doesn't apply before a top-up" {
 
 test "with no ballots, nothing is funded or topped up" {
   with_server(() => {
-    prepare_trees(400, [50, 250], ["TOPUP 1"])
+    prepare(trees(400, [50, 250], minimum: 1))
     count_ballots([])
     expect send("guest", "RESULTS").starts_with("""
       OK The vote funded 0 of 2 projects, with NT$0 of NT$400.
@@ -1393,21 +1317,14 @@ test "an old vote that's open or counted has top-ups off, and the results that i
 
 // ## How many voters approved each project
 
-// Ann, Bo, Cy and Di are signed in, and voting hasn't opened.
-fn prepare_banyan(budget: Int) {
-  sign_in_organizer()
-  run("organizer", "BUDGET {budget}")
-  for project in ["1 60 Benches | Under the banyan", "2 110 Lights", "3 250 Garden", "4 10 Mural"] {
-    run("organizer", "PROPOSE {project}")
-  }
-
-  for name in voter_names { _ = sign_up(name) }
+const banyan = Setup {
+  budget: 300,
+  projects: ["1 60 Benches | Under the banyan", "2 110 Lights", "3 250 Garden", "4 10 Mural"],
 }
 
 // Di doesn't vote, and voting stays open.
 fn vote_on_banyan() {
-  prepare_banyan(300)
-  run("organizer", "OPEN")
+  _ = open_for(voter_names, banyan)
   vote("ann", "1 3")
   vote("bo", "3")
   vote("cy", "2")
@@ -1498,7 +1415,7 @@ test "a voter approves by her last confirmed ballot, whatever her draft or her c
 
 test "with top-ups on, a project's approvals are shown though RESULTS leaves them out" {
   with_server(() => {
-    prepare_trees(100, [34, 67], ["TOPUP 1"])
+    prepare(trees(100, [34, 67], minimum: 1))
     count_ballots(["1", "2", "2"])
     expect send("guest", "RESULTS")
       .contains("#1 Tree, NT$34. It cost more than the NT$33 left in the budget.\n")
@@ -1509,8 +1426,7 @@ test "with top-ups on, a project's approvals are shown though RESULTS leaves the
 
 test "a single voter's approvals are shown, though the count had no rounds" {
   with_server(() => {
-    prepare_banyan(5)
-    run("organizer", "OPEN")
+    _ = open_for(voter_names, Setup { ..banyan, budget: 5 })
     vote("ann", "1")
     close_and_count()
     expect refusal("guest", "ROUND 1") == "no_round"
@@ -1520,7 +1436,8 @@ test "a single voter's approvals are shown, though the count had no rounds" {
 
 test "a vote with no voters shows no approvals" {
   with_server(() => {
-    prepare_banyan(300)
+    prepare(banyan)
+    for name in voter_names { _ = sign_up(name) }
     expect_no_approvals("guest")
     run("organizer", "OPEN")
     close_and_count()
@@ -1561,14 +1478,9 @@ test "an old vote shows its approvals, and the results that it always had" {
 
 // Half of 400 voters approve the park. Ann also approves the mural, two more of them the stage, and
 // three more the pond. Returns Ann's code, once the vote is counted.
-fn hold_mural_vote(top_ups: Str) -> Text {
-  for line in ["ORGANIZER {token}", "BUDGET 400000", "TOPUP {top_ups}"] { run("organizer", line) }
-  for project in ["1 100000 Park", "2 50000 Mural", "3 50000 Stage", "4 50000 Pond"] {
-    run("organizer", "PROPOSE {project}")
-  }
-
-  run("organizer", "OPEN")
-  anns_code = sign_up("Ann")
+fn hold_mural_vote(minimum: Int? = none) -> Text {
+  projects: List<Text> = ["1 100000 Park", "2 50000 Mural", "3 50000 Stage", "4 50000 Pond"]
+  anns_code = open_for(["Ann"], Setup { budget: 400_000, projects, minimum })[0]
   vote("Ann", "1 2")
   for voter in 2..=400 {
     code = enroll("{voter}")
@@ -1625,7 +1537,7 @@ fn expect_mural_results(anns_code: Str) {
 }
 
 test "nobody is told what one or two supporters had left" {
-  with_server(() => expect_mural_results(hold_mural_vote("OFF")))
+  with_server(() => expect_mural_results(hold_mural_vote()))
 }
 
 test "an old vote no longer tells what one or two supporters had left" {
@@ -1634,7 +1546,7 @@ test "an old vote no longer tells what one or two supporters had left" {
 
 test "with top-ups on, a round doesn't tell what one or two supporters had left" {
   with_server(() => {
-    _ = hold_mural_vote("4")
+    _ = hold_mural_vote(minimum: 4)
     expect send("guest", "ROUND 1") == mural_round
     expect send("guest", "RESULTS")
       .contains("Not funded: #2 Mural, NT$50,000. It had 1 supporter, and top-ups need 4.\n")
@@ -1786,11 +1698,8 @@ test "only the last confirmed ballots count, through sign-ins, new codes and res
   steps: Steps,
 ) {
   with_server(() => {
-    for line in ["ORGANIZER {token}", "BUDGET 300"] { run("organizer", line) }
-    for pick in 1..=3 { run("organizer", "PROPOSE {pick} 10 Tree") }
-    var model = Model { codes: Person.all.map(person => sign_up(person.name)) }
-    run("organizer", "OPEN")
-
+    codes = open_for(Person.all.map(person => person.name), trees(300, [10, 10, 10]))
+    var model = Model { codes }
     model.connect()
     for step in steps {
       model.take_step(step)
@@ -1839,8 +1748,8 @@ test "a choice of top-ups that races the opening holds exactly when it was accep
 
 test "an OPEN that races the last project never gets past its warning" {
   with_server(() => {
-    for desk in ["desk", "organizer"] { sign_in_organizer(desk) }
-    run("organizer", "BUDGET 300")
+    prepare(Setup { budget: 300 })
+    sign_in_organizer("desk")
     expect refusal("organizer", "TOPUP ON") == "bad_minimum"
     requests = [("desk", "PROPOSE 1 60 Benches"), ("organizer", "OPEN")]
     replies = simulate(only: [], () => tasks.map(requests, ((name, line)) => send(name, line)))

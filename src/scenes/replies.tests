@@ -10,3 +10,7 @@ pub const goodbye_with_draft = "OK Goodbye. Your draft wasn't confirmed, so it d
 
 pub const setup_warning =
   "ERR check_setup An earlier line was refused. Check STATUS and PROJECTS, and then OPEN again."
+
+// How a reply lists each of `votes.two_projects`.
+pub const benches = "\n  #1 Benches, NT$60"
+pub const lights = "\n  #2 Lights, NT$110"

@@ -1,9 +1,57 @@
 // The steps of a vote, for every scene. The organizer is on the connection named "organizer".
 import server/scenarios { set_disk_fault, write_bytes }
-import ./client { last_word, run, send, token, wait_for_count }
+import ./client { last_word, run, send, token, wait_for_count, with_server }
 import ./replies { ballot_heading }
 
+// ## Setting up
+
+pub data Setup {
+  budget: Int,
+  projects: List<Text> = [],  // each as it's typed after PROPOSE
+  minimum: Int? = none,       // With none, top-ups are off.
+}
+
+pub const four_projects = Setup {
+  budget: 300,
+  projects: ["1 60 長椅 | Benches under the banyan", "2 80 Lights", "3 140 Garden", "7 90 Mural"],
+}
+
+pub const two_projects = Setup { budget: 300, projects: ["1 60 Benches", "2 110 Lights"] }
+
+// The projects are numbered from 1, and are all called Tree.
+pub fn trees(budget: Int, costs: [Int], minimum: Int? = none) -> Setup {
+  Setup { budget, projects: List.filled_by(costs.size, at => "{at + 1} {costs[at]} Tree"), minimum }
+}
+
 pub fn sign_in_organizer(connection: Str = "organizer") { run(connection, "ORGANIZER {token}") }
+
+pub fn prepare(setup: Setup = four_projects) {
+  sign_in_organizer()
+  run("organizer", "BUDGET {setup.budget}")
+  for project in setup.projects { run("organizer", "PROPOSE {project}") }
+  if setup.minimum is some(minimum) { run("organizer", "TOPUP {minimum}") }
+}
+
+// Opens voting, with these residents signed in. Returns their codes.
+pub fn open_for(names: [Str], setup: Setup = four_projects) -> List<Text> {
+  prepare(setup)
+  codes = names.map(sign_up)
+  run("organizer", "OPEN")
+  codes
+}
+
+// Voting is open, and the only resident has signed in on "laptop" and "phone".
+pub fn with_two_connections(scenario: fn()) {
+  with_server(() => {
+    prepare(two_projects)
+    code = enroll("ann")
+    run("organizer", "OPEN")
+    for connection in ["laptop", "phone"] { run(connection, "LOGIN {code}") }
+    scenario()
+  })
+}
+
+// ## Residents
 
 // Returns her code.
 pub fn enroll(name: Str) -> Text { last_word(send("organizer", "ENROLL {name}")) }
@@ -27,6 +75,22 @@ pub fn vote(name: Str, numbers: Str) {
 pub fn ballot_of(name: Str, code: Str) -> Text {
   expect send("phone", "LOGIN {code}") == "OK Hello, {name}."
   send("phone", "BALLOT").trim_prefix("{ballot_heading}\n  ")
+}
+
+// ## Counting
+
+pub const voter_names: [Str; 4] = ["ann", "bo", "cy", "di"]
+
+// Voting opens. Ann, Bo, Cy and Di confirm those ballots in turn, and then the vote is counted.
+pub fn count_ballots(ballots: [Str]) {
+  run("organizer", "OPEN")
+  for at, numbers in ballots {
+    _ = sign_up(voter_names[at])
+    if not numbers.is_empty() { run(voter_names[at], "APPROVE {numbers}") }
+    run(voter_names[at], "CONFIRM")
+  }
+
+  close_and_count()
 }
 
 pub fn close_and_count() {

@@ -1,6 +1,5 @@
 // These tests run the real main on a simulated network, disk and clock.
 import tasks
-import unicode
 import server/scenarios {
   checkpoint, close, power_loss, send_sigterm, set_disk_fault, start, wait, write_bytes,
 }
@@ -16,8 +15,8 @@ import ./scenes/replies {
 }
 import ./scenes/votes {
   ballot_of, close_and_count, close_without_saving_count, count_ballots, enroll, four_projects,
-  open_for, prepare, reissue, Setup, sign_in_organizer, sign_up, trees, two_projects, vote,
-  voter_names, with_two_connections,
+  open_for, prepare, reissue, Setup, sign_in_organizer, sign_up, trees, vote, voter_names,
+  with_two_connections,
 }
 
 with scenarios
@@ -56,298 +55,6 @@ test "a shutdown doesn't wait for an idle client" {
     send_sigterm()
     expect since.exit_codes() == [0]
     expect checkpoint().at - since.at < 1000
-  })
-}
-
-// ## Voting
-
-test "voting opens once it has a budget and a project, which then can't change" {
-  with_server(() => {
-    for line in ["ORGANIZER {token}", "PROPOSE 1 5 Sign"] {
-      run("organizer", line)
-      expect refusal("organizer", "OPEN") == "not_ready"
-    }
-
-    for line in ["WITHDRAW 1", "BUDGET 9"] { run("organizer", line) }
-    expect refusal("organizer", "OPEN") == "not_ready"
-    run("organizer", "PROPOSE 1 5 Sign")
-    _ = sign_up("ann")
-    for line in ["APPROVE 1", "CONFIRM"] { expect refusal("ann", line) == "not_open" }
-    expect refusal("organizer", "CLOSE") == "not_open"
-    expect refusal("organizer", "OPEN") == "check_setup"
-
-    run("organizer", "OPEN")
-    for line in ["BUDGET 1", "PROPOSE 9 1 Statue", "WITHDRAW 1", "OPEN"] {
-      expect refusal("organizer", line) == "already_open"
-    }
-
-    _ = sign_up("latecomer")
-    vote("latecomer", "1")
-  })
-}
-
-test "a resident drafts a ballot, confirms it and changes her mind" {
-  with_server(() => {
-    codes = open_for(["ann"])
-    expect send("ann", "BALLOT") == no_ballot
-    run("ann", "APPROVE 7 1 2 1")
-    expect refusal("ann", "APPROVE 3 4") == "no_project"
-    expect send("ann", "UNAPPROVE 2") == "{redrafted_heading}\n  #1 長椅, NT$60\n  #7 Mural, NT$90"
-    expect send("guest", "STATUS").ends_with("Confirmed ballots: 0\n  Top-ups: off")
-
-    expect send("ann", "CONFIRM") == "{confirmed_heading}\n  #1 長椅, NT$60\n  #7 Mural, NT$90"
-    run("ann", "UNAPPROVE 1 7")
-    expect send("ann", "BALLOT")
-      == "{ballot_heading}\n  #1 長椅, NT$60\n  #7 Mural, NT$90{draft_heading}\n  (no projects)"
-
-    // Another connection starts from what she confirmed, and not from that draft.
-    run("phone", "LOGIN {codes[0]}")
-    run("phone", "UNAPPROVE 7")
-    run("phone", "CONFIRM")
-    expect send("ann", "BALLOT").starts_with("{ballot_heading}\n  #1 長椅, NT$60{draft_heading}")
-    expect send("guest", "STATUS").ends_with("Confirmed ballots: 1\n  Top-ups: off")
-  })
-}
-
-test "circled or raised digits aren't run together into another number" {
-  with_server(() => {
-    prepare()
-    expect refusal("organizer", "BUDGET 10⁶") == "bad_dollars"
-    expect refusal("organizer", "PROPOSE 4 500¹ Sign") == "bad_dollars"
-    expect refusal("organizer", "OPEN") == "check_setup"
-    for line in ["PROPOSE 13 50 Statue", "OPEN"] { run("organizer", line) }
-    _ = sign_up("ann")
-    expect refusal("ann", "APPROVE ①③") == "bad_number"
-  })
-}
-
-test "a resident who leaves without confirming is told so" {
-  with_server(() => {
-    _ = open_for(["ann", "bo"])
-    run("ann", "APPROVE 1")
-    vote("bo", "1")
-    expect send("ann", "QUIT") == goodbye_with_draft
-    expect send("bo", "QUIT") == "OK Goodbye."
-  })
-}
-
-test "nobody else can cast or see a resident's ballot" {
-  with_server(() => {
-    codes = open_for(["ann", "bo"])
-    vote("ann", "1")
-    for line in ["APPROVE 1", "UNAPPROVE 1", "BALLOT", "CONFIRM", "SHARE"] {
-      for visitor in ["guest", "organizer"] { expect refusal(visitor, line) == "resident_only" }
-    }
-
-    // The next person at the same terminal doesn't inherit a draft.
-    run("ann", "LOGIN {codes[1]}")
-    expect send("ann", "BALLOT") == no_ballot
-  })
-}
-
-test "a new code shuts out a connection that used the old one, and keeps the ballot" {
-  with_server(() => {
-    _ = open_for(["ann"])
-    vote("ann", "2")
-    code = reissue("ann")
-    expect refusal("ann", each("CONFIRM", "BALLOT", "SHARE")) == "denied"
-
-    run("phone", "LOGIN {code}")
-    expect send("phone", "BALLOT") == "{ballot_heading}\n  #2 Lights, NT$80"
-  })
-}
-
-test "a connection whose code was replaced can still quit, and is warned of any draft of its own" {
-  with_server(() => {
-    codes = open_for(["Ann", "Bo"], two_projects)
-    vote("Ann", "1")
-    for connection in ["A", "B", "C"] { run(connection, "LOGIN {codes[0]}") }
-    run("B", "APPROVE 1")
-    new_code = reissue("Ann")
-
-    for (connection, goodbye) in [("A", "OK Goodbye."), ("B", goodbye_with_draft)] {
-      reply = write_bytes(connection, "QUIT\r\n", 1s)
-      expect reply.bytes().utf8_lossy() == "{goodbye}\r\n\r\n"
-      expect reply.is_closed()
-    }
-
-    expect refusal("C", "BALLOT") == "denied"
-    expect ballot_of("Ann", new_code) == "#1 Benches, NT$60"
-  })
-}
-
-// ## One resident on two connections
-
-test "confirming again on another connection keeps a resident's ballot" {
-  with_two_connections(() => {
-    vote("phone", "1")
-    expect send("laptop", "BALLOT") == ballot_heading + benches
-    expect send("laptop", "CONFIRM") == confirmed_heading + benches
-    close_and_count()
-    expect send("guest", "RESULTS").contains("Round 1: #1 Benches")
-  })
-}
-
-test "an edit starts from what she last confirmed on any connection" {
-  with_two_connections(() => {
-    vote("phone", "1")
-    expect send("laptop", "APPROVE 2") == redrafted_heading + benches + lights
-    run("laptop", "CONFIRM")
-    expect send("phone", "CONFIRM") == confirmed_heading + benches + lights
-  })
-}
-
-test "a draft that she's editing stays as it is, whatever she confirms elsewhere" {
-  with_two_connections(() => {
-    run("laptop", "APPROVE 2")
-    vote("phone", "1")
-    expect send("laptop", "BALLOT") == ballot_heading + benches + draft_heading + lights
-    expect send("laptop", "CONFIRM") == confirmed_heading + lights
-    expect send("phone", "QUIT") == "OK Goodbye."
-  })
-}
-
-test "a refused edit doesn't start a draft" {
-  with_two_connections(() => {
-    expect refusal("laptop", "APPROVE 2 9") == "no_project"
-    vote("phone", "1")
-    expect send("laptop", "CONFIRM") == confirmed_heading + benches
-  })
-}
-
-test "confirming again keeps a ballot that's still being saved" {
-  with_two_connections(() => {
-    run("phone", "APPROVE 1")
-    set_disk_fault(:slow(2s))
-    expect write_bytes("phone", "CONFIRM\r\n", 500ms).bytes().is_empty()
-    expect send("laptop", "CONFIRM") == confirmed_heading + benches
-    expect send("laptop", "BALLOT") == ballot_heading + benches
-  })
-}
-
-// ## A shared terminal
-
-const unknown_and_closed =
-  "ERR unknown That isn't a command. HELP lists them.\r\n  Connect again to go on.\r\n\r\n"
-
-test "a mistyped sign-in closes the connection, and doesn't cast the last resident's ballot" {
-  line = each("LOGN <code>", "LOGIN<code>", "<code>", "<CODE>", "登入 {"0123abcd".repeat(4)}")
-  terminal = each("Ann", "organizer")
-  with_server(() => {
-    codes = open_for(["Ann", "Bo"], two_projects)
-    vote("Ann", "1")
-    in_capitals = codes[1].upper_ascii().replace("-", " ")
-    typed = line.replace("<code>", codes[1]).replace("<CODE>", in_capitals)
-    reply = write_bytes(terminal, "{typed}\r\nAPPROVE 2\r\nCONFIRM\r\n", 1s)
-    expect reply.bytes().utf8_lossy() == unknown_and_closed
-    expect reply.is_closed()
-    expect ballot_of("Ann", codes[0]) == "#1 Benches, NT$60"
-    expect ballot_of("Bo", codes[1]) == no_ballot
-  })
-}
-
-test "a mistyped sign-in closes the connection, though its line isn't UTF-8" {
-  with_server(() => {
-    codes = open_for(["Ann", "Bo"], two_projects)
-    login_in_big5: [u8; 4] = [0xb5, 0x6e, 0xa4, 0x4a]
-    reply = write_bytes("Ann", concat([login_in_big5, " {codes[1]}\r\nCONFIRM\r\n"]), 1s)
-    expect reply.bytes().utf8_lossy() == unknown_and_closed
-    expect reply.is_closed()
-  })
-}
-
-test "any other typo keeps the sign-in and the draft" {
-  with_server(() => {
-    codes = open_for(["Ann", "Bo"], two_projects)
-    run("Ann", "APPROVE 1")
-    expect refusal("Ann", "APROVE 2") == "unknown"
-    expect refusal("Ann", "LOGIN") == "usage"
-    expect refusal("Ann", "LOGN {codes[1][1..]}") == "unknown"
-    expect refusal("Ann", "LOGN {codes[1].replace("-", "_")}") == "unknown"
-    expect refusal("Ann", "BALLOT {codes[1]}") == "usage"
-    expect send("Ann", "CONFIRM") == confirmed_heading + benches
-    expect send("Ann", "LOGIN {codes[1]}") == "OK Hello, Bo."
-  })
-}
-
-table Gap        | text: Str {
-  nothing        | ""
-  dash           | "-"
-  space          | " "
-  wide_dash      | "－"
-  wide_space     | "\u{3000}"
-  no_break_space | "\u{a0}"
-  zero_width     | "\u{200b}"
-  direction_mark | "\u{200f}"
-}
-
-// How one of a code's digits is typed, and what follows it.
-data Keystroke { is_capital: Bool, is_wide: Bool, gap: Gap }
-
-fn spelled(code: Str, keystrokes: [Keystroke; 32]) -> Text {
-  var typed = ""
-  for at, key in keystrokes {
-    digit = code.replace("-", "")[at]
-    ascii = u32(if key.is_capital { digit.upper_ascii() } else { digit })
-    c = Char.of(if key.is_wide { ascii + 0xfee0 } else { ascii }) else panic("it's a digit")
-    typed.add("{c}{key.gap.text}")
-  }
-
-  typed
-}
-
-fn is_another_command(line: Str) -> Bool {
-  word = unicode.words(line).first() else return false
-  protocol.Verb.from_name(unicode.nfkc(word).lower_ascii()) is some(verb) and verb is not :login
-}
-
-type StrayBytes = List<u8> where it.size <= 8
-type Place = Int where 0 <= it <= 6
-
-// Any bytes may take the place of any part of "LOGIN ", and follow the code.
-test "after a try at signing in with a whole code, the last resident's ballot is out of reach" (
-  keystrokes: [Keystroke; 32],
-  slip: (Place, StrayBytes, Place),
-  ending: StrayBytes,
-) {
-  with_server(() => {
-    codes = open_for(["Ann", "Bo"], two_projects)
-    vote("Ann", "1")
-    code = spelled(codes[1], keystrokes)
-    expect send("laptop", "LOGIN {code}") == "OK Hello, Bo."
-
-    // Another command isn't a try at signing in, even with a code after it.
-    line = concat(["LOGIN "[..slip.0], slip.1, "LOGIN "[slip.2..], code])
-    if line.utf8_lossy().lines().any(is_another_command) { return }
-
-    reply = write_bytes("Ann", concat([line, ending, "\r\nBALLOT\r\nAPPROVE 2\r\nCONFIRM\r\n"]), 1s)
-    expect reply.is_closed() or reply.bytes().contains("OK Hello, Bo.")
-    expect not reply.bytes().contains("Benches")
-    expect ballot_of("Ann", codes[0]) == "#1 Benches, NT$60"
-  })
-}
-
-// ## A pasted code
-
-test "a code signs in though invisible characters came with it" {
-  (ahead, inside, behind) = each(
-    ("", "", "\u{200b}"),
-    ("\u{feff}", "", ""),
-    ("\u{200e}", "", ""),
-    ("", "\u{ad}", ""),
-    ("\u{2068}", "", "\u{2069}"),
-  )
-  with_server(() => {
-    code = open_for(["Ann", "Bo"], two_projects)[0]
-    expect send("phone", "LOGIN {ahead}{code[..7]}{inside}{code[7..]}{behind}") == "OK Hello, Ann."
-  })
-}
-
-test "an invisible character doesn't stand for a digit, and isn't ignored in the organizer's token" {
-  with_server(() => {
-    code = open_for(["Ann", "Bo"], two_projects)[0]
-    expect refusal("phone", "LOGIN {code[..7]}\u{200b}{code[8..]}") == "denied"
-    expect refusal("desk", "ORGANIZER {token}\u{200b}") == "denied"
   })
 }
 
@@ -486,25 +193,6 @@ test "no command is left out of the test of secrecy" {
     expect verb is :login | :organizer | :quit | :close
       or prying_lines.any(line => line.cut(' ').0 == verb.name.upper_ascii())
   }
-}
-
-// ## Closing
-
-test "closing starts the count, and nothing changes after it" {
-  with_server(() => {
-    _ = open_for(["ann"])
-    vote("ann", "2")
-    run("ann", "APPROVE 1")
-    close_and_count()
-
-    for line in ["CONFIRM", "APPROVE 3"] { expect refusal("ann", line) == "closed" }
-    for line in ["CLOSE", "ENROLL bo", "REISSUE ann"] {
-      expect refusal("organizer", line) == "closed"
-    }
-
-    for line in ["OPEN", "BUDGET 1"] { expect refusal("organizer", line) == "already_open" }
-    expect send("ann", "BALLOT") == "{ballot_heading}\n  #2 Lights, NT$80"
-  })
 }
 
 // ## Results

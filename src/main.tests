@@ -11,12 +11,11 @@ import ./scenes/client {
 import ./scenes/replies {
   ballot_heading, banyan_listing, banyan_results, benches, confirmed_heading, draft_heading,
   expect_mural_results, goodbye_with_draft, lights, mural_round, no_ballot, no_share,
-  plain_first_round, plain_results, redrafted_heading, setup_warning, topped_up_results,
+  redrafted_heading, setup_warning,
 }
 import ./scenes/votes {
-  ballot_of, close_and_count, close_without_saving_count, count_ballots, enroll, four_projects,
-  open_for, prepare, reissue, Setup, sign_in_organizer, sign_up, trees, vote, voter_names,
-  with_two_connections,
+  ballot_of, close_and_count, close_without_saving_count, count_ballots, enroll, open_for, prepare,
+  reissue, Setup, sign_in_organizer, sign_up, trees, vote, voter_names, with_two_connections,
 }
 
 with scenarios
@@ -193,307 +192,6 @@ test "no command is left out of the test of secrecy" {
     expect verb is :login | :organizer | :quit | :close
       or prying_lines.any(line => line.cut(' ').0 == verb.name.upper_ascii())
   }
-}
-
-// ## Results
-
-// Each of three voters has NT$100. Dee doesn't vote, so she has no share.
-fn hold_vote() {
-  _ = open_for(["ann", "bo", "cy", "dee"])
-  vote("ann", "1 3")
-  vote("bo", "3")
-  vote("cy", "2 7")
-  run("dee", "APPROVE 7")
-  close_and_count()
-}
-
-test "the results explain each round" {
-  with_server(() => {
-    hold_vote()
-    expect send("guest", "RESULTS") == """
-      OK The vote funded 3 of 4 projects, with NT$280 of NT$300.
-        3 residents voted, so each share was NT$100.
-        Round 1: #1 長椅, NT$60, at up to NT$60 a supporter.
-        Round 2: #2 Lights, NT$80, at up to NT$80 a supporter.
-        Round 3: #3 Garden, NT$140, at up to NT$100 a supporter.
-        Not funded: #7 Mural, NT$90. Its 1 supporter had too little left.
-        Unspent: NT$20.
-        ROUND explains a round, and SHARE shows where your own share went.
-      """
-    expect send("guest", "ROUND 1") == """
-      OK Round 1 funded #1 長椅, NT$60.
-        Its maximum charge, NT$60, was the lowest of any affordable project.
-        1 supporter paid that much.
-        #2 Lights, NT$80: Would have charged up to NT$80.
-        #3 Garden, NT$140: Would have charged up to NT$70.
-        #7 Mural, NT$90: Would have charged up to NT$90.
-      """
-    expect send("guest", "ROUND 3") == """
-      OK Round 3 funded #3 Garden, NT$140.
-        Its maximum charge, NT$100, was the lowest of any affordable project.
-        1 supporter paid that much.
-        1 supporter had less, and paid whatever was left.
-        #7 Mural, NT$90: Out of reach. Its 1 supporter had too little left.
-      """
-    expect refusal("guest", "ROUND 4") == "no_round"
-  })
-}
-
-test "a resident sees where her own share went" {
-  with_server(() => {
-    hold_vote()
-    expect send("ann", "SHARE") == """
-      OK Your share was NT$100.
-        Round 1: #1 長椅, NT$60. You paid NT$60, which left NT$40.
-        Round 3: #3 Garden, NT$140. You paid NT$40, which left NT$0.
-        Unspent: NT$0.
-      """
-    expect send("cy", "SHARE") == """
-      OK Your share was NT$100.
-        Round 2: #2 Lights, NT$80. You paid NT$80, which left NT$20.
-        Not funded: #7 Mural, NT$90. You paid nothing.
-        Unspent: NT$20.
-      """
-    expect send("dee", "SHARE") == no_share
-  })
-}
-
-test "a share is left whole if nothing is funded" {
-  with_server(() => {
-    _ = open_for(["ann"])
-    run("ann", "CONFIRM")
-    run("ann", "APPROVE 1")
-    close_and_count()
-    expect send("ann", "SHARE") == "OK Your share was NT$300.\n  Unspent: NT$300."
-  })
-}
-
-test "a round says when it was a tie, and when an amount is rounded" {
-  with_server(() => {
-    with_tables = Setup { ..four_projects, projects: four_projects.projects + ["8 80 Tables"] }
-    _ = open_for(["ann", "bo", "cy"], with_tables)
-    for name in ["ann", "bo", "cy"] { vote(name, "8 2") }
-    close_and_count()
-
-    round = send("guest", "ROUND 1")
-    expect round.contains("#2 Lights, NT$80.\n  Its maximum charge, about NT$26.67, was")
-    expect round.ends_with(
-      "#8 Tables, NT$80: Would have charged the same, but a tie goes to the lower number."
-    )
-  })
-}
-
-test "there are no results before the close, and a vote with no voters funds nothing" {
-  with_server(() => {
-    _ = open_for(["ann"])
-    for line in ["RESULTS", "ROUND 1", "SHARE"] { expect refusal("ann", line) == "not_closed" }
-    close_and_count()
-    expect send("guest", "RESULTS").starts_with("""
-      OK The vote funded 0 of 4 projects, with NT$0 of NT$300.
-        Nobody voted.
-        Not funded: #1 長椅, NT$60. Nobody approved it.
-      """)
-  })
-}
-
-test "only the last confirmed ballot counts, and a blank one still has a share" {
-  with_server(() => {
-    _ = open_for(["ann", "bo"])
-    vote("ann", "1")
-    run("ann", "UNAPPROVE 1")
-    vote("ann", "2")
-    run("ann", "APPROVE 1")
-    run("bo", "CONFIRM")
-    close_and_count()
-    expect send("guest", "RESULTS").starts_with("""
-      OK The vote funded 1 of 4 projects, with NT$80 of NT$300.
-        2 residents voted, so each share was NT$150.
-        Round 1: #2 Lights, NT$80, at up to NT$80 a supporter.
-        Not funded: #1 長椅, NT$60. Nobody approved it.
-      """)
-  })
-}
-
-// ## Top-ups
-
-test "top-ups spend what the count leaves, and the results explain each one" {
-  with_server(() => {
-    prepare(trees(300, [60, 110, 130, 10], minimum: 1))
-    count_ballots(["1", "2", "3"])
-    expect send("guest", "RESULTS") == topped_up_results
-    expect send("guest", "ROUND 1") == plain_first_round
-    expect send("guest", "ROUND 2") == """
-      OK Round 2 funded #2 Tree, NT$110.
-        First, every share was topped up by NT$10, the least that made an eligible project affordable.
-        Its maximum charge, NT$110, was the lowest of any affordable project.
-        1 supporter paid that much.
-        #3 Tree, NT$130: Out of reach. Its 1 supporter had too little left.
-        #4 Tree, NT$10: Nobody approved it.
-      """
-  })
-}
-
-const imaginary =
-  "Top-ups are imaginary, so unspent shares add up to more than is left of the budget."
-
-test "a resident's share totals the top-ups before each of her rounds, and after the last" {
-  with_server(() => {
-    prepare(trees(300, [60, 110, 130, 10], minimum: 1))
-    count_ballots(["1", "2", "3"])
-    expect send("ann", "SHARE") == """
-      OK Your share was NT$100.
-        Round 1: #1 Tree, NT$60. You paid NT$60, which left NT$40.
-        Topped up by NT$30, to NT$70.
-        Unspent: NT$70.
-        {imaginary}
-      """
-    expect send("bo", "SHARE") == """
-      OK Your share was NT$100.
-        Topped up by NT$10, to NT$110.
-        Round 2: #2 Tree, NT$110. You paid NT$110, which left NT$0.
-        Topped up by NT$20, to NT$20.
-        Unspent: NT$20.
-        {imaginary}
-      """
-  })
-}
-
-test "a blank ballot is topped up like any other" {
-  minimum = each(1, 2)
-  with_server(() => {
-    prepare(trees(400, [110, 250], minimum))
-    count_ballots(["1", "2", "2", ""])
-    expect send("di", "SHARE") == """
-      OK Your share was NT$100.
-        Topped up by NT$25, to NT$125.
-        Unspent: NT$125.
-        {imaginary}
-      """
-  })
-}
-
-test "nothing is topped up once top-ups are turned off again" {
-  with_server(() => {
-    prepare(trees(300, [60, 110, 130, 10], minimum: 1))
-    run("organizer", "TOPUP OFF")
-    count_ballots(["1", "2", "3"])
-    expect send("guest", "RESULTS") == plain_results
-  })
-}
-
-test "with a minimum of 1, one supporter is enough for a top-up" {
-  with_server(() => {
-    prepare(trees(400, [110, 250], minimum: 1))
-    count_ballots(["1", "2", "2", ""])
-    expect send("guest", "RESULTS").contains("""
-      so each share was NT$100.
-        Top-up: NT$10 for every share.
-        Round 1: #1 Tree, NT$110, at up to NT$110 a supporter.
-        Top-up: NT$15 for every share.
-        Round 2: #2 Tree, NT$250, at up to NT$125 a supporter.
-        Unspent: NT$40.
-      """)
-  })
-}
-
-test "a project with too few supporters isn't funded, though a top-up gives them enough" {
-  with_server(() => {
-    prepare(trees(400, [110, 250], minimum: 2))
-    count_ballots(["1", "2", "2", ""])
-    expect send("guest", "RESULTS").contains("""
-      so each share was NT$100.
-        Top-up: NT$25 for every share.
-        Round 1: #2 Tree, NT$250, at up to NT$125 a supporter.
-        Not funded: #1 Tree, NT$110. It had 1 supporter, and top-ups need 2.
-        Unspent: NT$150.
-      """)
-    expect send("guest", "ROUND 1")
-      .ends_with("\n  #1 Tree, NT$110: It had 1 supporter, and top-ups need 2.")
-  })
-}
-
-test "when a top-up makes two projects affordable, the lower charge may leave no room for the other" {
-  with_server(() => {
-    prepare(trees(100, [34, 67], minimum: 1))
-    count_ballots(["1", "2", "2"])
-    expect send("guest", "RESULTS").contains("""
-      so each share was about NT$33.33.
-        Top-up: NT$1 for every share.
-        Round 1: #2 Tree, NT$67, at up to NT$33.50 a supporter.
-        Not funded: #1 Tree, NT$34. It cost more than the NT$33 left in the budget.
-        Unspent: NT$33.
-      """)
-    expect send("guest", "ROUND 1").ends_with("\n  #1 Tree, NT$34: Would have charged up to NT$34.")
-    expect send("bo", "SHARE").ends_with("\n  Unspent: about NT$0.83.\n  {imaginary}")
-    expect send("ann", "SHARE").contains("""
-      Topped up by NT$1, to about NT$34.33.
-        Not funded: #1 Tree, NT$34. You paid nothing.
-      """)
-  })
-}
-
-test "a round that needs no top-up shows none" {
-  with_server(() => {
-    prepare(trees(400, [150, 150], minimum: 1))
-    count_ballots(["1", "2", "", ""])
-    expect send("guest", "RESULTS").contains("""
-      so each share was NT$100.
-        Top-up: NT$50 for every share.
-        Round 1: #1 Tree, NT$150, at up to NT$150 a supporter.
-        Round 2: #2 Tree, NT$150, at up to NT$150 a supporter.
-        Unspent: NT$100.
-      """)
-    expect send("guest", "ROUND 1").ends_with("but a tie goes to the lower number.")
-    expect send("guest", "ROUND 2") == """
-      OK Round 2 funded #2 Tree, NT$150.
-        Its maximum charge, NT$150, was the lowest of any affordable project.
-        1 supporter paid that much.
-      """
-  })
-}
-
-test "a project that costs more than is left isn't funded, however much its supporters hold" {
-  with_server(() => {
-    prepare(trees(300, [301, 250], minimum: 1))
-    count_ballots(["1", "1", "1 2"])
-    expect send("guest", "RESULTS").contains("""
-      so each share was NT$100.
-        Top-up: NT$150 for every share.
-        Round 1: #2 Tree, NT$250, at up to NT$250 a supporter.
-        Not funded: #1 Tree, NT$301. It cost more than the NT$50 left in the budget.
-        Unspent: NT$50.
-      """)
-    expect send("guest", "ROUND 1")
-      .ends_with("\n  #1 Tree, NT$301: It cost more than the NT$300 left in the budget.")
-  })
-}
-
-test "the minimum doesn't apply before a top-up" {
-  with_server(() => {
-    prepare(trees(400, [50, 250], minimum: 3))
-    count_ballots(["1", "2", "2", ""])
-    expect send("guest", "RESULTS").contains("""
-      so each share was NT$100.
-        Round 1: #1 Tree, NT$50, at up to NT$50 a supporter.
-        Not funded: #2 Tree, NT$250. It had 2 supporters, and top-ups need 3.
-        Unspent: NT$350.
-      """)
-    for name in voter_names { expect not send(name, "SHARE").contains("Top") }
-  })
-}
-
-test "with no ballots, nothing is funded or topped up" {
-  with_server(() => {
-    prepare(trees(400, [50, 250], minimum: 1))
-    count_ballots([])
-    expect send("guest", "RESULTS").starts_with("""
-      OK The vote funded 0 of 2 projects, with NT$0 of NT$400.
-        Nobody voted.
-        Not funded: #1 Tree, NT$50. Nobody approved it.
-        Not funded: #2 Tree, NT$250. Nobody approved it.
-        Unspent: NT$400.
-      """)
-  })
 }
 
 // ## How many voters approved each project

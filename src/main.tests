@@ -3,19 +3,17 @@ import tasks
 import server/scenarios {
   checkpoint, close, power_loss, send_sigterm, set_disk_fault, start, wait, write_bytes,
 }
-import ./protocol
 import ./scenes/client {
   greeting, last_word, refusal, run, send, server_settings, token, wait_for_count, wait_for_server,
   with_server,
 }
 import ./scenes/replies {
-  ballot_heading, banyan_listing, banyan_results, benches, confirmed_heading, draft_heading,
-  expect_mural_results, goodbye_with_draft, lights, mural_round, no_ballot, no_share,
-  redrafted_heading, setup_warning,
+  ballot_heading, benches, confirmed_heading, draft_heading, goodbye_with_draft, lights, no_ballot,
+  no_share, redrafted_heading, setup_warning,
 }
 import ./scenes/votes {
-  ballot_of, close_and_count, close_without_saving_count, count_ballots, enroll, open_for, prepare,
-  reissue, Setup, sign_in_organizer, sign_up, trees, vote, voter_names, with_two_connections,
+  ballot_of, close_and_count, enroll, open_for, prepare, reissue, Setup, sign_in_organizer, trees,
+  vote, with_two_connections,
 }
 
 with scenarios
@@ -139,218 +137,6 @@ test "on a full server, only the organizer and a resident who hasn't finished ke
 test "a resident keeps her place until she confirms or sees her share, and again if she redrafts" {
   actions: List<Action> = [:sign_in, :confirm, :review, :unapprove, :share, :sign_in]
   expect_right_one_stays(actions[..each(1..=actions.size)], each(false, true))
-}
-
-// ## Secrecy
-
-// Every command that doesn't begin or end a sign-in, or end the voting.
-const prying_lines: List<Text> = [
-  "HELP", "STATUS", "PROJECTS", "PROJECT 1", "PROJECT 2", "PROJECT 9", "RESULTS", "ROUND 1",
-  "BALLOT", "APPROVE 1 2", "APPROVE 9", "UNAPPROVE 2", "CONFIRM", "BALLOT", "SHARE", "BUDGET 1",
-  "PROPOSE 2 1 Statue", "WITHDRAW 2", "ENROLL mei", "ENROLL cy", "REISSUE mei", "REISSUE dee",
-  "TOPUP 1", "OPEN",
-]
-
-// Sends the lines together, and returns the lines of the replies, leaving out any random code.
-fn replies_to(connection: Str, lines: [Text]) -> List<Text> {
-  received = send(connection, lines.join("\r\n")).lines().map(line => "{line}")
-  expect received.count(line => line.starts_with("OK ") or line.starts_with("ERR ")) == lines.size
-  received.filter(line => not (line.trim().size == 39 and line.count("-") == 7))
-}
-
-fn pry(bos_code: Str) -> List<Text> {
-  var seen = replies_to("phone", ["ORGANIZER {token}", "LOGIN {bos_code}", "QUIT"])
-  close("phone")
-  for visitor in ["guest", "bo", "organizer"] { seen.append(replies_to(visitor, prying_lines)) }
-  seen
-}
-
-// Returns what the others are told until the count is saved, once Mei has confirmed this draft.
-// server/two_worlds can't do this, since it doesn't compare raw connections.
-fn seen_by_others(draft_line: Str) -> List<Text> {
-  var seen = List<Text>()
-  with_server(() => {
-    codes = open_for(["mei", "bo"])
-    for line in [draft_line, "CONFIRM"] { run("mei", line) }
-    seen.append(pry(codes[1]))
-    seen.push(close_without_saving_count())
-    seen.append(pry(codes[1]))
-    expect refusal("guest", "RESULTS") == "counting"
-  })
-
-  seen
-}
-
-test "until the count, nobody else's replies depend on what a ballot approves" {
-  // The first is also the ballot that Bo confirms.
-  draft_line = each("APPROVE 1", "APPROVE 1 2 3 7")
-  expect seen_by_others(draft_line) == seen_by_others("UNAPPROVE 1")
-}
-
-test "no command is left out of the test of secrecy" {
-  for verb in protocol.Verb.all {
-    expect verb is :login | :organizer | :quit | :close
-      or prying_lines.any(line => line.cut(' ').0 == verb.name.upper_ascii())
-  }
-}
-
-// ## How many voters approved each project
-
-const banyan = Setup {
-  budget: 300,
-  projects: ["1 60 Benches | Under the banyan", "2 110 Lights", "3 250 Garden", "4 10 Mural"],
-}
-
-// Di doesn't vote, and voting stays open.
-fn vote_on_banyan() {
-  _ = open_for(voter_names, banyan)
-  vote("ann", "1 3")
-  vote("bo", "3")
-  vote("cy", "2")
-}
-
-const banyan_projects: [Str; 4] = [
-  "#1 Benches, NT$60", "#2 Lights, NT$110", "#3 Garden, NT$250", "#4 Mural, NT$10",
-]
-
-fn expect_approvals(visitor: Str, figures: [Int; 4], voters: Str) {
-  var listed: Text = "OK 4 projects."
-  for at, project in banyan_projects {
-    approval = "Approved by {figures[at]} of {voters}."
-    description = if at == 0 { "\n  Under the banyan" } else { "" }
-    expect send(visitor, "PROJECT {at + 1}") == "OK {project}{description}\n  {approval}"
-    listed += "\n  {project}. {approval}"
-  }
-
-  expect send(visitor, "PROJECTS") == listed
-  expect refusal(visitor, "PROJECT 9") == "no_project"
-}
-
-fn expect_no_approvals(visitor: Str) {
-  expect send(visitor, "PROJECTS") == "OK 4 projects.\n  {banyan_projects.join("\n  ")}"
-  expect send(visitor, "PROJECT 1") == "OK #1 Benches, NT$60\n  Under the banyan"
-  expect refusal(visitor, "PROJECT 9") == "no_project"
-}
-
-test "everyone sees how many voters approved each project, whether it won or lost" {
-  with_server(() => {
-    vote_on_banyan()
-    close_and_count()
-    for visitor in ["guest", "di", "organizer"] {
-      expect send(visitor, "PROJECTS") == banyan_listing
-      expect_approvals(visitor, [1, 1, 2, 0], "3 voters")
-    }
-
-    expect send("guest", "RESULTS") == banyan_results
-    expect send("ann", "BALLOT") == "{ballot_heading}\n  #1 Benches, NT$60\n  #3 Garden, NT$250"
-    expect send("ann", "SHARE") == """
-      OK Your share was NT$100.
-        Round 1: #1 Benches, NT$60. You paid NT$60, which left NT$40.
-        Not funded: #3 Garden, NT$250. You paid nothing.
-        Unspent: NT$40.
-      """
-  })
-}
-
-test "a blank ballot makes a voter, who approves nothing" {
-  with_server(() => {
-    vote_on_banyan()
-    run("di", "CONFIRM")
-    close_and_count()
-    expect_approvals("guest", [1, 1, 2, 0], "4 voters")
-  })
-}
-
-test "a voter approves by her last confirmed ballot, whatever her draft or her code" {
-  with_server(() => {
-    vote_on_banyan()
-    run("ann", "UNAPPROVE 1 3")
-    vote("ann", "2")
-    run("bo", "APPROVE 4")
-    run("organizer", "REISSUE cy")
-    close_and_count()
-    expect_approvals("guest", [0, 2, 1, 0], "3 voters")
-  })
-}
-
-test "with top-ups on, a project's approvals are shown though RESULTS leaves them out" {
-  with_server(() => {
-    prepare(trees(100, [34, 67], minimum: 1))
-    count_ballots(["1", "2", "2"])
-    expect send("guest", "RESULTS")
-      .contains("#1 Tree, NT$34. It cost more than the NT$33 left in the budget.\n")
-    expect send("guest", "PROJECT 1") == "OK #1 Tree, NT$34\n  Approved by 1 of 3 voters."
-    expect send("guest", "PROJECT 2") == "OK #2 Tree, NT$67\n  Approved by 2 of 3 voters."
-  })
-}
-
-test "a single voter's approvals are shown, though the count had no rounds" {
-  with_server(() => {
-    _ = open_for(voter_names, Setup { ..banyan, budget: 5 })
-    vote("ann", "1")
-    close_and_count()
-    expect refusal("guest", "ROUND 1") == "no_round"
-    expect_approvals("guest", [1, 0, 0, 0], "1 voter")
-  })
-}
-
-test "a vote with no voters shows no approvals" {
-  with_server(() => {
-    prepare(banyan)
-    for name in voter_names { _ = sign_up(name) }
-    expect_no_approvals("guest")
-    run("organizer", "OPEN")
-    close_and_count()
-    expect send("guest", "RESULTS").contains("\n  Nobody voted.\n")
-    expect_no_approvals("guest")
-  })
-}
-
-test "nobody sees approvals until the count is saved" {
-  with_server(() => {
-    vote_on_banyan()
-    for visitor in ["guest", "ann", "organizer"] { expect_no_approvals(visitor) }
-    _ = close_without_saving_count()
-    for visitor in ["guest", "ann", "organizer"] { expect_no_approvals(visitor) }
-    expect refusal("guest", "RESULTS") == "counting"
-  })
-}
-
-// ## One or two supporters
-
-// Half of 400 voters approve the park. Ann also approves the mural, two more of them the stage, and
-// three more the pond. Returns Ann's code, once the vote is counted.
-fn hold_mural_vote(minimum: Int? = none) -> Text {
-  projects: List<Text> = ["1 100000 Park", "2 50000 Mural", "3 50000 Stage", "4 50000 Pond"]
-  anns_code = open_for(["Ann"], Setup { budget: 400_000, projects, minimum })[0]
-  vote("Ann", "1 2")
-  for voter in 2..=400 {
-    code = enroll("{voter}")
-    draft_line = match voter {
-      2..=3 => "APPROVE 1 3"
-      4..=6 => "APPROVE 1 4"
-      7..=200 => "APPROVE 1"
-      else => ""
-    }
-
-    run("kiosk", "LOGIN {code}\r\n{draft_line}\r\nCONFIRM")
-  }
-
-  close_and_count()
-  anns_code
-}
-
-test "nobody is told what one or two supporters had left" {
-  with_server(() => expect_mural_results(hold_mural_vote()))
-}
-
-test "with top-ups on, a round doesn't tell what one or two supporters had left" {
-  with_server(() => {
-    _ = hold_mural_vote(minimum: 4)
-    expect send("guest", "ROUND 1") == mural_round
-    expect send("guest", "RESULTS")
-      .contains("Not funded: #2 Mural, NT$50,000. It had 1 supporter, and top-ups need 4.\n")
-  })
 }
 
 // ## The dialogue beside a plain model

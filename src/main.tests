@@ -1,7 +1,12 @@
-// How connections begin and end. The scenes of a vote itself are in scenes/.
-import server/scenarios { checkpoint, close, send_sigterm, wait, write_bytes }
-import ./scenes/client { greeting, refusal, run, send, server_settings, token, with_server }
-import ./scenes/votes { enroll, prepare, vote }
+// How the server and its connections begin and end. The scenes of a vote itself are in scenes/.
+import server/scenarios {
+  checkpoint, close, run_command, send_sigterm, start_command, wait, write_bytes,
+}
+import ./scenes/client {
+  greeting, refusal, run, send, server_settings, token, wait_for_server, with_server,
+}
+import ./scenes/replies { benches, lights }
+import ./scenes/votes { enroll, prepare, prepare_for, two_projects, vote }
 
 with scenarios
 
@@ -39,6 +44,24 @@ test "a shutdown doesn't wait for an idle client" {
     send_sigterm()
     expect since.exit_codes() == [0]
     expect checkpoint().at - since.at < 1000
+  })
+}
+
+test "a second server doesn't start on a folder that's in use, or without a token" {
+  scenarios.run(main, autostart: false, () => {
+    _ = start_command("ORGANIZER_TOKEN={token} --listen 127.0.0.1:8090 --data data")
+    wait_for_server()
+    _ = prepare_for(["Ann"], two_projects)
+
+    on_same_folder = run_command("ORGANIZER_TOKEN={token} --listen 127.0.0.1:8091 --data data")
+    expect on_same_folder.exit_code == 3
+    without_token = run_command("--listen 127.0.0.1:8091 --data another")
+    expect without_token.exit_code == 2
+    for second in [on_same_folder, without_token] {
+      expect not (second.stdout + second.stderr).contains("listening on")
+    }
+
+    expect send("guest", "PROJECTS") == "OK 2 projects.{benches}{lights}"
   })
 }
 

@@ -3,7 +3,7 @@ import server/scenarios
 import ./client { refusal, run, send, with_server }
 import ./replies { ballot_heading, banyan_listing, banyan_results }
 import ./votes {
-  close_and_count, close_without_saving_count, count_ballots, open_for, prepare, Setup, sign_up,
+  close_and_count, close_without_saving_count, count_ballots, open_for, prepare, prepare_for, Setup,
   trees, vote, voter_names,
 }
 
@@ -109,8 +109,7 @@ test "a single voter's approvals are shown, though the count had no rounds" {
 
 test "a vote with no voters shows no approvals" {
   with_server(() => {
-    prepare(banyan)
-    for name in voter_names { _ = sign_up(name) }
+    _ = prepare_for(voter_names, banyan)
     expect_no_approvals("guest")
     run("organizer", "OPEN")
     close_and_count()

@@ -2,7 +2,8 @@
 import server/scenarios
 import ./client { last_word, refusal, run, send, token, with_server }
 import ./votes {
-  ballot_of, close_and_count, open_for, prepare, reissue, Setup, sign_up, two_projects, vote,
+  ballot_of, close_and_count, open_for, prepare, prepare_for, reissue, Setup, sign_up, two_projects,
+  vote,
 }
 
 with scenarios
@@ -96,6 +97,17 @@ test "a name is the same with any dot, but a hyphen or an accent makes another" 
     for name in ["王小明 1-2號", "王小明 12號", "Zofia", "Żofia"] {
       run("organizer", "ENROLL {name}")
     }
+  })
+}
+
+test "an ellipsis tells names apart, though three dots don't" {
+  with_server(() => {
+    _ = prepare_for(["Ann"], two_projects)
+    run("organizer", "ENROLL 王明")
+    expect refusal("organizer", "ENROLL 王...明") == "name_taken"
+    for name in ["王…明", "王‥明"] { run("organizer", "ENROLL {name}") }
+    expect refusal("organizer", "ENROLL 王 … 明") == "name_taken"
+    expect send("guest", "STATUS").contains("Residents: 4\n")
   })
 }
 

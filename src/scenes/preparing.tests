@@ -2,7 +2,7 @@
 import server/scenarios { close, power_loss, start, write_bytes }
 import ./client { refusal, run, send, token, with_server }
 import ./replies { benches, lights, setup_warning }
-import ./votes { open_for, prepare, Setup, sign_in_organizer, sign_up, two_projects, vote }
+import ./votes { open_for, prepare, prepare_for, Setup, sign_in_organizer, two_projects, vote }
 
 with scenarios
 
@@ -43,6 +43,18 @@ test "a project's title has to be visible" {
   })
 }
 
+test "a description may take 3,000 bytes, and a name 200 as it's typed" {
+  with_server(() => {
+    _ = prepare_for(["Ann"], two_projects)
+    expect refusal("organizer", "PROPOSE 3 5 Sign | {"x".repeat(3_001)}") == "bad_text"
+    expect send("organizer", "PROPOSE 3 5 Sign | {"x".repeat(3_000)}") == "OK Added #3 Sign, NT$5."
+
+    expect refusal("organizer", "ENROLL {"名".repeat(67)}") == "bad_text"
+    run("organizer", "ENROLL {"名".repeat(66)}ab")
+    expect refusal("organizer", "REISSUE {"名".repeat(66)}a b") == "bad_text"
+  })
+}
+
 test "the organizer's choice of top-ups is saved, and is fixed once voting opens" {
   with_server(() => {
     prepare()
@@ -73,8 +85,7 @@ const organizer_lines: List<Text> = [
 
 test "only the organizer may organize, and a wrong token closes the connection" {
   with_server(() => {
-    prepare()
-    _ = sign_up("ann")
+    _ = prepare_for(["ann"])
     for line in organizer_lines {
       for visitor in ["guest", "ann"] { expect refusal(visitor, line) == "organizer_only" }
     }
@@ -145,6 +156,16 @@ test "an early OPEN, or a line that's refused on another connection, brings no w
   })
 }
 
+test "a warning doesn't follow the organizer to her next connection" {
+  with_server(() => {
+    _ = prepare_for(["Ann"], two_projects)
+    expect refusal("organizer", "TOPUP ON") == "bad_minimum"
+    expect send("organizer", "QUIT") == "OK Goodbye."
+    sign_in_organizer("desk")
+    expect send("desk", "OPEN") == "OK Voting is open."
+  })
+}
+
 table SetupLine  | text: Str {
   open           | "OPEN"
   wide_open      | " ｏｐｅｎ "
@@ -170,8 +191,7 @@ table SetupLine  | text: Str {
 // Two connections send these lines, and then the first sends what it takes to open the vote.
 fn expect_warned_before_opening(lines: [(Bool, SetupLine)]) {
   with_server(() => {
-    prepare(Setup { budget: 300 })
-    code = sign_up("ann")
+    code = prepare_for(["ann"], Setup { budget: 300 })[0]
     sign_in_organizer("desk 0")
     var is_organizer = [true, false], is_owed_warning = [false, false]
     var has_project = false, is_open = false

@@ -2,7 +2,7 @@
 import server/scenarios
 import ./client { refusal, run, send, with_server }
 import ./replies { no_share }
-import ./votes { close_and_count, four_projects, open_for, Setup, vote }
+import ./votes { close_and_count, four_projects, open_for, Setup, two_projects, vote }
 
 with scenarios
 
@@ -102,6 +102,20 @@ test "there are no results before the close, and a vote with no voters funds not
         Nobody voted.
         Not funded: #1 長椅, NT$60. Nobody approved it.
       """)
+  })
+}
+
+test "a round's number is read as a project's is, before the count and after it" {
+  with_server(() => {
+    _ = open_for(["Ann"], two_projects)
+    vote("Ann", "1")
+    for line in ["ROUND 0", "ROUND 101"] { expect refusal("guest", line) == "bad_number" }
+    expect refusal("guest", "ROUND 100") == "not_closed"
+
+    close_and_count()
+    for line in ["ROUND 0", "ROUND 101"] { expect refusal("guest", line) == "bad_number" }
+    expect refusal("guest", "ROUND 100") == "no_round"
+    expect send("guest", "ROUND #1").starts_with("OK Round 1 funded #1 Benches, NT$60.")
   })
 }
 

@@ -53,6 +53,19 @@ test "any other typo keeps the sign-in and the draft" {
   })
 }
 
+test "a mistyped APPROVE closes the connection once its numbers could be a code" {
+  with_server(() => {
+    _ = open_for(["Ann"], two_projects)
+    line = "APROVE {List.filled_by(19, at => "{at + 1}").join(" ")}"
+    expect refusal("Ann", line) == "unknown"
+    expect send("Ann", "BALLOT") == no_ballot
+
+    reply = write_bytes("Ann", "{line} 20\r\n", 1s)  // With the E, that's 32 hexadecimal digits.
+    expect reply.bytes().utf8_lossy() == unknown_and_closed
+    expect reply.is_closed()
+  })
+}
+
 table Gap        | text: Str {
   nothing        | ""
   dash           | "-"

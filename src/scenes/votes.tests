@@ -32,10 +32,15 @@ pub fn prepare(setup: Setup = four_projects) {
   if setup.minimum is some(minimum) { run("organizer", "TOPUP {minimum}") }
 }
 
-// Opens voting, with these residents signed in. Returns their codes.
-pub fn open_for(names: [Str], setup: Setup = four_projects) -> List<Text> {
+// Prepares the vote, with these residents signed in. Returns their codes.
+pub fn prepare_for(names: [Str], setup: Setup = four_projects) -> List<Text> {
   prepare(setup)
-  codes = names.map(sign_up)
+  names.map(sign_up)
+}
+
+// Does the same, and then opens voting.
+pub fn open_for(names: [Str], setup: Setup = four_projects) -> List<Text> {
+  codes = prepare_for(names, setup)
   run("organizer", "OPEN")
   codes
 }

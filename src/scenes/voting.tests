@@ -6,7 +6,7 @@ import ./replies {
   redrafted_heading,
 }
 import ./votes {
-  ballot_of, close_and_count, open_for, prepare, reissue, sign_up, two_projects, vote,
+  ballot_of, close_and_count, open_for, prepare, prepare_for, reissue, sign_up, two_projects, vote,
   with_two_connections,
 }
 
@@ -59,6 +59,22 @@ test "a resident drafts a ballot, confirms it and changes her mind" {
     run("phone", "CONFIRM")
     expect send("ann", "BALLOT").starts_with("{ballot_heading}\n  #1 長椅, NT$60{draft_heading}")
     expect send("guest", "STATUS").ends_with("Confirmed ballots: 1\n  Top-ups: off")
+  })
+}
+
+test "a line is refused for its arguments, then its sender, then the stage, then its project" {
+  with_server(() => {
+    _ = prepare_for(["Ann"], two_projects)
+    expect refusal("guest", "BUDGET 0") == "bad_dollars"
+    expect refusal("guest", "BUDGET 5") == "organizer_only"
+    expect refusal("guest", "APPROVE 0") == "bad_number"
+    expect refusal("guest", "APPROVE 9") == "resident_only"
+
+    expect refusal("Ann", "APPROVE 9") == "not_open"
+    run("organizer", "OPEN")
+    expect refusal("Ann", "APPROVE 9") == "no_project"
+    run("organizer", "CLOSE")
+    expect refusal("Ann", "APPROVE 9") == "closed"
   })
 }
 
@@ -194,5 +210,16 @@ test "closing starts the count, and nothing changes after it" {
 
     for line in ["OPEN", "BUDGET 1"] { expect refusal("organizer", line) == "already_open" }
     expect send("ann", "BALLOT") == "{ballot_heading}\n  #2 Lights, NT$80"
+  })
+}
+
+test "after the count, BALLOT leaves out a draft, and QUIT still warns of it" {
+  with_server(() => {
+    _ = open_for(["Ann"], two_projects)
+    vote("Ann", "1")
+    run("Ann", "APPROVE 2")
+    close_and_count()
+    expect send("Ann", "BALLOT") == ballot_heading + benches
+    expect send("Ann", "QUIT") == goodbye_with_draft
   })
 }

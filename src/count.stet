@@ -17,10 +17,7 @@ import ./charge {
 }
 import ./method
 import ./project { Dollars, Project, ProjectNumber }
-import ./top_up { Bar, held_with, is_least_top_up, least_top_up }
-
-// How many supporters a project needs to be eligible for top-ups.
-pub type Minimum = Int where 1 <= it <= 50_000
+import ./top_up { Eligibility, held_with, is_eligible, is_least_top_up, least_top_up, Minimum }
 
 // How a project that hasn't been funded stood at some point of the count.
 pub data Standing { project: ProjectNumber, supporters: Size, offer: Offer }
@@ -110,23 +107,25 @@ pub fn count(
         and method.is_truly_reported(budget, projects, ballots, rounds[..i], round)
     }
 
-    bar = minimum_in_force.map(needed => Bar { minimum: needed, left })
-    least = if bar is some(to_meet) {
-      least_top_up(waiting, voters, units_per_dollar, to_meet)
+    eligibility = minimum_in_force.map(needed => Eligibility { minimum: needed, left })
+    least = if eligibility is some(terms) {
+      least_top_up(waiting, voters, units_per_dollar, terms)
     } else {
       none
     }
 
     top_up = least else 0
-    proof top_up_is_least(budget, projects, ballots, minimum, rounds, voters, waiting, bar, least)
+    proof top_up_is_least(
+      budget, projects, ballots, minimum, rounds, voters, waiting, eligibility, least,
+    )
     if top_up > 0 { give_everyone(edit voters, times(units_per_dollar, top_up)) }
     spec added = top_up * units_per_dollar.value()
 
     standings = standings_of(waiting, voters, units_per_dollar)
     proof standings_are_true(budget, projects, ballots, rounds, added, voters, waiting, standings)
-    (at, charge) = cheapest(standings, waiting, bar) else {
+    (at, charge) = cheapest(standings, waiting, eligibility) else {
       proof count_may_end(
-        budget, projects, ballots, minimum, rounds, voters, waiting, bar, least, standings,
+        budget, projects, ballots, minimum, rounds, voters, waiting, eligibility, least, standings,
       )
       if minimum_in_force != minimum {
         minimum_in_force = minimum
@@ -146,7 +145,7 @@ pub fn count(
 
     round = Round { project: waiting[at].number, charge, units_per_dollar, standings, top_up }
     proof cheapest_is_fair(
-      budget, projects, ballots, minimum, rounds, voters, waiting, bar, at, round,
+      budget, projects, ballots, minimum, rounds, voters, waiting, eligibility, at, round,
     )
     proof spent_grows(projects, rounds, round, waiting[at])
     left -= waiting[at].cost
@@ -199,21 +198,27 @@ fn standings_of(projects: [Project], voters: [Voter], units_per_dollar: Nat) -> 
 }
 
 // Returns the position and the charge of the first affordable project whose charge is the lowest.
-// With a bar, only eligible projects count.
-fn cheapest(standings: [Standing], projects: [Project], bar: Bar?) -> (Size, Charge)? {
+// With an `eligibility`, only eligible projects count.
+fn cheapest(
+  standings: [Standing],
+  projects: [Project],
+  eligibility: Eligibility?,
+) -> (Size, Charge)? {
   proved require standings.size == projects.size
-  claim if result is none { is_none_affordable(standings, projects, bar) }
-  claim if result is some((at, lowest)) { is_first_cheapest(standings, projects, bar, at, lowest) }
+  claim if result is none { is_none_affordable(standings, projects, eligibility) }
+  claim if result is some((at, lowest)) {
+    is_first_cheapest(standings, projects, eligibility, at, lowest)
+  }
 
   var best: (Size, Charge)? = none
   for at, standing in standings {
-    invariant if best is none { is_none_affordable(standings[..at], projects, bar) }
+    invariant if best is none { is_none_affordable(standings[..at], projects, eligibility) }
     invariant if best is some((first, lowest)) {
-      is_first_cheapest(standings[..at], projects, bar, first, lowest)
+      is_first_cheapest(standings[..at], projects, eligibility, first, lowest)
     }
 
     :affordable(charge) = standing.offer else continue
-    if bar?.obstacle(standing.supporters, projects[at].cost) is not none { continue }
+    if eligibility?.obstacle(standing.supporters, projects[at].cost) is not none { continue }
     if best is some((_, lowest)) and not charge.is_below(lowest) { continue }
     best = (at, charge)
   }
@@ -221,29 +226,34 @@ fn cheapest(standings: [Standing], projects: [Project], bar: Bar?) -> (Size, Cha
   best
 }
 
-spec fn clears(bar: Bar?, supporters: Int, cost: Int) -> Bool {
-  if bar is some(to_meet) { to_meet.is_met(supporters, cost) }
+spec fn is_running(eligibility: Eligibility?, supporters: Int, cost: Int) -> Bool {
+  if eligibility is some(terms) { is_eligible(terms, supporters, cost) }
 }
 
-spec fn is_none_affordable(standings: [Standing], projects: [Project], bar: Bar?) -> Bool {
+spec fn is_none_affordable(
+  standings: [Standing],
+  projects: [Project],
+  eligibility: Eligibility?,
+) -> Bool {
   standings.size <= projects.size and every i, standing in standings {
-    standing.offer is :short(_) or not clears(bar, standing.supporters, projects[i].cost)
+    standing.offer is :short(_)
+      or not is_running(eligibility, standing.supporters, projects[i].cost)
   }
 }
 
 spec fn is_first_cheapest(
   standings: [Standing],
   projects: [Project],
-  bar: Bar?,
+  eligibility: Eligibility?,
   at: Int,
   lowest: Charge,
 ) -> Bool {
   0 <= at < standings.size <= projects.size
     and standings[at].offer == :affordable(lowest)
-    and clears(bar, standings[at].supporters, projects[at].cost)
+    and is_running(eligibility, standings[at].supporters, projects[at].cost)
     and every i, standing in standings {
       if standing.offer is :affordable(charge)
-          and clears(bar, standing.supporters, projects[i].cost) {
+          and is_running(eligibility, standing.supporters, projects[i].cost) {
         if i < at { is_lower(lowest, charge) } else { not is_lower(charge, lowest) }
       }
     }

@@ -3,8 +3,9 @@
 // `added`, that's the units of a top-up that every purse has had since those rounds.
 import ./ballot { Ballot }
 import ./charge { Charge, is_lower }
-import ./count { Minimum, Outcome, Round, Standing }
+import ./count { Outcome, Round, Standing }
 import ./project { Dollars, Project, ProjectNumber }
+import ./top_up { Minimum }
 
 // How many units make a dollar after these rounds.
 pub spec fn dollar(voter_count: Int, rounds: [Round]) -> Int {

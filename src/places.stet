@@ -2,9 +2,10 @@
 // of one vote agree for as long as the one without top-ups goes on. Nothing calls this code.
 import ./ballot { Ballot }
 import ./charge { Charge, is_lower }
-import ./count { count, Minimum, Round }
+import ./count { count, Round }
 import ./method
 import ./project { Dollars, Project, ProjectNumber }
+import ./top_up { Minimum }
 
 pub proof fn top_ups_cost_no_place(
   budget: Dollars,

@@ -1,9 +1,9 @@
 // Parses a line into a command.
 import unicode
-import ./count { Minimum }
 import ./project { is_blank, Description, Dollars, Project, ProjectNumber, Title }
 import ./refusal { Refusal }
 import ./roll { CodeHash, Name }
+import ./top_up { Minimum }
 
 // The first word of each command, and what HELP says about it.
 pub table Verb | arguments: Str                  | purpose: Str {

@@ -3,13 +3,13 @@ import big { Nat }
 import ./amount { Amount, dollars }
 import ./ballot { Ballot }
 import ./charge { Charge, times }
-import ./count { Minimum, Outcome, Round, Standing }
+import ./count { Outcome, Round, Standing }
 import ./project { Project, ProjectNumber }
 import ./refusal { Refusal }
 import ./reply { ok, Reply }
 import ./state { State }
 import ./statement
-import ./top_up { Bar }
+import ./top_up { Eligibility, Minimum }
 
 pub fn summary(state: State) -> Reply {
   outcome = state.outcome()
@@ -34,10 +34,10 @@ pub fn summary(state: State) -> Reply {
     )
   }
 
-  bar = bar_after(state, outcome, outcome.rounds)
+  eligibility = eligibility_after(state, outcome, outcome.rounds)
   for standing in outcome.unfunded {
     project = counted_project(state, standing.project)
-    reason = why_ineligible(bar, project, standing) else {
+    reason = why_ineligible(eligibility, project, standing) else {
       :short(held) = standing.offer else panic("the count goes on until nothing is affordable")
       shortfall(standing, held, outcome.units_per_dollar)
     }
@@ -78,11 +78,16 @@ pub fn explain_round(state: State, number: Int) -> Reply {
 
   // Until the first top-up, every project was in the running.
   is_topped_up = has_top_up(outcome.rounds[..number])
-  bar = if is_topped_up { bar_after(state, outcome, outcome.rounds[..number - 1]) } else { none }
+  eligibility = if is_topped_up {
+    eligibility_after(state, outcome, outcome.rounds[..number - 1])
+  } else {
+    none
+  }
+
   for standing in round.standings {
     if standing.project == round.project { continue }
     project = counted_project(state, standing.project)
-    reason = why_ineligible(bar, project, standing) else why_it_lost(round, standing)
+    reason = why_ineligible(eligibility, project, standing) else why_it_lost(round, standing)
     lines.push("{project.priced()}: {reason}")
   }
 
@@ -172,21 +177,21 @@ fn has_top_up(rounds: [Round]) -> Bool { rounds.any(round => round.top_up > 0) }
 fn topped_up(added: Int, purse: Str) -> Text { "Topped up by {dollars(added)}, to {purse}." }
 
 // What a project had to meet to be eligible after these rounds, or none with top-ups off.
-fn bar_after(state: State, outcome: Outcome, rounds: [Round]) -> Bar? {
+fn eligibility_after(state: State, outcome: Outcome, rounds: [Round]) -> Eligibility? {
   minimum = outcome.minimum else return none
   spent = rounds.sum(round => counted_project(state, round.project).cost)
-  Bar { minimum, left: outcome.budget - spent }
+  Eligibility { minimum, left: outcome.budget - spent }
 }
 
-// Returns none if there was no bar, or the project met it.
-fn why_ineligible(bar: Bar?, project: Project, standing: Standing) -> Text? {
-  to_meet = bar else return none
-  obstacle = to_meet.obstacle(standing.supporters, project.cost) else return none
+// Returns none if the project was eligible, or didn't have to be.
+fn why_ineligible(eligibility: Eligibility?, project: Project, standing: Standing) -> Text? {
+  terms = eligibility else return none
+  obstacle = terms.obstacle(standing.supporters, project.cost) else return none
   match obstacle {
     :unapproved => "Nobody approved it."
     :too_few_supporters =>
-      "It had {supporters(standing.supporters)}, and top-ups need {to_meet.minimum.with_commas()}."
-    :too_costly => "It cost more than the {dollars(to_meet.left)} left in the budget."
+      "It had {supporters(standing.supporters)}, and top-ups need {terms.minimum.with_commas()}."
+    :too_costly => "It cost more than the {dollars(terms.left)} left in the budget."
   }
 }
 

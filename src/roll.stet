@@ -5,6 +5,8 @@ import unicode
 import server/store
 import ./project { is_blank, is_safe_to_print }
 
+pub const max_residents = 50_000
+
 pub type Name = Text where it.size <= 200 and not it.is_empty() and is_safe_to_print(it)
 
 // The same for every spelling of a name, so that a slip can't give one resident two ballots.

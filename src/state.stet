@@ -4,14 +4,13 @@ import server/rules
 import server/saved_state
 import server/store
 import ./ballot { Ballot }
-import ./count { Minimum, Outcome }
+import ./count { Outcome }
 import ./method
 import ./project { Dollars, Project, ProjectNumber }
 import ./refusal { Refusal }
-import ./roll { CodeHash, Name, Resident, ResidentIndexes, ResidentKey }
+import ./roll { CodeHash, max_residents, Name, Resident, ResidentIndexes, ResidentKey }
 import ./tally { Papers, Tally }
-
-const max_residents = 50_000
+import ./top_up { Minimum }
 
 pub type Phase = preparing | voting | counting | counted(Frozen<Outcome>)
 

@@ -1,9 +1,10 @@
 // An outcome, kept with the papers that it was counted from, so that it can't be published for any
 // others.
 import ./ballot { Ballot }
-import ./count { count, Minimum, Outcome }
+import ./count { count, Outcome }
 import ./method
 import ./project { Dollars, Project }
+import ./top_up { Minimum }
 
 // All that the count needs. The ballots have no names on them.
 pub data Papers {

@@ -1,24 +1,27 @@
 // Which projects a top-up is for, and how large it has to be. count.stet explains the units.
 import big { Nat }
 import ./charge { held, supporter_count, times, Voter }
-import ./count { Minimum }
 import ./project { Dollars, Project, ProjectNumber }
+import ./roll { max_residents }
+
+// How many supporters a project needs to be eligible for top-ups.
+pub type Minimum = Int where 1 <= it <= max_residents
 
 // What an unfunded project has to meet to be eligible.
-pub data Bar {
+pub data Eligibility {
   minimum: Minimum,
   left: Int,  // the dollars that are left of the real budget
 }
 
 pub type Obstacle = unapproved | too_few_supporters | too_costly
 
-pub spec fn Bar.is_met(self, supporters: Int, cost: Int) -> Bool {
-  supporters >= @minimum and cost <= @left
+pub spec fn is_eligible(eligibility: Eligibility, supporters: Int, cost: Int) -> Bool {
+  supporters >= eligibility.minimum and cost <= eligibility.left
 }
 
 // Returns the first reason that a project isn't eligible, or none if it is.
-pub fn Bar.obstacle(self, supporters: Size, cost: Dollars) -> Obstacle? {
-  claim (result is none) == @is_met(supporters, cost)
+pub fn Eligibility.obstacle(self, supporters: Size, cost: Dollars) -> Obstacle? {
+  claim (result is none) == is_eligible(self, supporters, cost)
 
   if supporters == 0 { return :unapproved }
   if supporters < @minimum { return :too_few_supporters }
@@ -31,16 +34,16 @@ pub fn least_top_up(
   projects: [Project],
   voters: [Voter],
   units_per_dollar: Nat,
-  bar: Bar,
+  eligibility: Eligibility,
 ) -> Size? {
-  claim is_least_top_up(result, projects, voters, units_per_dollar.value(), bar)
+  claim is_least_top_up(result, projects, voters, units_per_dollar.value(), eligibility)
 
   var least: Size? = none
   for at, project in projects {
-    invariant is_least_top_up(least, projects[..at], voters, units_per_dollar.value(), bar)
+    invariant is_least_top_up(least, projects[..at], voters, units_per_dollar.value(), eligibility)
 
     supporters = supporter_count(voters, project.number)
-    if bar.obstacle(supporters, project.cost) is not none { continue }
+    if eligibility.obstacle(supporters, project.cost) is not none { continue }
     cost = times(units_per_dollar, project.cost)
     missing = cost.checked_sub(total_held(voters, project.number)) else return 0
     needed = dollars_to_raise(missing, times(units_per_dollar, supporters))
@@ -55,19 +58,19 @@ pub spec fn is_least_top_up(
   projects: [Project],
   voters: [Voter],
   dollar: Int,
-  bar: Bar,
+  eligibility: Eligibility,
 ) -> Bool {
   top_up = least else return every project in projects {
-    not bar.is_met(voters.count(voter => voter.ballot.approves(project.number)), project.cost)
+    not is_eligible(eligibility, approvals(voters, project.number), project.cost)
   }
 
   is_enough = any project in projects {
-    bar.is_met(voters.count(voter => voter.ballot.approves(project.number)), project.cost)
+    is_eligible(eligibility, approvals(voters, project.number), project.cost)
       and held_with(voters, project.number, top_up * dollar) >= project.cost * dollar
   }
 
   less_is_too_little = every project in projects {
-    if bar.is_met(voters.count(voter => voter.ballot.approves(project.number)), project.cost) {
+    if is_eligible(eligibility, approvals(voters, project.number), project.cost) {
       every less in 0..top_up {
         held_with(voters, project.number, less * dollar) < project.cost * dollar
       }
@@ -77,9 +80,13 @@ pub spec fn is_least_top_up(
   is_enough and less_is_too_little
 }
 
+spec fn approvals(voters: [Voter], project: ProjectNumber) -> Int {
+  voters.count(voter => voter.ballot.approves(project))
+}
+
 // What a project's supporters would have between them, with this many more units each.
 pub spec fn held_with(voters: [Voter], project: ProjectNumber, added: Int) -> Int {
-  held(voters, project) + voters.count(voter => voter.ballot.approves(project)) * added
+  held(voters, project) + approvals(voters, project) * added
 }
 
 fn total_held(voters: [Voter], project: ProjectNumber) -> Nat {

@@ -85,18 +85,18 @@ spec fn are_waiting(waiting: [Project], projects: [Project], rounds: [Round]) ->
   }
 }
 
-// There's a bar once the count has stalled with top-ups on, and it's what makes a project eligible.
-spec fn is_true_bar(
+// Eligibility applies once the count has stalled with top-ups on, and is as the method defines it.
+spec fn is_true_eligibility(
   budget: Dollars,
   projects: [Project],
   ballots: [Ballot],
   minimum: Minimum?,
   rounds: [Round],
-  bar: Bar?,
+  eligibility: Eligibility?,
 ) -> Bool {
-  to_meet = bar else return not method.has_top_up(rounds)
-  minimum == to_meet.minimum
-    and to_meet.left == budget - method.spent(projects, rounds)
+  terms = eligibility else return not method.has_top_up(rounds)
+  minimum == terms.minimum
+    and terms.left == budget - method.spent(projects, rounds)
     and (method.has_top_up(rounds) or method.is_stalled(budget, projects, ballots, rounds))
 }
 
@@ -158,22 +158,22 @@ proof fn top_up_is_least(
   rounds: [Round],
   voters: [Voter],
   waiting: [Project],
-  bar: Bar?,
+  eligibility: Eligibility?,
   least: Size?,
 ) {
   spec dollar = method.dollar(ballots.size, rounds)
   spec top_up = least else 0
 
   require have_paid(voters, budget, ballots, rounds, 0), are_waiting(waiting, projects, rounds)
-  require is_true_bar(budget, projects, ballots, minimum, rounds, bar)
-  require if bar is some(to_meet) {
-    is_least_top_up(least, waiting, voters, dollar, to_meet)
+  require is_true_eligibility(budget, projects, ballots, minimum, rounds, eligibility)
+  require if eligibility is some(terms) {
+    is_least_top_up(least, waiting, voters, dollar, terms)
   } else {
     least is none
   }
 
   claim method.is_needed(budget, projects, ballots, minimum, rounds, top_up)
-  claim bar is none or is_enough(budget, projects, ballots, minimum, rounds, waiting, least)
+  claim eligibility is none or is_enough(budget, projects, ballots, minimum, rounds, waiting, least)
 
   prove every project in waiting {
     method.holding(budget, ballots, rounds, top_up * dollar, project.number)
@@ -196,7 +196,7 @@ proof fn count_may_end(
   rounds: [Round],
   voters: [Voter],
   waiting: [Project],
-  bar: Bar?,
+  eligibility: Eligibility?,
   least: Size?,
   standings: [Standing],
 ) {
@@ -204,19 +204,19 @@ proof fn count_may_end(
   spec added = (least else 0) * dollar
 
   require have_paid(voters, budget, ballots, rounds, added), are_waiting(waiting, projects, rounds)
-  require is_true_bar(budget, projects, ballots, minimum, rounds, bar)
-  require if bar is none {
+  require is_true_eligibility(budget, projects, ballots, minimum, rounds, eligibility)
+  require if eligibility is none {
     least is none
   } else {
     is_enough(budget, projects, ballots, minimum, rounds, waiting, least)
   }
 
   require are_standings(standings, waiting, voters, dollar),
-    is_none_affordable(standings, waiting, bar)
+    is_none_affordable(standings, waiting, eligibility)
 
   claim least is none
-  claim if bar is none { method.is_stalled(budget, projects, ballots, rounds) }
-  claim if bar is not none or minimum is none {
+  claim if eligibility is none { method.is_stalled(budget, projects, ballots, rounds) }
+  claim if eligibility is not none or minimum is none {
     method.is_finished(budget, projects, ballots, minimum, rounds)
   }
 
@@ -245,25 +245,25 @@ proof fn cheapest_is_fair(
   rounds: [Round],
   voters: [Voter],
   waiting: [Project],
-  bar: Bar?,
+  eligibility: Eligibility?,
   at: Int,
   round: Round,
 ) {
   spec added = method.added_in(round)
 
   require have_paid(voters, budget, ballots, rounds, added), are_waiting(waiting, projects, rounds)
-  require is_true_bar(budget, projects, ballots, minimum, rounds, bar),
-    bar is not none or round.top_up == 0
+  require is_true_eligibility(budget, projects, ballots, minimum, rounds, eligibility),
+    eligibility is not none or round.top_up == 0
   require are_standings(round.standings, waiting, voters, method.dollar(ballots.size, rounds))
   require round.units_per_dollar.value() == method.dollar(ballots.size, rounds)
-  require is_first_cheapest(round.standings, waiting, bar, at, round.charge),
+  require is_first_cheapest(round.standings, waiting, eligibility, at, round.charge),
     round.project == waiting[at].number
 
   claim method.is_fair(budget, projects, ballots, minimum, rounds, round)
-  claim (bar is not none) == method.has_top_up(rounds + [round])
+  claim (eligibility is not none) == method.has_top_up(rounds + [round])
 
   // Once the count has stalled, it takes a top-up to fund anything.
-  prove (bar is not none) == (method.has_top_up(rounds) or round.top_up > 0) by {
+  prove (eligibility is not none) == (method.has_top_up(rounds) or round.top_up > 0) by {
     holding_is_held(budget, ballots, rounds, added, voters, round.project, 0)
     raised_is_at_most_held(voters, round.project, round.charge)
     prove is_best_offer(
@@ -276,7 +276,7 @@ proof fn cheapest_is_fair(
 
   prove every i, project in waiting {
     method.is_running(budget, projects, ballots, minimum, rounds, round, project)
-      == clears(bar, round.standings[i].supporters, project.cost)
+      == is_running(eligibility, round.standings[i].supporters, project.cost)
   } by {
     holding_is_held(budget, ballots, rounds, added, voters, project.number, 0)
   }

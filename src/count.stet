@@ -5,8 +5,8 @@
 // purse starts with `budget` units. When a round splits a cost among k payers, it makes the unit k
 // times smaller, so that the split leaves no remainder.
 //
-// With top-ups on, the count goes on once nothing is affordable. From then on only eligible
-// projects are in the running, and every share is topped up whenever none of them is affordable.
+// The count has two stages. The first spends the shares as they are, until nothing is affordable.
+// With top-ups on, the second then spends what's left of the budget on eligible projects.
 part proofs/count
 
 import big { Nat }
@@ -77,83 +77,163 @@ pub fn count(
   // Whatever the method says, the neighborhood never spends more than it has.
   claim method.spent(projects, result.rounds) <= budget
 
-  var voters = ballots.map(ballot => Voter { ballot, purse: Nat.from_u64(u64(budget)) })
-  var units_per_dollar = Nat.from_u64(u64(ballots.size))
-  var waiting = copy projects, rounds = List<Round>(), left: Int = budget
-  var minimum_in_force: Minimum? = none
-  loop {
-    // The purses and the unit are what the rounds so far have made them.
-    invariant have_paid(voters, budget, ballots, rounds, 0)
-    invariant units_per_dollar.value() == method.dollar(ballots.size, rounds)
-    invariant left == budget - method.spent(projects, rounds)
+  var progress = Progress(budget, projects, ballots, minimum)
+  var unfunded = progress.spend_shares()
+  if minimum is some(needed) { unfunded = progress.spend_leftover(needed) }
 
-    // The minimum comes into force once nothing is affordable, and top-ups come after that.
-    invariant if minimum_in_force is none {
-      not method.has_top_up(rounds)
-    } else {
-      minimum_in_force == minimum
-        and (method.has_top_up(rounds) or method.is_stalled(budget, projects, ballots, rounds))
-    }
-
-    // No project drops out of the running until it's funded.
-    invariant every project in projects {
-      waiting.has(project) or method.is_funded(rounds, project.number)
-    }
-
-    // The claims about the rounds are built up one round at a time.
-    invariant every i, round in rounds {
-      method.is_fair(budget, projects, ballots, minimum, rounds[..i], round)
-        and method.is_needed(budget, projects, ballots, minimum, rounds[..i], round.top_up)
-        and method.is_truly_reported(budget, projects, ballots, rounds[..i], round)
-    }
-
-    eligibility = minimum_in_force.map(needed => Eligibility { minimum: needed, left })
-    least = if eligibility is some(terms) {
-      least_top_up(waiting, voters, units_per_dollar, terms)
-    } else {
-      none
-    }
-
-    top_up = least else 0
-    proof top_up_is_least(
-      budget, projects, ballots, minimum, rounds, voters, waiting, eligibility, least,
-    )
-    if top_up > 0 { give_everyone(edit voters, times(units_per_dollar, top_up)) }
-    spec added = top_up * units_per_dollar.value()
-
-    standings = standings_of(waiting, voters, units_per_dollar)
-    proof standings_are_true(budget, projects, ballots, rounds, added, voters, waiting, standings)
-    (at, charge) = cheapest(standings, waiting, eligibility) else {
-      proof count_may_end(
-        budget, projects, ballots, minimum, rounds, voters, waiting, eligibility, least, standings,
-      )
-      if minimum_in_force != minimum {
-        minimum_in_force = minimum
-        continue
-      }
-
-      proof stays_within_budget(budget, projects, ballots, minimum, rounds)
-      return Outcome {
-        budget,
-        voter_count: ballots.size,
-        rounds,
-        unfunded: standings,
-        units_per_dollar,
-        minimum,
-      }
-    }
-
-    round = Round { project: waiting[at].number, charge, units_per_dollar, standings, top_up }
-    proof cheapest_is_fair(
-      budget, projects, ballots, minimum, rounds, voters, waiting, eligibility, at, round,
-    )
-    proof spent_grows(projects, rounds, round, waiting[at])
-    left -= waiting[at].cost
-    waiting.remove(at)
-    collect(edit voters, round.project, charge)
-    units_per_dollar = times(units_per_dollar, charge.payers)
-    rounds.push(round)
+  proof progress.offers_follow_holdings(0, unfunded)
+  proof stays_within_budget(budget, projects, ballots, minimum, progress.rounds)
+  Outcome {
+    budget,
+    voter_count: ballots.size,
+    rounds: progress.rounds,
+    unfunded,
+    units_per_dollar: progress.units_per_dollar,
+    minimum,
   }
+}
+
+// A count that's under way.
+type Progress {
+  // What's being counted, which never changes. The claims judge the other fields by it.
+  budget: Dollars,
+  projects: [Project],
+  ballots: [Ballot],
+  minimum: Minimum?,
+
+  rounds: List<Round> = [],
+  voters: List<Voter>,
+  units_per_dollar: Nat,
+  waiting: List<Project>,  // the projects that haven't been funded
+  left: Int,               // the dollars that are left of the real budget
+}
+
+fn Progress.new(
+  budget: Dollars,
+  projects: [Project],
+  ballots: [Ballot],
+  minimum: Minimum?,
+) -> Progress {
+  Progress {
+    budget,
+    projects,
+    ballots,
+    minimum,
+    voters: ballots.map(ballot => Voter { ballot, purse: Nat.from_u64(u64(budget)) }),
+    units_per_dollar: Nat.from_u64(u64(ballots.size)),
+    waiting: projects,
+    left: budget,
+  }
+}
+
+// The first stage, in which every project is in the running. Returns how the unfunded ones stand
+// once none is affordable.
+fn Progress.spend_shares(edit self) -> List<Standing> {
+  proved require @follows_method() and not method.has_top_up(@rounds)
+  claim @follows_method() and @are_true_standings(result)
+  claim @is_stalled() and not method.has_top_up(@rounds)
+
+  loop {
+    invariant @follows_method() and not method.has_top_up(@rounds)
+
+    standings = @standings()
+    proof @standings_are_true(0, standings)
+    (at, charge) = cheapest(standings, @waiting, none) else {
+      proof @offers_follow_holdings(0, standings)
+      return standings
+    }
+
+    round = @round_for(at, charge, standings, top_up: 0)
+    proof @cheapest_is_fair(none, at, round)
+    @fund(at, round)
+  }
+}
+
+// The second stage, in which only eligible projects are in the running, and every share is topped
+// up whenever none of them is affordable. Returns how the unfunded ones stand once none is
+// eligible.
+fn Progress.spend_leftover(edit self, minimum: Minimum) -> List<Standing> {
+  proved require @follows_method() and @is_stalled() and @minimum == minimum
+  claim @follows_method() and @are_true_standings(result)
+  claim method.is_finished(@budget, @projects, @ballots, @minimum, @rounds)
+
+  loop {
+    invariant @follows_method() and (method.has_top_up(@rounds) or @is_stalled())
+
+    eligibility = Eligibility { minimum, left: @left }
+    least = least_top_up(@waiting, @voters, @units_per_dollar, eligibility)
+    proof @top_up_is_least(eligibility, least)
+    top_up = least else break
+    if top_up > 0 {
+      give_everyone(edit @voters, times(@units_per_dollar, top_up))
+    }
+
+    standings = @standings()
+    proof @standings_are_true(top_up, standings)
+    winner = cheapest(standings, @waiting, eligibility)
+
+    // Claims only cover calls that return, so this step keeps the panic from hiding a bad top-up.
+    prove winner is not none by { @offers_follow_holdings(top_up, standings) }
+    (at, charge) = winner else panic("the top-up makes an eligible project affordable")
+    round = @round_for(at, charge, standings, top_up)
+    proof @cheapest_is_fair(eligibility, at, round)
+    @fund(at, round)
+  }
+
+  unfunded = @standings()
+  proof @standings_are_true(0, unfunded)
+  unfunded
+}
+
+fn Progress.standings(self) -> List<Standing> {
+  proved require @units_per_dollar.value() > 0 or @voters.is_empty()
+  claim are_standings(result, @waiting, @voters, @units_per_dollar.value())
+
+  var poorest_first = copy @voters
+  poorest_first.sort_with((a, b) => a.purse.compare(b.purse) < 0)
+  var standings = List<Standing>()
+  for project in @waiting {
+    cost = times(@units_per_dollar, project.cost)
+    offer = best_offer(poorest_first, project.number, cost)
+    proof order_is_ignored(poorest_first, @voters, project.number, cost.value(), offer)
+    standings.push(Standing {
+      project: project.number,
+      supporters: supporter_count(@voters, project.number),
+      offer,
+    })
+  }
+
+  standings
+}
+
+fn Progress.round_for(
+  self,
+  at: Size,
+  take charge: Charge,
+  take standings: List<Standing>,
+  top_up: Size,
+) -> Round {
+  Round {
+    project: @waiting[at].number,
+    charge,
+    units_per_dollar: @units_per_dollar,
+    standings,
+    top_up,
+  }
+}
+
+// Pays for the waiting project at that position, and records its round.
+fn Progress.fund(edit self, at: Size, take round: Round) {
+  proved require at < @waiting.size and round.project == @waiting[at].number
+  proved require @follows_method_with(round.top_up) and @allows(@rounds, round)
+  claim @follows_method() and @rounds == old @rounds + [round]
+
+  proof spent_grows(@projects, @rounds, round, @waiting[at])
+  @left -= @waiting[at].cost
+  @waiting.remove(at)
+  collect(edit @voters, round.project, round.charge)
+  @units_per_dollar = times(@units_per_dollar, round.charge.payers)
+  @rounds.push(round)
 }
 
 fn give_everyone(edit voters: [Voter], units: Nat) {
@@ -174,27 +254,6 @@ fn collect(edit voters: [Voter], project: ProjectNumber, charge: Charge) {
   }
 
   for edit voter in voters { _ = voter.pay(project, charge) }
-}
-
-fn standings_of(projects: [Project], voters: [Voter], units_per_dollar: Nat) -> List<Standing> {
-  proved require units_per_dollar.value() > 0 or voters.is_empty()
-  claim are_standings(result, projects, voters, units_per_dollar.value())
-
-  var poorest_first = copy voters
-  poorest_first.sort_with((a, b) => a.purse.compare(b.purse) < 0)
-  var standings = List<Standing>()
-  for project in projects {
-    cost = times(units_per_dollar, project.cost)
-    offer = best_offer(poorest_first, project.number, cost)
-    proof order_is_ignored(poorest_first, voters, project.number, cost.value(), offer)
-    standings.push(Standing {
-      project: project.number,
-      supporters: supporter_count(voters, project.number),
-      offer,
-    })
-  }
-
-  standings
 }
 
 // Returns the position and the charge of the first affordable project whose charge is the lowest.

@@ -1,6 +1,39 @@
 // Why the count's working values say what method.stet demands.
 part of count
 
+// Whether the rounds so far are the method's, and the other fields are what those have made them.
+spec fn Progress.follows_method(self) -> Bool { @follows_method_with(0) }
+
+// The same, once every share has had `top_up` more dollars since the last round.
+spec fn Progress.follows_method_with(self, top_up: Int) -> Bool {
+  dollar = @units_per_dollar.value()
+  dollar == method.dollar(@ballots.size, @rounds)
+    and (dollar > 0 or @ballots.is_empty())
+    and have_paid(@voters, @budget, @ballots, @rounds, top_up * dollar)
+    and @left == @budget - method.spent(@projects, @rounds)
+    and numbers_rise(@projects)
+    and are_waiting(@waiting, @projects, @rounds)
+    and @rounds.size + @waiting.size == @projects.size
+    and every i, round in @rounds { @allows(@rounds[..i], round) }
+}
+
+// Whether the method lets `round` follow the `earlier` ones.
+spec fn Progress.allows(self, earlier: [Round], round: Round) -> Bool {
+  not @ballots.is_empty()
+    and method.is_fair(@budget, @projects, @ballots, @minimum, earlier, round)
+    and method.is_needed(@budget, @projects, @ballots, @minimum, earlier, round.top_up)
+    and method.is_truly_reported(@budget, @projects, @ballots, earlier, round)
+}
+
+spec fn Progress.is_stalled(self) -> Bool {
+  method.is_stalled(@budget, @projects, @ballots, @rounds)
+}
+
+spec fn Progress.are_true_standings(self, standings: [Standing]) -> Bool {
+  are_standings(standings, @waiting, @voters, @units_per_dollar.value())
+    and method.are_true_standings(@budget, @projects, @ballots, @rounds, 0, standings)
+}
+
 // Each voter's purse is what her ballot and these rounds leave her, and `added` more.
 spec fn have_paid(
   voters: [Voter],
@@ -85,19 +118,12 @@ spec fn are_waiting(waiting: [Project], projects: [Project], rounds: [Round]) ->
   }
 }
 
-// Eligibility applies once the count has stalled with top-ups on, and is as the method defines it.
-spec fn is_true_eligibility(
-  budget: Dollars,
-  projects: [Project],
-  ballots: [Ballot],
-  minimum: Minimum?,
-  rounds: [Round],
-  eligibility: Eligibility?,
-) -> Bool {
-  terms = eligibility else return not method.has_top_up(rounds)
-  minimum == terms.minimum
-    and terms.left == budget - method.spent(projects, rounds)
-    and (method.has_top_up(rounds) or method.is_stalled(budget, projects, ballots, rounds))
+// Eligibility applies only in the second stage, and is as the method defines it.
+spec fn Progress.is_true_eligibility(self, eligibility: Eligibility?) -> Bool {
+  terms = eligibility else return not method.has_top_up(@rounds)
+  @minimum == terms.minimum
+    and terms.left == @left
+    and (method.has_top_up(@rounds) or @is_stalled())
 }
 
 proof fn holding_is_held(
@@ -129,172 +155,109 @@ proof fn holding_is_held(
 }
 
 // With a top-up, some eligible project is affordable. With none, no project is eligible.
-spec fn is_enough(
-  budget: Dollars,
-  projects: [Project],
-  ballots: [Ballot],
-  minimum: Minimum?,
-  rounds: [Round],
-  waiting: [Project],
-  least: Size?,
-) -> Bool {
-  top_up = least else return every project in waiting {
-    not method.is_eligible(budget, projects, ballots, minimum, rounds, project)
+spec fn Progress.is_enough(self, least: Size?) -> Bool {
+  top_up = least else return every project in @waiting {
+    not method.is_eligible(@budget, @projects, @ballots, @minimum, @rounds, project)
   }
 
-  dollar = method.dollar(ballots.size, rounds)
-  any project in waiting {
-    method.is_eligible(budget, projects, ballots, minimum, rounds, project)
-      and method.holding(budget, ballots, rounds, top_up * dollar, project.number)
+  dollar = method.dollar(@ballots.size, @rounds)
+  any project in @waiting {
+    method.is_eligible(@budget, @projects, @ballots, @minimum, @rounds, project)
+      and method.holding(@budget, @ballots, @rounds, top_up * dollar, project.number)
         >= project.cost * dollar
   }
 }
 
-proof fn top_up_is_least(
-  budget: Dollars,
-  projects: [Project],
-  ballots: [Ballot],
-  minimum: Minimum?,
-  rounds: [Round],
-  voters: [Voter],
-  waiting: [Project],
-  eligibility: Eligibility?,
-  least: Size?,
-) {
-  spec dollar = method.dollar(ballots.size, rounds)
+proof fn Progress.top_up_is_least(self, eligibility: Eligibility, least: Size?) {
+  spec dollar = method.dollar(@ballots.size, @rounds)
   spec top_up = least else 0
 
-  require have_paid(voters, budget, ballots, rounds, 0), are_waiting(waiting, projects, rounds)
-  require is_true_eligibility(budget, projects, ballots, minimum, rounds, eligibility)
-  require if eligibility is some(terms) {
-    is_least_top_up(least, waiting, voters, dollar, terms)
-  } else {
-    least is none
-  }
+  require @follows_method()
+  require @is_true_eligibility(eligibility)
+  require is_least_top_up(least, @waiting, @voters, dollar, eligibility)
 
-  claim method.is_needed(budget, projects, ballots, minimum, rounds, top_up)
-  claim eligibility is none or is_enough(budget, projects, ballots, minimum, rounds, waiting, least)
+  claim method.is_needed(@budget, @projects, @ballots, @minimum, @rounds, top_up)
+  claim @is_enough(least)
 
-  prove every project in waiting {
-    method.holding(budget, ballots, rounds, top_up * dollar, project.number)
-        == held_with(voters, project.number, top_up * dollar)
-      and method.holding(budget, ballots, rounds, (top_up - 1) * dollar, project.number)
-        == held_with(voters, project.number, (top_up - 1) * dollar)
-      and voters.count(voter => voter.ballot.approves(project.number))
-        == ballots.count(ballot => ballot.approves(project.number))
+  prove every project in @waiting {
+    method.holding(@budget, @ballots, @rounds, top_up * dollar, project.number)
+        == held_with(@voters, project.number, top_up * dollar)
+      and method.holding(@budget, @ballots, @rounds, (top_up - 1) * dollar, project.number)
+        == held_with(@voters, project.number, (top_up - 1) * dollar)
+      and @voters.count(voter => voter.ballot.approves(project.number))
+        == @ballots.count(ballot => ballot.approves(project.number))
   } by {
-    holding_is_held(budget, ballots, rounds, 0, voters, project.number, top_up * dollar)
-    holding_is_held(budget, ballots, rounds, 0, voters, project.number, (top_up - 1) * dollar)
+    holding_is_held(@budget, @ballots, @rounds, 0, @voters, project.number, top_up * dollar)
+    holding_is_held(@budget, @ballots, @rounds, 0, @voters, project.number, (top_up - 1) * dollar)
   }
 }
 
-proof fn count_may_end(
-  budget: Dollars,
-  projects: [Project],
-  ballots: [Ballot],
-  minimum: Minimum?,
-  rounds: [Round],
-  voters: [Voter],
-  waiting: [Project],
-  eligibility: Eligibility?,
-  least: Size?,
-  standings: [Standing],
-) {
-  spec dollar = method.dollar(ballots.size, rounds)
-  spec added = (least else 0) * dollar
+// A project's offer falls short just when its supporters have too little between them.
+proof fn Progress.offers_follow_holdings(self, top_up: Int, standings: [Standing]) {
+  spec dollar = method.dollar(@ballots.size, @rounds)
 
-  require have_paid(voters, budget, ballots, rounds, added), are_waiting(waiting, projects, rounds)
-  require is_true_eligibility(budget, projects, ballots, minimum, rounds, eligibility)
-  require if eligibility is none {
-    least is none
-  } else {
-    is_enough(budget, projects, ballots, minimum, rounds, waiting, least)
-  }
+  require @follows_method_with(top_up), are_standings(standings, @waiting, @voters, dollar)
 
-  require are_standings(standings, waiting, voters, dollar),
-    is_none_affordable(standings, waiting, eligibility)
-
-  claim least is none
-  claim if eligibility is none { method.is_stalled(budget, projects, ballots, rounds) }
-  claim if eligibility is not none or minimum is none {
-    method.is_finished(budget, projects, ballots, minimum, rounds)
-  }
-
-  claim if not method.has_top_up(rounds) {
-    every standing in standings { standing.offer is :short(_) }
-  }
-
-  prove every i, project in waiting {
-    standings[i].supporters == ballots.count(ballot => ballot.approves(project.number))
+  claim every i, project in @waiting {
+    standings[i].supporters == @ballots.count(ballot => ballot.approves(project.number))
       and (standings[i].offer is :short(_))
-        == (ballots.is_empty()
-          or method.holding(budget, ballots, rounds, added, project.number) < project.cost * dollar)
+        == (@ballots.is_empty()
+          or method.holding(@budget, @ballots, @rounds, top_up * dollar, project.number)
+            < project.cost * dollar)
   } by {
-    holding_is_held(budget, ballots, rounds, added, voters, project.number, 0)
+    holding_is_held(@budget, @ballots, @rounds, top_up * dollar, @voters, project.number, 0)
     if standings[i].offer is :affordable(charge) {
-      raised_is_at_most_held(voters, project.number, charge)
+      raised_is_at_most_held(@voters, project.number, charge)
     }
   }
 }
 
-proof fn cheapest_is_fair(
-  budget: Dollars,
-  projects: [Project],
-  ballots: [Ballot],
-  minimum: Minimum?,
-  rounds: [Round],
-  voters: [Voter],
-  waiting: [Project],
-  eligibility: Eligibility?,
-  at: Int,
-  round: Round,
-) {
+proof fn Progress.cheapest_is_fair(self, eligibility: Eligibility?, at: Int, round: Round) {
   spec added = method.added_in(round)
 
-  require have_paid(voters, budget, ballots, rounds, added), are_waiting(waiting, projects, rounds)
-  require is_true_eligibility(budget, projects, ballots, minimum, rounds, eligibility),
-    eligibility is not none or round.top_up == 0
-  require are_standings(round.standings, waiting, voters, method.dollar(ballots.size, rounds))
-  require round.units_per_dollar.value() == method.dollar(ballots.size, rounds)
-  require is_first_cheapest(round.standings, waiting, eligibility, at, round.charge),
-    round.project == waiting[at].number
+  require @follows_method_with(round.top_up)
+  require @is_true_eligibility(eligibility), eligibility is not none or round.top_up == 0
+  require are_standings(round.standings, @waiting, @voters, method.dollar(@ballots.size, @rounds))
+  require round.units_per_dollar.value() == method.dollar(@ballots.size, @rounds)
+  require is_first_cheapest(round.standings, @waiting, eligibility, at, round.charge),
+    round.project == @waiting[at].number
 
-  claim method.is_fair(budget, projects, ballots, minimum, rounds, round)
-  claim (eligibility is not none) == method.has_top_up(rounds + [round])
+  claim method.is_fair(@budget, @projects, @ballots, @minimum, @rounds, round)
+  claim (eligibility is not none) == method.has_top_up(@rounds + [round])
 
   // Once the count has stalled, it takes a top-up to fund anything.
-  prove (eligibility is not none) == (method.has_top_up(rounds) or round.top_up > 0) by {
-    holding_is_held(budget, ballots, rounds, added, voters, round.project, 0)
-    raised_is_at_most_held(voters, round.project, round.charge)
+  prove (eligibility is not none) == (method.has_top_up(@rounds) or round.top_up > 0) by {
+    holding_is_held(@budget, @ballots, @rounds, added, @voters, round.project, 0)
+    raised_is_at_most_held(@voters, round.project, round.charge)
     prove is_best_offer(
       :affordable(round.charge),
-      voters,
+      @voters,
       round.project,
-      method.dollar(ballots.size, rounds) * waiting[at].cost,
+      method.dollar(@ballots.size, @rounds) * @waiting[at].cost,
     )
   }
 
-  prove every i, project in waiting {
-    method.is_running(budget, projects, ballots, minimum, rounds, round, project)
+  prove every i, project in @waiting {
+    method.is_running(@budget, @projects, @ballots, @minimum, @rounds, round, project)
       == is_running(eligibility, round.standings[i].supporters, project.cost)
   } by {
-    holding_is_held(budget, ballots, rounds, added, voters, project.number, 0)
+    holding_is_held(@budget, @ballots, @rounds, added, @voters, project.number, 0)
   }
 
-  surplus_is_raised(budget, ballots, rounds, added, voters, waiting[at], round.charge)
-  prove every i, project in waiting {
+  surplus_is_raised(@budget, @ballots, @rounds, added, @voters, @waiting[at], round.charge)
+  prove every i, project in @waiting {
     every rival: Charge {
-      if method.is_running(budget, projects, ballots, minimum, rounds, round, project)
+      if method.is_running(@budget, @projects, @ballots, @minimum, @rounds, round, project)
           and method.beats(rival, round.charge, project.number < round.project) {
-        method.surplus(budget, ballots, rounds, added, project, rival) < 0
+        method.surplus(@budget, @ballots, @rounds, added, project, rival) < 0
       }
     }
   } by {
-    surplus_is_raised(budget, ballots, rounds, added, voters, project, rival)
+    surplus_is_raised(@budget, @ballots, @rounds, added, @voters, project, rival)
     rival_is_too_low(
-      voters,
+      @voters,
       project.number,
-      method.dollar(ballots.size, rounds) * project.cost,
+      method.dollar(@ballots.size, @rounds) * project.cost,
       round.standings[i].offer,
       round.charge,
       rival,
@@ -338,24 +301,18 @@ proof fn standing_is_true(
   }
 }
 
-proof fn standings_are_true(
-  budget: Dollars,
-  projects: [Project],
-  ballots: [Ballot],
-  rounds: [Round],
-  added: Int,
-  voters: [Voter],
-  waiting: [Project],
-  standings: [Standing],
-) {
-  require have_paid(voters, budget, ballots, rounds, added), are_waiting(waiting, projects, rounds)
-  require are_standings(standings, waiting, voters, method.dollar(ballots.size, rounds))
-  claim method.are_true_standings(budget, projects, ballots, rounds, added, standings)
+proof fn Progress.standings_are_true(self, top_up: Int, standings: [Standing]) {
+  spec added = top_up * @units_per_dollar.value()
+
+  require @follows_method_with(top_up)
+  require are_standings(standings, @waiting, @voters, method.dollar(@ballots.size, @rounds))
+
+  claim method.are_true_standings(@budget, @projects, @ballots, @rounds, added, standings)
 
   prove every i, standing in standings {
-    method.is_true_standing(budget, ballots, rounds, added, waiting[i], standing)
+    method.is_true_standing(@budget, @ballots, @rounds, added, @waiting[i], standing)
   } by {
-    standing_is_true(budget, ballots, rounds, added, voters, waiting[i], standing)
+    standing_is_true(@budget, @ballots, @rounds, added, @voters, @waiting[i], standing)
   }
 }
 

@@ -22,27 +22,24 @@ pub fn check_token(socket: net.Conn, given: Str, expected: config.Tokens) {
 }
 
 // Put any new logic in `carry_out`, which is given the state, so that proofs can cover it.
-pub fn run(command: OrganizerCommand, owes_warning: Bool) -> Reply {
-  claim before carry_out(_, _, _, is_owed) { is_owed == owes_warning }
+pub fn run(command: OrganizerCommand) -> Reply {
+  claim before carry_out(_, carried_out, _) { carried_out == command }
 
   code = roll.new_code()
-  change(state => carry_out(edit state, command, code, owes_warning))
+  change(state => carry_out(edit state, command, code))
 }
 
-// `code` is a new one, in case the command needs it. With `owes_warning`, an OPEN that would work
-// only warns that an earlier line was refused.
-pub fn carry_out(
-  edit state: State,
-  command: OrganizerCommand,
-  code: Str,
-  owes_warning: Bool,
-) -> Reply {
-  // While a warning is owed, no command opens the vote.
-  claim if owes_warning and (old state).phase is :preparing { state.phase is :preparing }
+// `code` is a new one, in case the command needs it.
+pub fn carry_out(edit state: State, command: OrganizerCommand, code: Str) -> Reply {
+  // Only OPEN opens the vote.
+  claim if command is not :open and (old state).phase is :preparing { state.phase is :preparing }
 
-  // OPEN is accepted exactly when the vote is ready, and no warning is owed.
-  claim if command is :open {
-    succeeds == ((old state).is_ready_to_open() and not owes_warning)
+  // It's accepted exactly when the vote is ready.
+  claim if command is :open { succeeds == (old state).is_ready_to_open() }
+
+  // The warning is a refusal, and is given exactly when OPEN would have been accepted.
+  claim if command is :warn_before_opening {
+    fails and (fails :check_setup) == (old state).is_ready_to_open()
   }
 
   match command {
@@ -71,10 +68,12 @@ pub fn carry_out(
       ok("This replaces the code of {name}.", [code])
     }
     :open => {
-      state.check_can_open()
-      if owes_warning { fail Refusal.check_setup }
       state.open()
       ok("Voting is open.")
+    }
+    :warn_before_opening => {
+      state.check_can_open()
+      fail Refusal.check_setup
     }
     :close => {
       state.close()

@@ -52,6 +52,7 @@ pub type OrganizerCommand =
   | enroll(Name)
   | reissue(Name)
   | open
+  | warn_before_opening  // Nobody types this. It stands in for an OPEN, as warning.stet decides.
   | close
 
 // Returns none for a blank line.
@@ -85,11 +86,6 @@ pub fn parse(line: [u8]) -> Command? {
     :open => :organize(:open)
     :close => :organize(:close)
   }
-}
-
-// Whether the line is the command OPEN, with nothing after it.
-pub fn is_open(line: [u8]) -> Bool {
-  (parse(line) catch _ { none }) is some(:organize(:open))
 }
 
 fn parse_project(text: Str) -> Project {

@@ -12,6 +12,10 @@ pub fn refused(reason: Refusal, take details: List<Text> = []) -> Reply {
   Reply { status: "ERR {reason.name} {reason.explanation}", details }
 }
 
+pub fn final_refusal(reason: Refusal) -> Reply {
+  refused(reason, ["Connect again to go on."]).and_hang_up()
+}
+
 pub fn Reply.and_hang_up(take self) -> Reply { Reply { ..self, is_last: true } }
 
 pub fn Reply.text(self) -> Text {

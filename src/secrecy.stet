@@ -94,12 +94,11 @@ pub fn organizer_commands_agree(
   me: ResidentKey,
   command: OrganizerCommand,
   code: Str,
-  owes_warning: Bool,
 ) -> Bool fails nothing {
   proved require a.is_twin_of(b, me)
   claim result
   claim a.is_twin_of(b, me)
 
-  ending(() => organizer.carry_out(edit a, command, code, owes_warning))
-    == ending(() => organizer.carry_out(edit b, command, code, owes_warning))
+  ending(() => organizer.carry_out(edit a, command, code))
+    == ending(() => organizer.carry_out(edit b, command, code))
 }

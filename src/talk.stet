@@ -4,12 +4,13 @@ import server/config
 import server/listener
 import ./booth { Booth }
 import ./organizer
-import ./protocol
+import ./protocol { Command }
 import ./queries
 import ./refusal { Refusal }
-import ./reply { ok, refused, Reply }
+import ./reply { final_refusal, ok, refused, Reply }
 import ./roll
 import ./state { change, database }
+import ./warning { Warning }
 
 const max_line_size = 4_096
 
@@ -18,6 +19,9 @@ pub const options: listener.Options = listener.Options {
   shutdown_timeout: 4s,
   memory_per_connection: 256 << 10,  // A reply can list every project twice.
 }
+
+// What a connection remembers from one line to the next.
+type Session { visitor: Visitor = :guest, warning: Warning = :not_owed }
 
 type Visitor = guest | resident(Booth) | organizer
 
@@ -41,50 +45,96 @@ pub fn handle_connection(edit connection: listener.Connection, organizer_token: 
     }
   }
 
-  // A warning is owed from any refused line, other than an OPEN, until it has been given.
-  claim before organizer.run(_, is_owed) { is_owed or has_warned_of_every_refusal() }
+  // An OPEN is never carried out past a refused line, until the warning has been given.
+  claim before organizer.run(command) { command is not :open or no_warning_is_owed() }
 
   // No reply is held back while a later command is saved, where a crash could lose a new code.
   claim before change(_) {
     after listener.Connection.send(_, _) returned _ { listener.Connection.flush returned _ }
   }
 
-  var visitor: Visitor = :guest
-  var owes_warning = false  // A line was refused, and no OPEN has warned of it yet.
+  var session = Session {}
   connection.send(ok("Welcome to the neighborhood budget ballot. Type HELP to begin.").text())
   loop {
-    invariant owes_warning or has_warned_of_every_refusal()
+    invariant session.warning is :owed or no_warning_is_owed()
 
     connection.flush()      // `send` holds a reply back if more lines have already arrived.
     connection.mark_idle()  // A shutdown doesn't wait for a connection that is between requests.
-    connection.evict_when_full = if visitor.keeps_place() { :unused } else { :any_idle }
+    connection.evict_when_full = if session.visitor.keeps_place() { :unused } else { :any_idle }
     line = connection.read_line(max_line_size)
-    reply = respond(
-      edit visitor,
-      line,
-      owes_warning,
-      connection.socket,
-      organizer_token,
-    ) catch reason {
-      if not protocol.is_open(line) { owes_warning = true }
-      if reason is :check_setup { owes_warning = false }
-      if is_final(reason, visitor, line) {
-        refused(reason, ["Connect again to go on."]).and_hang_up()
-      } else {
-        refused(reason)
-      }
-    }
-
-    answer = reply else continue
-    connection.send(answer.text())
-    if answer.is_last { return }
+    reply = session.respond(line, connection.socket, organizer_token) else continue
+    connection.send(reply.text())
+    if reply.is_last { return }
   }
 }
 
-spec fn has_warned_of_every_refusal() -> Bool {
-  after respond(line: earlier) failed reason {
-    reason is :check_setup or protocol.is_open(earlier) or respond failed :check_setup
+// Whether the warning has followed each line that was refused on this connection, other than an
+// OPEN. It goes by the calls that were made, and not by the Session's own record.
+spec fn no_warning_is_owed() -> Bool {
+  // A line is refused either as it's parsed or as it's run. Each block sees only the later calls.
+  warned_of_parsing = after protocol.parse failed _ { Session.run failed :check_setup }
+  warned_of_running = after Session.run(_, command) failed _ {
+    command is :organize(:open) or Session.run failed :check_setup
   }
+
+  warned_of_parsing and warned_of_running
+}
+
+// Returns none for a blank line.
+fn Session.respond(
+  edit self,
+  line: [u8],
+  socket: net.Conn,
+  organizer_token: config.Tokens,
+) -> Reply? {
+  parsed = protocol.parse(line) catch reason { return @refuse(line, none, reason) }
+  command = try parsed
+  @run(command, socket, organizer_token) catch reason { @refuse(line, command, reason) }
+}
+
+fn Session.run(
+  edit self,
+  command: Command,
+  socket: net.Conn,
+  organizer_token: config.Tokens,
+) -> Reply {
+  // Anyone can always leave.
+  claim if command is :quit { succeeds }
+
+  match command {
+    :query(query) => queries.run(database.state(), query)
+    :vote(request) => {
+      if edit @visitor is :resident(her_booth) { return her_booth.run(request) }
+      fail Refusal.resident_only
+    }
+    :organize(request) => {
+      if @visitor is not :organizer { fail Refusal.organizer_only }
+      organizer.run(@warning.applied_to(request))
+    }
+    :sign_in(code) => {
+      (her_booth, greeting) = booth.enter(database.state(), code)
+      @visitor = :resident(her_booth)
+      greeting
+    }
+    :sign_in_organizer(token) => {
+      organizer.check_token(socket, token, organizer_token)
+      @visitor = :organizer
+      ok("You're signed in as the organizer.")
+    }
+    :quit => {
+      if @visitor is :resident(her_booth) {
+        return her_booth.goodbye(database.state()).and_hang_up()
+      }
+
+      ok("Goodbye.").and_hang_up()
+    }
+  }
+}
+
+// `command` is none if the line couldn't be parsed.
+fn Session.refuse(edit self, line: [u8], command: Command?, reason: Refusal) -> Reply {
+  @warning = @warning.after_refusal(command, reason)
+  if is_final(reason, @visitor, line) { final_refusal(reason) } else { refused(reason) }
 }
 
 // Whether the connection closes once this line is refused.
@@ -95,47 +145,6 @@ fn is_final(reason: Refusal, visitor: Visitor, line: [u8]) -> Bool {
     // a code means that someone is trying to sign in, who mustn't go on as the last person here.
     :unknown => visitor is :guest or roll.holds_code(line.utf8_lossy())
     else => false
-  }
-}
-
-// Returns none for a blank line.
-fn respond(
-  edit visitor: Visitor,
-  line: [u8],
-  owes_warning: Bool,
-  socket: net.Conn,
-  organizer_token: config.Tokens,
-) -> Reply? {
-  // Anyone can always leave.
-  claim if protocol.parse returned some(:quit) { succeeds }
-
-  match try protocol.parse(line) {
-    :query(query) => queries.run(database.state(), query)
-    :vote(command) => {
-      if edit visitor is :resident(her_booth) { return her_booth.run(command) }
-      fail Refusal.resident_only
-    }
-    :organize(command) => {
-      if visitor is not :organizer { fail Refusal.organizer_only }
-      organizer.run(command, owes_warning)
-    }
-    :sign_in(code) => {
-      (her_booth, greeting) = booth.enter(database.state(), code)
-      visitor = :resident(her_booth)
-      greeting
-    }
-    :sign_in_organizer(token) => {
-      organizer.check_token(socket, token, organizer_token)
-      visitor = :organizer
-      ok("You're signed in as the organizer.")
-    }
-    :quit => {
-      if visitor is :resident(her_booth) {
-        return her_booth.goodbye(database.state()).and_hang_up()
-      }
-
-      ok("Goodbye.").and_hang_up()
-    }
   }
 }
 

@@ -1,10 +1,11 @@
 // The commands that only a resident may use.
 import ./ballot { Ballot }
+import ./codes { CodeHash }
 import ./project { ProjectNumber }
 import ./protocol { ResidentCommand }
 import ./reply { ok, Reply }
 import ./results
-import ./roll { CodeHash, ResidentKey }
+import ./roll { ResidentKey }
 import ./state { change, database, State }
 
 // One connection's sign-in, and the draft that it's editing, if any. That counts for nothing until

@@ -3,11 +3,11 @@ import net
 import server/auth_throttle
 import server/config
 import ./amount { dollars }
+import ./codes
 import ./protocol { OrganizerCommand }
 import ./refusal { Refusal }
 import ./reply { ok, Reply }
 import ./results
-import ./roll
 import ./state { change, State }
 
 pub fn check_token(socket: net.Conn, given: Str, expected: config.Tokens) {
@@ -25,7 +25,7 @@ pub fn check_token(socket: net.Conn, given: Str, expected: config.Tokens) {
 pub fn run(command: OrganizerCommand) -> Reply {
   claim before carry_out(_, carried_out, _) { carried_out == command }
 
-  code = roll.new_code()
+  code = codes.new_code()
   change(state => carry_out(edit state, command, code))
 }
 
@@ -60,11 +60,11 @@ pub fn carry_out(edit state: State, command: OrganizerCommand, code: Str) -> Rep
       ok("Withdrew #{number}.")
     }
     :enroll(name) => {
-      state.enroll(name, roll.hash_of(code))
+      state.enroll(name, codes.hash_of(code))
       ok("Enrolled {name}. Pass on this code, which won't be shown again.", [code])
     }
     :reissue(name) => {
-      state.reissue(name, roll.hash_of(code))
+      state.reissue(name, codes.hash_of(code))
       ok("This replaces the code of {name}.", [code])
     }
     :open => {

@@ -1,7 +1,7 @@
 // A proposal that residents can vote for. The ranges are checked once, where a value is read from
 // a client or from the disk.
-import unicode
 import ./amount { dollars }
+import ./typed { is_safe_to_print }
 
 pub const max_projects = 100
 pub const max_dollars = 1_000_000_000_000
@@ -15,12 +15,6 @@ pub data Project { number: ProjectNumber, cost: Dollars, title: Title, descripti
 
 // Such as "#3 Benches, NT$5,000".
 pub fn Project.priced(self) -> Text { "#{@number} {@title}, {dollars(@cost)}" }
-
-// Text goes to other people's terminals, so it mustn't hold line endings or escape sequences.
-pub fn is_safe_to_print(text: Str) -> Bool { not text.chars.any(c => c.is_unsafe_to_print()) }
-
-// Whether it's a space or an invisible character.
-pub fn is_blank(c: Char) -> Bool { c.is_space() or unicode.is_default_ignorable(c) }
 
 expect Title.of("榕樹下的長椅") is not none
 expect Title.of("") is none

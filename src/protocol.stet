@@ -1,9 +1,11 @@
 // Parses a line into a command.
 import unicode
-import ./project { is_blank, Description, Dollars, Project, ProjectNumber, Title }
+import ./codes { CodeHash }
+import ./names { Name }
+import ./project { Description, Dollars, Project, ProjectNumber, Title }
 import ./refusal { Refusal }
-import ./roll { CodeHash, Name }
 import ./top_up { Minimum }
+import ./typed { is_space_or_invisible, narrowed }
 
 // The first word of each command, and what HELP says about it.
 pub table Verb | arguments: Str                  | purpose: Str {
@@ -67,7 +69,7 @@ pub fn parse(line: [u8]) -> Command? {
     :status => :query(:status)
     :projects => :query(:projects)
     :project => :query(:project(parse_number(rest)))
-    :login => :sign_in(roll.hash_of(rest))
+    :login => :sign_in(codes.hash_of(rest))
     :approve => :vote(:mark(parse_numbers(rest), true))
     :unapprove => :vote(:mark(parse_numbers(rest), false))
     :ballot => :vote(:review)
@@ -130,7 +132,7 @@ fn value_of(digits: Str) -> Int? {
 
 fn parse_title(text: Str) -> Title {
   // Title itself allows this, since an earlier version may have saved such a title.
-  if text.chars.all(is_blank) { fail Refusal.bad_text }
+  if text.chars.all(is_space_or_invisible) { fail Refusal.bad_text }
   Title.of(text) else fail Refusal.bad_text
 }
 
@@ -138,7 +140,7 @@ fn parse_name(text: Str) -> Name {
   name = Name.of(text) else fail Refusal.bad_text
 
   // Name itself allows this, since an earlier version may have saved such a name.
-  if roll.key_of(name).is_empty() { fail Refusal.bad_text }
+  if names.key_of(name).is_empty() { fail Refusal.bad_text }
   name
 }
 
@@ -147,6 +149,3 @@ fn first_word(text: Str) -> (Str, Str) {
   (word, rest) = unicode.split_prefix_where(unicode.trim(text), c => not c.is_space())
   (word, unicode.trim(rest))
 }
-
-// A Chinese input method often types full-width letters and digits, such as "１２".
-fn narrowed(text: Str) -> Text { unicode.nfkc(text) }

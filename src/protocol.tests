@@ -73,8 +73,8 @@ test "a title needs more than spaces and invisible characters" {
   ending = each("", " | A description")
   for c in most_chars() {
     line = "PROPOSE 3 50 \u{200b}{c} {c}{ending}"
-    is_blank = c.is_space() or unicode.is_default_ignorable(c)
-    if is_blank or c == '|' or c.is_unsafe_to_print() {
+    is_filler = c.is_space() or unicode.is_default_ignorable(c)
+    if is_filler or c == '|' or c.is_unsafe_to_print() {
       expect parse(line) fails :bad_text
     } else {
       expect parse(line) succeeds
@@ -89,7 +89,7 @@ test "a character changes a code unless it's invisible, or some form of a space 
     is_ignored = unicode.is_default_ignorable(c) or unicode.nfkc("{c}") is " " | "-"
     pasted = "{c}{front}{c}{back}{c}"
     expect (parse("LOGIN {pasted}") == plain) == is_ignored
-    if is_ignored { expect roll.holds_code("LOGN {pasted}") }
+    if is_ignored { expect codes.holds_code("LOGN {pasted}") }
   }
 }
 

@@ -1,10 +1,10 @@
 // These tests work out every line of RESULTS, ROUND, SHARE and PROJECTS from the plain model.
+import ./codes
 import ./helpers {
   approving, costing, FewMarks, numbers_marked, SmallBudget, SmallCost, SmallMinimum,
 }
 import ./model { fraction, Fraction }
 import ./queries
-import ./roll
 import ./tally { Tally }
 
 // Projects are numbered from 1, and a ballot is a list of those numbers.
@@ -17,8 +17,8 @@ fn Vote.hold(self) -> State {
   for project in costing(@costs.map(cost => cost)) { state.propose(project) }
   state.open()
   for i, numbers in @ballots {
-    state.enroll("Resident {i}", roll.hash_of("{i}"))
-    state.confirm(roll.hash_of("{i}"), approving(numbers.map(n => n)))
+    state.enroll("Resident {i}", codes.hash_of("{i}"))
+    state.confirm(codes.hash_of("{i}"), approving(numbers.map(n => n)))
   }
 
   state.close()
@@ -196,7 +196,7 @@ fn expect_explained(vote: Vote) {
 
   expect explain_round(state, counted.funded.size + 1) fails :no_round
   for voter in 0..vote.ballots.size {
-    confirmed = state.ballot_of(roll.hash_of("{voter}"))
+    confirmed = state.ballot_of(codes.hash_of("{voter}"))
     expect explain_share(state, confirmed).text() == vote.expected_share(counted, voter).text()
   }
 }

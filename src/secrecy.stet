@@ -6,12 +6,13 @@
 // leaves them twins, so that also holds for any series of commands.
 import ./ballot { Ballot }
 import ./booth { Booth }
+import ./codes { CodeHash }
 import ./organizer
 import ./protocol { OrganizerCommand, Query, ResidentCommand }
 import ./queries
 import ./refusal { Refusal }
 import ./reply { Reply }
-import ./roll { CodeHash, ResidentKey }
+import ./roll { ResidentKey }
 import ./state { State }
 
 type Ending<T> = accepted(T) | refused(Refusal)

@@ -4,11 +4,13 @@ import server/rules
 import server/saved_state
 import server/store
 import ./ballot { Ballot }
+import ./codes { CodeHash }
 import ./count { Outcome }
 import ./method
+import ./names { Name }
 import ./project { Dollars, Project, ProjectNumber }
 import ./refusal { Refusal }
-import ./roll { CodeHash, max_residents, Name, Resident, ResidentIndexes, ResidentKey }
+import ./roll { max_residents, Resident, ResidentIndexes, ResidentKey }
 import ./tally { Papers, Tally }
 import ./top_up { Minimum }
 
@@ -87,7 +89,7 @@ pub State is saved_state.Stored {
     // This is only about new residents, since an earlier version may have enrolled a name twice.
     names_are_new = after.residents.all_changes(before.residents, (_, was, now) => {
       resident = now else return true
-      was is not none or after.residents.count_by(it => it.name, roll.key_of(resident.name)) == 1
+      was is not none or after.residents.count_by(it => it.name, names.key_of(resident.name)) == 1
     })
 
     kept_names_are_new = tx.keeps_rule("a new resident's name is nobody else's", names_are_new)
@@ -266,12 +268,13 @@ pub fn State.withdraw(edit self, number: ProjectNumber) {
 
 pub fn State.resident_count(self) -> Size { @residents.size() }
 
-// There's at most one, unless an earlier version enrolled the name with different spacings.
+// There's at most one, unless an earlier version enrolled the name again with different spaces,
+// dots or invisible characters.
 fn State.residents_named(self, name: Name) -> List<ResidentKey> {
   claim every key: ResidentKey { result.has(key) == @has_name(key, name) }
   claim if result.size > 1 { result[0] != result[1] }
 
-  @residents.all_with_key(it => it.name, roll.key_of(name)).keys()
+  @residents.all_with_key(it => it.name, names.key_of(name)).keys()
 }
 
 pub fn State.enroll(edit self, name: Name, code: CodeHash) {
@@ -300,11 +303,12 @@ pub fn State.enroll(edit self, name: Name, code: CodeHash) {
 }
 
 // An earlier version may have saved another name under this one's key, such as Z˙ofia under
-// Żofia's.
+// Żofia's. Dots are then added until the key is free, so that she doesn't take over that resident's
+// row or ballot. Nobody sees them, and a name is looked up by its index and not by this key.
 fn unused_key(residents: Residents, name: Name) -> ResidentKey {
   claim residents.row(result) is none
 
-  var key = roll.key_of(name)
+  var key = names.key_of(name)
   while residents.has(key) { key.push('.') }
   key
 }
@@ -343,7 +347,7 @@ pub fn State.name_of(self, code: CodeHash) -> Name {
 }
 
 spec fn State.has_name(self, key: ResidentKey, name: Name) -> Bool {
-  @residents.row(key) is some(resident) and roll.key_of(resident.name) == roll.key_of(name)
+  @residents.row(key) is some(resident) and names.key_of(resident.name) == names.key_of(name)
 }
 
 spec fn State.alone_has_name(self, key: ResidentKey, name: Name) -> Bool {

@@ -9,7 +9,7 @@ import ./helpers { approving, costing, dots }
 
 fn outcome_for(budget: Dollars) -> Frozen<Outcome> { Frozen.of(count.count(budget, [], [], none)) }
 
-fn resident(name: Name, code: Str) -> Resident { Resident { name, code: roll.hash_of(code) } }
+fn resident(name: Name, code: Str) -> Resident { Resident { name, code: codes.hash_of(code) } }
 
 // Returns whether the rules allow this edit in that phase, when Ann has voted for the only project.
 // Bo hasn't voted, and an earlier version enrolled him twice.
@@ -176,7 +176,7 @@ fn new_entry(spelling: Spelling) -> Entry {
   Entry {
     person: spelling.person,
     name: spelling.name(),
-    code: roll.hash_of(roll.new_code()),
+    code: codes.hash_of(codes.new_code()),
     ballot: approving([Random.below(100) + 1]),
   }
 }
@@ -252,12 +252,12 @@ fn reissue_in_both(edit state: State, edit model: List<Entry>, given: Entry) {
 test "no space, dot or invisible character, anywhere in a name, lets its owner enroll again" {
   person = each(0..spellings.size)
   var state = State {}
-  state.enroll(spellings[person][0], roll.hash_of("1"))
+  state.enroll(spellings[person][0], codes.hash_of("1"))
   for form in 0..3 {
     for at in 0..=spellings[person][form].char_count() {
       for filler in 0..fillers.size {
         name = Spelling { person, form, gaps: [(u8(at), filler)] }.name()
-        expect state.enroll(name, roll.hash_of("2")) fails :name_taken
+        expect state.enroll(name, codes.hash_of("2")) fails :name_taken
       }
     }
   }

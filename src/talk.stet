@@ -3,12 +3,12 @@ import net
 import server/config
 import server/listener
 import ./booth { Booth }
+import ./codes
 import ./organizer
 import ./protocol { Command }
 import ./queries
 import ./refusal { Refusal }
 import ./reply { final_refusal, ok, refused, Reply }
-import ./roll
 import ./state { change, database }
 import ./warning { Warning }
 
@@ -143,7 +143,7 @@ fn is_final(reason: Refusal, visitor: Visitor, line: [u8]) -> Bool {
     :denied => true
     // A guest may be speaking some other protocol, whose later lines mustn't run as commands. And
     // a code means that someone is trying to sign in, who mustn't go on as the last person here.
-    :unknown => visitor is :guest or roll.holds_code(line.utf8_lossy())
+    :unknown => visitor is :guest or codes.holds_code(line.utf8_lossy())
     else => false
   }
 }

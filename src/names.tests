@@ -1,3 +1,4 @@
+import unicode
 import ./helpers { dots, most_chars }
 
 test "every character tells names apart, unless it's a space, a dot or invisible" {
@@ -13,7 +14,3 @@ test "every character tells names apart, unless it's a space, a dot or invisible
 // A dot is also ignored where it's typed as one character with its letter or its number.
 expect key_of("Gaŀla") == key_of("Gal·la")
 expect key_of("王明 ⒓") == key_of("王明 12.")
-
-// A code takes 32 hexadecimal digits in a row, and they may be part of a longer run.
-expect holds_code("LOGN {"a".repeat(32)}{each("", "0", "g", "\u{301}")}")
-expect not holds_code("LOGN {"a".repeat(31)}{each("", "g", "g0", "é")}")

@@ -1,4 +1,6 @@
-// The saved vote, and the rules that every change to it has to follow.
+// The saved vote, and the changes that can be made to it.
+part state_rules
+
 import error
 import server/rules
 import server/saved_state
@@ -33,90 +35,6 @@ pub State is store.Tables
 pub fn State.new() -> State { State {} }
 
 pub const database = saved_state.Database<State>.new()
-
-pub State is saved_state.Stored {
-  // This runs after every change, and nothing is saved if a rule is broken.
-  fn rules(before: State, after: State, edit tx: saved_state.Tx) {
-    terms_are_fixed = before.phase is :preparing
-      or (after.budget == before.budget
-        and after.projects.all_changes(before.projects, (_, was, now) => was == now))
-    kept_terms_are_fixed =
-      tx.keeps_rule("the budget and the projects don't change once voting opens", terms_are_fixed)
-    proved require kept_terms_are_fixed
-
-    top_ups_are_fixed = before.phase is :preparing or after.top_up_minimum == before.top_up_minimum
-    kept_top_ups_are_fixed =
-      tx.keeps_rule("the choice of top-ups doesn't change once voting opens", top_ups_are_fixed)
-    proved require kept_top_ups_are_fixed
-
-    // The count relies on these two, and by then the budget and the projects can't be mended.
-    opens_ready = before.phase is not :preparing
-      or after.phase is :preparing
-      or (after.budget is not none and after.projects.size() > 0)
-    kept_opens_ready = tx.keeps_rule("voting opens only with a budget and a project", opens_ready)
-    proved require kept_opens_ready
-
-    numbers_match = after.projects.all_changes(
-      before.projects,
-      (number, _, project) => project is none or project?.number == number,
-    )
-    kept_numbers_match = tx.keeps_rule("a project is saved under its own number", numbers_match)
-    proved require kept_numbers_match
-
-    cast_in_time = after.ballots.all_changes(
-      before.ballots,
-      (_, _, ballot) => before.phase is :voting and ballot is not none,
-    )
-    kept_cast_in_time = tx.keeps_rule(
-      "a ballot changes only while voting is open, and is never removed",
-      cast_in_time,
-    )
-    proved require kept_cast_in_time
-
-    residents_stay = after.residents.all_changes(
-      before.residents,
-      (_, was, now) => was is none or now?.name == was?.name,
-    )
-    kept_residents_stay = tx.keeps_rule("a resident is never removed or renamed", residents_stay)
-    proved require kept_residents_stay
-
-    roll_is_fixed = before.phase is :preparing | :voting
-      or after.residents.all_changes(before.residents, (_, was, now) => was == now)
-    kept_roll_is_fixed =
-      tx.keeps_rule("the residents and their codes don't change once voting closes", roll_is_fixed)
-    proved require kept_roll_is_fixed
-
-    // This is only about new residents, since an earlier version may have enrolled a name twice.
-    names_are_new = after.residents.all_changes(before.residents, (_, was, now) => {
-      resident = now else return true
-      was is not none or after.residents.count_by(it => it.name, names.key_of(resident.name)) == 1
-    })
-
-    kept_names_are_new = tx.keeps_rule("a new resident's name is nobody else's", names_are_new)
-    proved require kept_names_are_new
-
-    voters_are_enrolled =
-      after.ballots.all_changes(before.ballots, (key, _, _) => after.residents.has(key))
-    kept_voters_are_enrolled =
-      tx.keeps_rule("a ballot is saved only for a resident", voters_are_enrolled)
-    proved require kept_voters_are_enrolled
-
-    moves_forward = match (before.phase, after.phase) {
-      (:preparing, :voting) | (:voting, :counting) | (:counting, :counted(_)) => true
-      (was, now) => was == now
-    }
-
-    kept_moves_forward =
-      tx.keeps_rule("the vote never goes back, and its outcome is final", moves_forward)
-    proved require kept_moves_forward
-
-    // Whichever change publishes an outcome, it's that of the saved vote. This one is only proved,
-    // since checking it would take another count.
-    proved require if before.phase is not :counted(_) and after.phase is :counted(_) {
-      tx.skips_proof or after.is_truly_counted()
-    }
-  }
-}
 
 // Runs `apply` on a draft of the State, and returns once its edits are on disk. If `apply` is
 // refused, they're discarded.

@@ -105,7 +105,7 @@ pub fn Booth.answer(edit self, state: State, command: ResidentCommand) -> Reply?
       state.check_has_projects(numbers)
       draft = marked(@draft(confirmed), numbers, is_approved)
       @own_draft = draft
-      ok(standing_of(draft, confirmed), approved_lines(state, draft))
+      ok(draft_heading(draft, confirmed), approved_lines(state, draft))
     }
     :review => review(state, @draft(confirmed), confirmed)
     :share => results.explain_share(state, confirmed)
@@ -146,12 +146,10 @@ fn has_changes(draft: Ballot, confirmed: Ballot?) -> Bool {
   draft != (confirmed else Ballot.blank())
 }
 
-fn standing_of(draft: Ballot, confirmed: Ballot?) -> Str {
-  if confirmed == draft {
-    "This is your confirmed ballot."
-  } else {
-    "This draft won't count until you CONFIRM it."
-  }
+const ballot_heading = "This is your confirmed ballot."
+
+fn draft_heading(draft: Ballot, confirmed: Ballot?) -> Str {
+  if confirmed == draft { ballot_heading } else { "This draft won't count until you CONFIRM it." }
 }
 
 fn review(state: State, draft: Ballot, confirmed: Ballot?) -> Reply {
@@ -162,14 +160,7 @@ fn review(state: State, draft: Ballot, confirmed: Ballot?) -> Reply {
     lines.append(approved_lines(state, draft))
   }
 
-  ok(
-    if confirmed is none {
-      "You have no confirmed ballot."
-    } else {
-      "This is your confirmed ballot."
-    },
-    lines,
-  )
+  ok(if confirmed is none { "You have no confirmed ballot." } else { ballot_heading }, lines)
 }
 
 fn approved_lines(state: State, ballot: Ballot) -> List<Text> {

@@ -5,9 +5,9 @@ import server/config
 import ./amount { dollars }
 import ./codes
 import ./protocol { OrganizerCommand }
+import ./queries
 import ./refusal { Refusal }
 import ./reply { ok, Reply }
-import ./results
 import ./state { change, State }
 
 pub fn check_token(socket: net.Conn, given: Str, expected: config.Tokens) {
@@ -49,7 +49,7 @@ pub fn carry_out(edit state: State, command: OrganizerCommand, code: Str) -> Rep
     }
     :set_top_ups(minimum) => {
       state.set_top_ups(minimum)
-      ok("Top-ups are {results.top_up_choice(minimum)}.")
+      ok("Top-ups are {queries.top_up_choice(minimum)}.")
     }
     :propose(project) => {
       state.propose(project)

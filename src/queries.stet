@@ -5,6 +5,7 @@ import ./protocol { Query, Verb }
 import ./reply { ok, Reply }
 import ./results
 import ./state { State }
+import ./top_up { Minimum }
 
 const usage_width = 20
 
@@ -56,6 +57,12 @@ fn status(state: State) -> Reply {
     "Projects: {state.all_projects().size}",
     "Residents: {state.resident_count().with_commas()}",
     "Confirmed ballots: {state.voter_count().with_commas()}",
-    "Top-ups: {results.top_up_choice(state.top_up_minimum)}",
+    "Top-ups: {top_up_choice(state.top_up_minimum)}",
   ])
+}
+
+// Such as "off", or "on, for projects with at least 2 supporters". TOPUP replies with it too.
+pub fn top_up_choice(minimum: Minimum?) -> Text {
+  needed = minimum else return "off"
+  "on, for projects with at least {needed.with_noun("supporter", "supporters")}"
 }

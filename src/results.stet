@@ -9,11 +9,13 @@ import ./refusal { Refusal }
 import ./reply { ok, Reply }
 import ./state { State }
 import ./statement
-import ./top_up { Eligibility, Minimum }
+import ./top_up { Eligibility }
+
+const nobody_approved = "Nobody approved it."
 
 pub fn summary(state: State) -> Reply {
   outcome = state.outcome()
-  var lines = List<Text>(), spent = 0
+  var lines = List<Text>()
   lines.push(
     if outcome.voter_count == 0 {
       "Nobody voted."
@@ -24,7 +26,6 @@ pub fn summary(state: State) -> Reply {
 
   for at, round in outcome.rounds {
     project = counted_project(state, round.project)
-    spent += project.cost
     if round.top_up > 0 {
       lines.push("Top-up: {dollars(round.top_up)} for every share.")
     }
@@ -34,7 +35,8 @@ pub fn summary(state: State) -> Reply {
     )
   }
 
-  eligibility = eligibility_after(state, outcome, outcome.rounds)
+  spent = spent_in(state, outcome.rounds)
+  eligibility = eligibility_after(outcome, spent)
   for standing in outcome.unfunded {
     project = counted_project(state, standing.project)
     reason = why_ineligible(eligibility, project, standing) else {
@@ -79,7 +81,7 @@ pub fn explain_round(state: State, number: Int) -> Reply {
   // Until the first top-up, every project was in the running.
   is_topped_up = has_top_up(outcome.rounds[..number])
   eligibility = if is_topped_up {
-    eligibility_after(state, outcome, outcome.rounds[..number - 1])
+    eligibility_after(outcome, spent_in(state, outcome.rounds[..number - 1]))
   } else {
     none
   }
@@ -166,20 +168,17 @@ spec fn is_reported(outcome: Outcome, standing: Standing) -> Bool {
   outcome.unfunded.has(standing) or any round in outcome.rounds { round.standings.has(standing) }
 }
 
-// Such as "off", or "on, for projects with at least 2 supporters".
-pub fn top_up_choice(minimum: Minimum?) -> Text {
-  needed = minimum else return "off"
-  "on, for projects with at least {supporters(needed)}"
-}
-
 fn has_top_up(rounds: [Round]) -> Bool { rounds.any(round => round.top_up > 0) }
 
 fn topped_up(added: Int, purse: Str) -> Text { "Topped up by {dollars(added)}, to {purse}." }
 
-// What a project had to meet to be eligible after these rounds, or none with top-ups off.
-fn eligibility_after(state: State, outcome: Outcome, rounds: [Round]) -> Eligibility? {
+fn spent_in(state: State, rounds: [Round]) -> Int {
+  rounds.sum(round => counted_project(state, round.project).cost)
+}
+
+// What a project had to meet to be eligible once that much was spent, or none with top-ups off.
+fn eligibility_after(outcome: Outcome, spent: Int) -> Eligibility? {
   minimum = outcome.minimum else return none
-  spent = rounds.sum(round => counted_project(state, round.project).cost)
   Eligibility { minimum, left: outcome.budget - spent }
 }
 
@@ -188,7 +187,7 @@ fn why_ineligible(eligibility: Eligibility?, project: Project, standing: Standin
   terms = eligibility else return none
   obstacle = terms.obstacle(standing.supporters, project.cost) else return none
   match obstacle {
-    :unapproved => "Nobody approved it."
+    :unapproved => nobody_approved
     :too_few_supporters =>
       "It had {supporters(standing.supporters)}, and top-ups need {terms.minimum.with_commas()}."
     :too_costly => "It cost more than the {dollars(terms.left)} left in the budget."
@@ -205,7 +204,7 @@ fn why_it_lost(round: Round, standing: Standing) -> Text {
 }
 
 fn shortfall(standing: Standing, held: Nat, units_per_dollar: Nat) -> Text {
-  if standing.supporters == 0 { return "Nobody approved it." }
+  if standing.supporters == 0 { return nobody_approved }
 
   // An amount would show what one supporter had paid for, and tell each of two the other's share.
   if standing.supporters <= 2 {

@@ -6,6 +6,7 @@ import ./helpers {
 import ./model { fraction, Fraction }
 import ./queries
 import ./tally { Tally }
+import ./top_up { Minimum }
 
 // Projects are numbered from 1, and a ballot is a list of those numbers.
 data Vote { budget: Int, costs: List<Int>, ballots: List<List<Int>>, minimum: Int? = none }

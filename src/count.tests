@@ -1,24 +1,14 @@
-import ./helpers {
-  approving, costing, FewMarks, numbers_marked, SmallBudget, SmallCost, SmallMinimum,
-}
+import ./helpers { approving, costing, SmallVote, Vote }
 import ./model
 import ./statement
 
-fn counted(
-  budget: Dollars,
-  costs: [Dollars],
-  ballots: [List<ProjectNumber>],
-  minimum: Minimum? = none,
-) -> Outcome {
-  count(budget, costing(costs), ballots.map(numbers => approving(numbers)), minimum)
+fn counted(vote: Vote) -> Outcome {
+  minimum = vote.minimum.map(needed => Minimum(needed))
+  count(vote.budget, costing(vote.costs), vote.ballots.map(numbers => approving(numbers)), minimum)
 }
 
-fn funded(
-  budget: Dollars,
-  costs: [Dollars],
-  ballots: [List<ProjectNumber>],
-) -> List<ProjectNumber> {
-  counted(budget, costs, ballots).rounds.map(round => round.project)
+fn funded(budget: Int, costs: [Int], ballots: [List<Int>]) -> List<ProjectNumber> {
+  counted(Vote { budget, costs, ballots }).rounds.map(round => round.project)
 }
 
 test "a minority gets its part of the budget, though the majority could spend it all" {
@@ -57,13 +47,8 @@ test "the largest budget can be spent to the last dollar" {
 }
 
 // Returns each round's top-up and the project that it funded.
-fn topped_up(
-  budget: Dollars,
-  costs: [Dollars],
-  ballots: [List<ProjectNumber>],
-  minimum: Minimum,
-) -> List<(Int, Int)> {
-  counted(budget, costs, ballots, minimum).rounds
+fn topped_up(budget: Int, costs: [Int], ballots: [List<Int>], minimum: Int) -> List<(Int, Int)> {
+  counted(Vote { budget, costs, ballots, minimum }).rounds
     .map(round => (Int(round.top_up), Int(round.project)))
 }
 
@@ -91,21 +76,18 @@ test "nothing is topped up without voters or supporters" {
 }
 
 test "top-ups cost no project its place, overspend nothing and leave nothing that fits" (
-  budget: SmallBudget,
-  costs: [SmallCost; 5],
-  marks: FewMarks,
-  minimum: SmallMinimum,
+  drawn: SmallVote,
 ) {
-  ballots = marks.map(numbers_marked).map(numbers => numbers.map(n => ProjectNumber(n)))
-  without = counted(budget, costs.map(cost => cost), ballots).rounds
-  rounds = counted(budget, costs.map(cost => cost), ballots, minimum).rounds
+  vote = drawn.with_top_ups()
+  without = counted(vote.without_top_ups()).rounds
+  rounds = counted(vote).rounds
   expect rounds.first_items(without.size) == without
 
-  left = budget - rounds.sum(round => costs[round.project - 1])
+  left = vote.budget - rounds.sum(round => vote.costs[round.project - 1])
   expect left >= 0
-  for at, cost in costs {
+  for at, cost in vote.costs {
     if rounds.any(round => round.project == at + 1) { continue }
-    expect cost > left or marks.count(marked => marked[at]) < minimum
+    expect cost > left or drawn.marks.count(marked => marked[at]) < drawn.minimum
   }
 }
 
@@ -113,27 +95,20 @@ fn small(number: Nat) -> Int {
   Int(number.to_u64() else panic("a small vote has small numbers"))
 }
 
-test "the rounds and the statements agree with a plain model" (
-  budget: SmallBudget,
-  costs: [SmallCost; 5],
-  marks: FewMarks,
-  top_ups: SmallMinimum,
-) {
-  minimum: Minimum? = each(none, top_ups)
-  ballots = marks.map(numbers_marked)
-  outcome =
-    counted(budget, costs.map(cost => cost), ballots.map(numbers => numbers.map(n => n)), minimum)
+test "the rounds and the statements agree with a plain model" (drawn: SmallVote) {
+  vote = drawn.with_and_without_top_ups()
+  outcome = counted(vote)
   rounds = outcome.rounds.map(round => {
     bottom = small(round.units_per_dollar) * round.charge.payers
     (Int(round.project), model.fraction(small(round.charge.units), bottom))
   })
 
-  expected = model.equal_shares(budget, costs.map(cost => Int(cost)), ballots, minimum)
+  expected = model.equal_shares(vote.budget, vote.costs, vote.ballots, vote.minimum)
   expect rounds == expected.funded
   expect outcome.rounds.map(round => Int(round.top_up)) == expected.top_ups
 
-  for i, numbers in ballots {
-    last = statement.entries(outcome, approving(numbers.map(n => n))).last() else continue
+  for i, numbers in vote.ballots {
+    last = statement.entries(outcome, approving(numbers)).last() else continue
     expect model.fraction(small(last.left.units), small(last.left.units_per_dollar))
       == expected.left[i]
   }

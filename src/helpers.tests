@@ -1,15 +1,15 @@
 // Short ways to write a test's inputs.
 import ./ballot { Ballot }
-import ./project { Dollars, Project, ProjectNumber }
+import ./project { Project }
 
-pub fn approving(numbers: [ProjectNumber]) -> Ballot {
+pub fn approving(numbers: [Int]) -> Ballot {
   var ballot = Ballot.blank()
   for number in numbers { ballot.mark(number, true) }
   ballot
 }
 
 // Projects that are numbered from 1.
-pub fn costing(costs: [Dollars]) -> List<Project> {
+pub fn costing(costs: [Int]) -> List<Project> {
   List.filled_by(costs.size, i => Project {
     number: i + 1,
     cost: costs[i],
@@ -18,14 +18,37 @@ pub fn costing(costs: [Dollars]) -> List<Project> {
   })
 }
 
-// These are small, so that ties and empty purses are common.
+// Projects are numbered from 1, and a ballot is a list of those numbers.
+pub data Vote { budget: Int, costs: List<Int>, ballots: List<List<Int>>, minimum: Int? = none }
+
+pub fn Vote.without_top_ups(self) -> Vote { Vote { ..self, minimum: none } }
+
+// A vote for a test to draw. It's small, so that ties and empty purses are common.
+pub data SmallVote {
+  budget: SmallBudget,
+  costs: [SmallCost; 5],
+  marks: FewMarks,
+  minimum: SmallMinimum,
+}
+
 pub type SmallBudget = Int where 1 <= it <= 60
 pub type SmallCost = Int where 1 <= it <= 20
 pub type SmallMinimum = Int where 1 <= it <= 4
 pub type FewMarks = List<[Bool; 5]> where it.size <= 7
 
-pub fn numbers_marked(marks: [Bool; 5]) -> List<Int> {
-  List.filled_by(5, i => i + 1).filter(number => marks[number - 1])
+pub fn SmallVote.with_top_ups(self) -> Vote {
+  numbers = List.filled_by(@costs.size, i => i + 1)
+  Vote {
+    budget: @budget,
+    costs: @costs.map(cost => Int(cost)),
+    ballots: @marks.map(marked => numbers.filter(number => marked[number - 1])),
+    minimum: @minimum,
+  }
+}
+
+// The test runs once for each.
+pub fn SmallVote.with_and_without_top_ups(self) -> Vote {
+  each(@with_top_ups().without_top_ups(), @with_top_ups())
 }
 
 // The six dots that don't matter in a name, then their other widths and their other code points.

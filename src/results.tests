@@ -1,25 +1,20 @@
 // These tests work out every line of RESULTS, ROUND, SHARE and PROJECTS from the plain model.
 import ./codes
-import ./helpers {
-  approving, costing, FewMarks, numbers_marked, SmallBudget, SmallCost, SmallMinimum,
-}
+import ./helpers { approving, costing, SmallVote, Vote }
 import ./model { fraction, Fraction }
 import ./queries
 import ./tally { Tally }
 import ./top_up { Minimum }
 
-// Projects are numbered from 1, and a ballot is a list of those numbers.
-data Vote { budget: Int, costs: List<Int>, ballots: List<List<Int>>, minimum: Int? = none }
-
 fn Vote.hold(self) -> State {
   var state = State.new()
   state.set_budget(@budget)
   if @minimum is some(needed) { state.set_top_ups(Minimum(needed)) }
-  for project in costing(@costs.map(cost => cost)) { state.propose(project) }
+  for project in costing(@costs) { state.propose(project) }
   state.open()
   for i, numbers in @ballots {
     state.enroll("Resident {i}", codes.hash_of("{i}"))
-    state.confirm(codes.hash_of("{i}"), approving(numbers.map(n => n)))
+    state.confirm(codes.hash_of("{i}"), approving(numbers))
   }
 
   state.close()
@@ -202,37 +197,18 @@ fn expect_explained(vote: Vote) {
   }
 }
 
-test "every line of the results agrees with a plain model" (
-  budget: SmallBudget,
-  costs: [SmallCost; 5],
-  marks: FewMarks,
-  top_ups: SmallMinimum,
-) {
-  expect_explained(Vote {
-    budget,
-    costs: costs.map(cost => Int(cost)),
-    ballots: marks.map(numbers_marked),
-    minimum: each(none, top_ups),
-  })
+test "every line of the results agrees with a plain model" (drawn: SmallVote) {
+  expect_explained(drawn.with_and_without_top_ups())
 }
 
 test "a loser with one or two supporters shows no amount but its cost, its charge or the budget" (
-  budget: SmallBudget,
-  costs: [SmallCost; 5],
-  marks: FewMarks,
-  top_ups: SmallMinimum,
+  drawn: SmallVote,
 ) {
-  vote = Vote {
-    budget,
-    costs: costs.map(cost => Int(cost)),
-    ballots: marks.map(numbers_marked),
-    minimum: each(none, top_ups),
-  }
-
+  vote = drawn.with_and_without_top_ups()
   state = vote.hold()
   var published = summary(state).text()
   for number in 1..=state.outcome().rounds.size { published += explain_round(state, number).text() }
-  for number in 1..=costs.size {
+  for number in 1..=vote.costs.size {
     if vote.ballots.count(ballot => ballot.has(number)) > 2 { continue }
     for line in published.replace("about NT$", "NT$").lines() {
       reason =

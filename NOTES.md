@@ -41,7 +41,6 @@
 - A connection has a draft of its own only from an accepted `APPROVE` or `UNAPPROVE` until its next `CONFIRM` that gets `OK`, its next sign-in or its end. That draft stays as it is, whatever she confirms elsewhere.
 
 ### Reading the results
-- A share goes to each resident who confirmed a ballot, even a blank one. A resident who didn't vote gets none.
 - `RESULTS` gets `ERR not_closed` until voting closes, and then `ERR counting` until the outcome is published.
 - What the count leaves of the real budget is reported as unspent.
 - With top-ups on, the `Not funded` lines of `RESULTS`, and each `ROUND` from the first top-up on, give a project that wasn't eligible the first reason that applies: nobody approved it, it had too few supporters, or it cost more than was left. In `ROUND`, that's what was left before the round, and the reason has no `Out of reach.` before it.

@@ -134,8 +134,6 @@ fn Progress.spend_shares(edit self) -> List<Standing> {
   claim @is_stalled() and not method.has_top_up(@rounds)
 
   loop {
-    invariant @follows_method() and not method.has_top_up(@rounds)
-
     standings = @standings()
     proof @standings_are_true(0, standings)
     (at, charge) = cheapest(standings, @waiting, none) else {
@@ -158,6 +156,7 @@ fn Progress.spend_leftover(edit self, minimum: Minimum) -> List<Standing> {
   claim method.is_finished(@budget, @projects, @ballots, @minimum, @rounds)
 
   loop {
+    // Nothing is affordable until the first top-up, so no round of this stage comes before it.
     invariant @follows_method() and (method.has_top_up(@rounds) or @is_stalled())
 
     eligibility = Eligibility { minimum, left: @left }

@@ -39,11 +39,7 @@ pub fn handle_connection(edit connection: listener.Connection, organizer_token: 
   claim before organizer.run(_) { organizer.check_token(expected: organizer_token) returned _ }
 
   // A resident who signs in after the organizer doesn't inherit her powers.
-  claim before organizer.run(_) {
-    after booth.enter(_, _) returned _ {
-      organizer.check_token(expected: organizer_token) returned _
-    }
-  }
+  claim before organizer.run(_) { gave_token_since_any_login(organizer_token) }
 
   // An OPEN is never carried out past a refused line, until the warning has been given.
   claim before organizer.run(command) { command is not :open or no_warning_is_owed() }
@@ -56,6 +52,8 @@ pub fn handle_connection(edit connection: listener.Connection, organizer_token: 
   var session = Session {}
   connection.send(ok("Welcome to the neighborhood budget ballot. Type HELP to begin.").text())
   loop {
+    // The session's record agrees with what has happened on the connection.
+    invariant session.visitor is not :organizer or gave_token_since_any_login(organizer_token)
     invariant session.warning is :owed or no_warning_is_owed()
 
     connection.flush()      // `send` holds a reply back if more lines have already arrived.
@@ -66,6 +64,10 @@ pub fn handle_connection(edit connection: listener.Connection, organizer_token: 
     connection.send(reply.text())
     if reply.is_last { return }
   }
+}
+
+spec fn gave_token_since_any_login(organizer_token: config.Tokens) -> Bool {
+  after booth.enter(_, _) returned _ { organizer.check_token(expected: organizer_token) returned _ }
 }
 
 // Whether the warning has followed each line that was refused on this connection, other than an

@@ -24,7 +24,11 @@ pub fn holds_code(text: Str) -> Bool {
 
 // Case, width, dashes, spaces and invisible characters don't matter.
 fn read_as_code(text: Str) -> Text {
-  visible = unicode.split_where(text, is_invisible).join("")
+  var visible = ""
+  for c in text.chars {
+    if not is_invisible(c) { visible.push_char(c) }
+  }
+
   unicode.trim(narrowed(visible)).lower_ascii().replace("-", "").replace(" ", "")
 }
 
